@@ -1,0 +1,87 @@
+// What a material is made of, by weight.
+import ./oxide { Oxide }
+
+pub type Share = Decimal(3)
+pub type Percent = Share where 0 <= it <= 100
+
+// The numbers on a supplier's sheet. `loss` is the loss on ignition (LOI), which is the part of the
+// raw material that burns away.
+pub type Analysis { pub readonly oxides: Map<Oxide, Percent>, pub readonly loss: Percent }
+  where basis_of(oxides, loss) is not none, "the oxides and the loss have to total 97 to 103"
+
+// Most sheets give each oxide as a share of the raw powder, so that the oxides and the loss total
+// 100. Some give it as a share of what's left after firing, so that the oxides alone do.
+pub type Basis = raw | fired
+
+pub data BadTotal { total: Share }
+
+fn oxide_total(oxides: Map<Oxide, Percent>) -> Share {
+  Oxide.all.sum(oxide => oxides.get(oxide) else 0)
+}
+
+// Real sheets seldom total exactly 100. One that's far from it has a slip or a missing line.
+fn basis_of(oxides: Map<Oxide, Percent>, loss: Percent) -> Basis? {
+  total = oxide_total(oxides)
+  if 99 <= total <= 101 and total + loss > 101 { return :fired }
+  if 97 <= total + loss <= 103 { :raw } else { none }
+}
+
+pub fn Analysis.new(take oxides: Map<Oxide, Percent>, loss: Percent) -> Analysis {
+  if basis_of(oxides, loss) is none { fail BadTotal { total: oxide_total(oxides) + loss } }
+  Analysis { oxides, loss }
+}
+
+pub fn Analysis.total(self) -> Share { oxide_total(@oxides) + @loss }
+
+pub fn Analysis.basis(self) -> Basis {
+  basis_of(@oxides, @loss) else panic("every analysis has a basis")
+}
+
+fn fraction(percent: Percent) -> F64 { F64(percent.units) / 100_000.0 }
+
+// The part of the raw material that's left after firing, from 0 to 1.
+pub fn Analysis.fired_fraction(self) -> F64 { 1.0 - fraction(@loss) }
+
+// The moles of each oxide that one gram of the raw material leaves in the glaze, in the order of
+// `Oxide.all`.
+pub fn Analysis.moles_per_gram(self) -> List<F64> {
+  scale = match @basis() {
+    :raw => 1.0
+    :fired => @fired_fraction()
+  }
+
+  Oxide.all.map(oxide => scale * fraction(@oxides.get(oxide) else 0) / oxide.molar_mass)
+}
+
+table gas_molar_mass(symbol: Str) -> F64? {
+  "CO2" => 44.009
+  "H2O" => 18.015
+  else  => none
+}
+
+// Works out the analysis of an ideal formula that's written as oxides, such as "Al2O3·2SiO2·2H2O".
+// Its water and carbon dioxide burn away. This is for the program's own formulas, so a mistake in
+// one is a panic.
+pub fn Analysis.ideal(formula: Str) -> Analysis {
+  var grams = Map<Oxide, F64>(), lost = 0.0, total = 0.0
+  for term in formula.split_text("·") {
+    digits = term.skip(0, ascii_set("0123456789"))
+    moles = if digits == 0 { 1.0 } else { term[..digits].to_float() else panic("it's all digits") }
+    if Oxide.from_symbol(term[digits..]) is some(oxide) {
+      grams[oxide] = moles * oxide.molar_mass
+      total += moles * oxide.molar_mass
+    } else {
+      gas = moles * (gas_molar_mass(term[digits..]) else panic("{term} is no oxide or gas"))
+      lost += gas
+      total += gas
+    }
+  }
+
+  oxides = Map.of_pairs(grams.map((oxide, weight) => (oxide, percent_of(weight, total))))
+  Analysis { oxides, loss: percent_of(lost, total) }
+}
+
+fn percent_of(part: F64, whole: F64) -> Percent {
+  share = Share.from_float(100.0 * part / whole, :half_even) else panic("the whole isn't zero")
+  Percent.of(share) else panic("a part is no more than the whole")
+}
