@@ -1,0 +1,54 @@
+import ./material { starter_shelf }
+import ./mix { Weight }
+import ./samples { Pick, leach, mix_of, picked_mix }
+
+fn written(weights: Mix) -> Text? {
+  found = try Formula.from_mix(weights, starter_shelf())
+  present = Oxide.all.filter(oxide => found.moles_of(oxide) > 0.0)
+  present.map(oxide => "{oxide.symbol} {found.moles_of(oxide).to_fixed(3)}").join(", ")
+}
+
+test "Leach's 4321 has the formula that's worked out by hand" {
+  // 40 / 556.66 moles of feldspar, 30 / 60.08 of silica, 20 / 100.09 of whiting and 10 / 258.16 of
+  // kaolin, divided by the 0.2717 moles of flux.
+  expect written(leach()) == "K2O 0.264, CaO 0.736, Al2O3 0.407, SiO2 3.710"
+}
+
+test "a material by itself has its ideal formula" {
+  expect written(mix_of([("Soda feldspar", 7)])) == "Na2O 1.000, Al2O3 1.000, SiO2 6.000"
+  expect written(mix_of([("Dolomite", 7)])) == "MgO 0.500, CaO 0.500"
+  expect written(mix_of([("Colemanite", 7)])) == "CaO 1.000, B2O3 1.500"
+}
+
+test "what burns away isn't counted" {
+  // A mole each of whiting and silica fires to a mole of wollastonite, though it weighs 44 g more.
+  expect written(mix_of([("Whiting", 100.09), ("Silica", 60.08)])) == "CaO 1.000, SiO2 1.000"
+  expect written(mix_of([("Wollastonite", 116.16)])) == "CaO 1.000, SiO2 1.000"
+}
+
+test "a colorant leaves the rest of the formula alone" {
+  var blue = leach()
+  blue["Cobalt carbonate"] = 1
+  expect written(blue) == "K2O 0.264, CaO 0.736, Al2O3 0.407, SiO2 3.710, CoO 0.031"
+}
+
+test "a mix with no flux has no formula" {
+  expect written(Map()) is none
+  expect written(mix_of([("Silica", 50), ("Kaolin", 50), ("Whiting", 0)])) is none
+}
+
+test "the fluxes total one" (lines: [(Pick, Weight)]) {
+  found = Formula.from_mix(picked_mix(lines), starter_shelf()) else return
+  fluxes: List<Oxide> = [
+    :lithia,
+    :soda,
+    :potash,
+    :magnesia,
+    :calcia,
+    :strontia,
+    :baria,
+    :zinc,
+    :lead,
+  ]
+  expect (fluxes.sum(oxide => found.moles_of(oxide)) - 1.0).abs() < 1e-12
+}

@@ -1,0 +1,48 @@
+// Materials in their proportions, and the grams of each that make up a batch.
+import ./material { Shelf }
+
+pub type Amount = Decimal(2)
+
+// A million leaves room for a recipe that's written in grams, or for a batch of a tonne.
+pub const max_amount: Amount = 1_000_000
+
+// Parts by weight of the raw material. They needn't total 100.
+pub type Weight = Amount where 0 <= it <= max_amount
+
+// The grams of dry powder to be mixed.
+pub type Batch = Amount where 0 < it <= max_amount
+
+pub type Mix = Map<Text, Weight>
+
+pub fn total(mix: Mix) -> Amount { mix.values().sum() }
+
+// The grams to weigh out of each material, in the mix's order. It's none if the mix weighs nothing.
+pub fn batch_weights(mix: Mix, batch: Batch) -> List<Amount>? {
+  spec whole = mix.values().sum(weight => weight.units)
+  claim (result is not none) == (whole > 0)
+  claim if result is some(grams) { grams.size == mix.size }
+  claim if result is some(grams) { grams.sum(amount => amount.units) == batch.units }
+
+  // Each is within a hundredth of a gram of its exact share.
+  claim if result is some(grams) {
+    every at, weight in mix.values() {
+      (grams[at].units - 1) * whole < batch.units * weight.units < (grams[at].units + 1) * whole
+    }
+  }
+
+  batch.split_by_weights(mix.values().map(weight => weight.units))
+}
+
+// The part of the mix that's left after firing, from 0 to 1. It's none if the mix weighs nothing.
+pub fn fired_fraction(mix: Mix, shelf: Shelf) -> F64? {
+  if total(mix) == 0 { return none }
+
+  var fired = 0.0
+  for name, weight in mix {
+    fired += to_float(weight) * shelf[name].analysis.fired_fraction()
+  }
+
+  fired / to_float(total(mix))
+}
+
+pub fn to_float(amount: Amount) -> F64 { F64(amount.units) / 100.0 }
