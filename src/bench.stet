@@ -1,0 +1,129 @@
+// All that the potter keeps: her shelf, her recipes and the size of her batch.
+import unicode
+import ./material { Shelf, starter_shelf }
+import ./mix { Batch, Mix, Weight }
+
+// Her changes go in `adjusted`, so that she can always go back to the original.
+pub data Recipe { original: Mix, adjusted: Mix? = none }
+
+pub fn Recipe.current(self) -> Mix { @adjusted else @original }
+
+// `open` names the recipe that's on the screen.
+pub type Bench {
+  pub readonly open: Text,
+  pub batch: Batch,
+  pub readonly recipes: Map<Text, Recipe>,
+  pub readonly shelf: Shelf,
+}
+  claim @recipes.has(@open)
+  // Every ingredient has an analysis.
+  claim every _, recipe in @recipes { describes_recipe(@shelf, recipe) }
+  // An original recipe survives everything but being replaced or deleted.
+  claim every method except [replace_original, delete_recipe] {
+    every name, recipe in old @recipes {
+      @recipes.get(name) is some(kept) and identical(kept.original, recipe.original)
+    }
+  }
+
+pub table Refusal | message: Str {
+  blank_name      | "It needs a name."
+  name_taken      | "That name is taken."
+  recipe_open     | "That recipe is open. Open another one first."
+}
+
+pub fn describes(shelf: Shelf, weights: Mix) -> Bool {
+  every name, _ in weights { shelf.has(name) }
+}
+
+fn describes_recipe(shelf: Shelf, recipe: Recipe) -> Bool {
+  describes(shelf, recipe.original)
+    and (if recipe.adjusted is some(weights) { describes(shelf, weights) } else { true })
+}
+
+// A bench with the starter materials, and a classic recipe to try them on.
+pub fn Bench.starter() -> Bench {
+  shelf = starter_shelf()
+  original: Mix =
+    Map.of_pairs([("Potash feldspar", 40), ("Silica", 30), ("Whiting", 20), ("Kaolin", 10)])
+  if not describes(shelf, original) { panic("the starter recipe uses starter materials") }
+
+  var recipes = Map<Text, Recipe>()
+  recipes["Leach 4321"] = Recipe { original }
+  Bench { open: "Leach 4321", batch: 1000, recipes, shelf }
+}
+
+pub fn Bench.recipe(self) -> read Recipe { @recipes[@open] }
+
+// Sets an ingredient's weight in the open recipe, and adds it if it's new there.
+pub fn Bench.set_weight(edit self, material: Str, weight: Weight) {
+  require @shelf.has(material)
+
+  var weights = @recipe().current()
+  weights[material] = weight
+  @adjust(weights)
+}
+
+pub fn Bench.remove_ingredient(edit self, material: Str) {
+  var weights = @recipe().current()
+  weights.retain((name, _) => name != material)
+  @adjust(weights)
+}
+
+pub fn Bench.undo_adjustments(edit self) { @recipes[@open].adjusted = none }
+
+fn Bench.adjust(edit self, take weights: Mix) {
+  proved require describes(@shelf, weights)
+
+  edit recipe = @recipes[@open]
+  recipe.adjusted = if weights == recipe.original { none } else { weights }
+}
+
+// Makes these weights the open recipe's original, in place of the old one and its adjustments.
+pub fn Bench.replace_original(edit self, take weights: Mix) {
+  require describes(@shelf, weights)
+  claim every name, recipe in old @recipes {
+    name == old @open or (@recipes.get(name) is some(kept) and identical(kept, recipe))
+  }
+
+  @recipes[@open] = Recipe { original: weights }
+}
+
+// Adds a recipe beside the others, and opens it.
+pub fn Bench.add_recipe(edit self, typed_name: Str, take weights: Mix) {
+  require describes(@shelf, weights)
+
+  name = new_name(typed_name, @recipes.keys())
+
+  // `new_name` has ruled this out, but the original's safety shouldn't rest on how it compares.
+  if @recipes.has(name) { fail Refusal.name_taken }
+  @recipes[name] = Recipe { original: weights }
+  @open = name
+}
+
+pub fn Bench.open_recipe(edit self, name: Str) {
+  require @recipes.has(name)
+
+  @open = name
+}
+
+pub fn Bench.delete_recipe(edit self, name: Str) {
+  claim every other, recipe in old @recipes {
+    other == name or (@recipes.get(other) is some(kept) and identical(kept, recipe))
+  }
+
+  if name == @open { fail Refusal.recipe_open }
+  @recipes.retain((other, _) => other != name)
+}
+
+pub fn Bench.toggle_out(edit self, material: Str) {
+  @shelf[material].is_out = not @shelf[material].is_out
+}
+
+// Names that differ only in case, or in the spaces around them, count as the same.
+fn new_name(typed: Str, taken: [Text]) -> Text {
+  name = unicode.trim(typed)
+  if name.is_empty() { fail Refusal.blank_name }
+  key = unicode.name_key(name)
+  if taken.any(other => unicode.name_key(other) == key) { fail Refusal.name_taken }
+  name
+}

@@ -1,0 +1,55 @@
+import ./samples { leach, mix_of }
+
+test "adjustments leave the original as it was, and can be undone" {
+  var bench = Bench.starter()
+  bench.set_weight("Silica", 35)
+  bench.set_weight("Talc", 5)
+  bench.remove_ingredient("Whiting")
+  expect bench.recipe().current().keys() == ["Potash feldspar", "Silica", "Kaolin", "Talc"]
+  expect bench.recipe().current()["Silica"] == 35 and bench.recipe().original == leach()
+
+  bench.undo_adjustments()
+  expect bench.recipe() == Recipe { original: leach() }
+}
+
+test "a weight that's put back is no longer an adjustment" {
+  var bench = Bench.starter()
+  bench.set_weight("Silica", 31)
+  bench.set_weight("Silica", 30)
+  expect bench.recipe().adjusted is none
+}
+
+test "replacing the original drops the adjustments too" {
+  var bench = Bench.starter()
+  bench.set_weight("Silica", 31)
+  bench.replace_original(mix_of([("Talc", 1)]))
+  expect bench.recipe() == Recipe { original: mix_of([("Talc", 1)]) }
+}
+
+test "a new recipe can't take another's name" {
+  var bench = Bench.starter()
+  expect bench.add_recipe(each("Leach 4321", " leach 4321 "), Map()) fails :name_taken
+  expect bench.add_recipe("  ", Map()) fails :blank_name
+  expect bench == Bench.starter()
+
+  bench.add_recipe(" Tenmoku ", Map())
+  expect bench.open == "Tenmoku" and bench.recipes.keys() == ["Leach 4321", "Tenmoku"]
+}
+
+test "any recipe but the open one can be deleted" {
+  var bench = Bench.starter()
+  bench.add_recipe("Tenmoku", Map())
+  expect bench.delete_recipe("Tenmoku") fails :recipe_open
+
+  bench.open_recipe("Leach 4321")
+  bench.delete_recipe("Tenmoku")
+  expect bench == Bench.starter()
+}
+
+test "a material runs out and comes back" {
+  var bench = Bench.starter()
+  bench.toggle_out("Whiting")
+  expect bench.shelf["Whiting"].is_out
+  bench.toggle_out("Whiting")
+  expect bench == Bench.starter()
+}
