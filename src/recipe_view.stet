@@ -1,0 +1,83 @@
+// The main form: materials and weights on the left, and their formula on the right.
+import extra/term_ui as ui
+import ./app { App }
+import ./formula { Formula }
+import ./formula_view
+import ./look
+import ./mix { Mix }
+
+pub fn show(edit state: App) {
+  ui.row(height: :fill, () => {
+    ui.panel("Recipe", width: :fill, () => {
+      ingredients(edit state)
+      ui.separator()
+      ui.text(batch_summary(state))
+    })
+
+    formula_panel(state)
+  })
+
+  keys(edit state)
+}
+
+fn ingredients(edit state: App) {
+  recipe = state.bench.recipe()
+  weights = recipe.current()
+  names = weights.keys()
+  grams = mix.batch_weights(weights, state.bench.batch)
+  columns = [
+    ui.TableColumn { title: "  Material" },
+    look.number_column(if recipe.adjusted is none { "" } else { "Was" }),
+    look.number_column("Weight"),
+    look.number_column("Batch g"),
+  ]
+  row = ui.table_list("ingredients", columns, names.size, state.row, (at, column) => {
+    name = names[at]
+    is_changed = recipe.original.get(name) != weights[name]
+    match column {
+      0 => look.material_name(name, state.bench.shelf[name].is_out)
+      1 => look.number(if is_changed { weight_text(recipe.original, name) } else { "" }, look.muted)
+      2 => look.number(
+        weight_text(weights, name),
+        if is_changed { look.changed } else { look.plain },
+      )
+      else => look.number(if grams is some(amounts) { amounts[at].text() } else { "-" })
+    }
+  })
+
+  state.row = row
+}
+
+fn weight_text(weights: Mix, name: Str) -> Text { weights.get(name)?.text() else "-" }
+
+fn batch_summary(state: App) -> Text {
+  weights = state.weights()
+  fired = mix.fired_fraction(weights, state.bench.shelf) else return "There's nothing to weigh yet."
+  lost = (100.0 * (1.0 - fired)).to_fixed(1)
+  grams = (fired * mix.to_float(state.bench.batch)).to_fixed(1)
+  batch = state.bench.batch.text().without_trailing_zeros()
+  "Total {mix.total(weights)}, of which {lost}% burns away.\nA batch of {batch} g fires to {grams} g."
+}
+
+fn formula_panel(state: App) {
+  recipe = state.bench.recipe()
+  shelf = state.bench.shelf
+  earlier = if recipe.adjusted is none { none } else { Formula.from_mix(recipe.original, shelf) }
+  formula_view.show(Formula.from_mix(recipe.current(), shelf), earlier, ("Was", "Now"))
+}
+
+fn keys(edit state: App) {
+  if ui.is_pressed(:char('+'), help: "raise")
+      or ui.is_pressed(:char('='))
+      or ui.is_pressed(:right) {
+    state.nudge(1)
+  }
+
+  if ui.is_pressed(:char('-'), help: "lower") or ui.is_pressed(:left) { state.nudge(-1) }
+  if ui.is_pressed(:char(']'), help: "+0.1") { state.nudge(0.1) }
+  if ui.is_pressed(:char('['), help: "-0.1") { state.nudge(-0.1) }
+  if ui.is_pressed(:char('d'), help: "drop") { state.remove_ingredient() }
+  if state.bench.recipe().adjusted is not none {
+    if ui.is_pressed(:char('u'), help: "back to original") { state.bench.undo_adjustments() }
+  }
+}

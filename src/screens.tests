@@ -1,0 +1,35 @@
+// Runs the interface with no terminal, for the tests of each screen.
+import extra/term_ui as ui
+import ./app { App }
+import ./bench { Bench }
+import ./view
+
+pub const up = "\x1b[A"
+pub const down = "\x1b[B"
+pub const escape = "\x1b"
+
+pub type Tester { pub state: App, pub session: ui.Session, pub screen: Text = "" }
+
+pub fn Tester.new(take start: Bench = Bench.starter(), size: (Int, Int) = (80, 24)) -> Tester {
+  var tester = Tester { state: App { bench: start }, session: ui.Session.new(size) }
+  tester.press("")
+  tester
+}
+
+pub fn Tester.press(edit self, keys: Str) {
+  @session.send_keys(keys, uses_alt: false)
+  frame =
+    @session.render((edit provider) => with ui.View = edit provider { view.show(edit @state) })
+  @screen = frame.text()
+}
+
+// Whether these words follow one another on the screen, however they're spaced or wrapped.
+pub fn Tester.shows(self, words: Str) -> Bool {
+  @screen.replace("│", " │ ").words().list().join(" ").contains(words)
+}
+
+pub fn after(keys: Str) -> Tester {
+  var tester = Tester.new()
+  tester.press(keys)
+  tester
+}
