@@ -1,4 +1,5 @@
 // What a material is made of, by weight.
+import json { Json }
 import ./oxide { Oxide }
 
 pub type Share = Decimal(3)
@@ -8,6 +9,8 @@ pub type Percent = Share where 0 <= it <= 100
 // raw material that burns away.
 pub type Analysis { pub readonly oxides: Map<Oxide, Percent>, pub readonly loss: Percent }
   where basis_of(oxides, loss) is not none, "the oxides and the loss have to total 97 to 103"
+
+pub Analysis is Json
 
 // Most sheets give each oxide as a share of the raw powder, so that the oxides and the loss total
 // 100. Some give it as a share of what's left after firing, so that the oxides alone do.

@@ -3,8 +3,9 @@
 import ./bench { Bench }
 import ./mix { Amount, Mix, Weight, max_amount }
 
-// `row` is the selected ingredient. `notice` is shown until the next key.
-pub data App { bench: Bench, row: Size = 0, notice: Text = "" }
+// `row` is the selected ingredient. `notice` is shown until the next key, and `save_problem`
+// until a save succeeds.
+pub data App { bench: Bench, row: Size = 0, notice: Text = "", save_problem: Text? = none }
 
 pub fn App.weights(self) -> Mix { @bench.recipe().current() }
 

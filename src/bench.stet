@@ -1,4 +1,5 @@
 // All that the potter keeps: her shelf, her recipes and the size of her batch.
+import json { Json }
 import unicode
 import ./material { Shelf, starter_shelf }
 import ./mix { Batch, Mix, Weight }
@@ -24,6 +25,8 @@ pub type Bench {
       @recipes.get(name) is some(kept) and identical(kept.original, recipe.original)
     }
   }
+
+pub Bench is Json { is_saved = true }
 
 pub table Refusal | message: Str {
   blank_name      | "It needs a name."

@@ -37,6 +37,13 @@ pub table Oxide | symbol: Str | role: Role  | molar_mass: F64 | tolerance: F64 {
   chromia       | "Cr2O3"     | :colorant   | 151.990         | 0.001
 }
 
+// A file names an oxide by its symbol.
+pub Oxide is Shown, FromText {
+  misfit = "must be an oxide such as SiO2"
+  fn text(self) -> Text { @symbol }
+  fn read(text: Str) -> Oxide? { Oxide.from_symbol(text) }
+}
+
 pub fn Oxide.from_symbol(symbol: Str) -> Oxide? {
   Oxide.all.first_where(oxide => oxide.symbol == symbol)
 }

@@ -15,6 +15,7 @@ pub fn show(edit state: App) {
 
   title(state)
   recipe_view.show(edit state)
+  if state.save_problem is some(problem) { ui.text("Not saved: {problem}", style: look.bad) }
   if not state.notice.is_empty() { ui.text(state.notice, style: look.changed) }
   if ui.is_pressed(:char('q'), help: "quit") { ui.quit() }
   ui.key_help()

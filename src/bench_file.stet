@@ -1,0 +1,40 @@
+// Keeps a bench in a JSON file.
+import file_changes { Snapshot }
+import io
+import json
+import ./bench { Bench }
+
+// `contents` is what this run last read or wrote, and `saved` is the bench that it stands for.
+// `attempt` is what a save that failed was writing.
+pub type BenchFile { contents: Snapshot, pub readonly saved: Bench, attempt: List<u8>? = none }
+
+// A missing file stands for the starter bench, and isn't made until something changes.
+pub fn BenchFile.load(path: Path) -> BenchFile {
+  claim never uses files except [files.read]
+
+  contents = file_changes.snapshot(path)
+  saved = if contents.bytes is some(bytes) {
+    json.decode_saved<Bench>(bytes)
+  } else {
+    Bench.starter()
+  }
+
+  BenchFile { contents, saved }
+}
+
+pub fn BenchFile.holds(self, current: Bench) -> Bool { @attempt is none and @saved == current }
+
+pub fn encode(current: Bench) -> Text { json.pretty(json.encode(current)) + "\n" }
+
+// Fails with `changed` if anyone else has written to the file, since saving would erase their work.
+pub fn BenchFile.save(edit self, path: Path, current: Bench) {
+  // A save can fail after its file is in place. That file mustn't be taken for someone else's.
+  if @attempt is not none and file_changes.snapshot(path).bytes == @attempt {
+    @contents = Snapshot { bytes: @attempt }
+  }
+
+  bytes = encode(current).into_bytes()
+  @attempt = bytes
+  @contents.replace_if_unchanged(path, bytes)
+  self = BenchFile { contents: Snapshot { bytes }, saved: current }
+}

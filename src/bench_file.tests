@@ -1,0 +1,47 @@
+import sim
+import system { FakeDisk }
+import tasks
+import ./mix { Weight }
+
+with Fs, Disk, FileInfo, FileControl = FakeDisk.new()
+
+fn with_silica(weight: Weight) -> Bench {
+  var changed = Bench.starter()
+  changed.set_weight("Silica", weight)
+  changed
+}
+
+fn on_disk() -> Bench { BenchFile.load("glaze.json").saved }
+
+test "of two runs that save at once, one is refused and the other's work is kept" {
+  files = [BenchFile.load("glaze.json"), BenchFile.load("glaze.json")]
+  benches = [with_silica(1), with_silica(2)]
+  saved = tasks.map([0, 1], run => {
+    var file = copy files[run]
+    file.save("glaze.json", benches[run]) catch io.Error { reason: :changed, .. } { return false }
+    true
+  })
+
+  expect saved[0] != saved[1] and on_disk() == benches[if saved[0] { 0 } else { 1 }]
+}
+
+test "a failing disk leaves the old bench or the new one" {
+  var file = BenchFile.load("glaze.json")
+  file.save("glaze.json", with_silica(1))
+  simulate(() => file.save("glaze.json", with_silica(2)) catch _ {})
+  Disk.restart(Sim.below(9))
+  expect on_disk() == with_silica(2)
+    or (on_disk() == with_silica(1) and not file.holds(with_silica(2)))
+}
+
+test "saving works again once the disk does" {
+  var file = BenchFile.load("glaze.json")
+  simulate(
+    () => for weight in 1..=2 {
+      file.save("glaze.json", with_silica(Weight.units(weight))) catch _ {}
+    }
+  )
+
+  file.save("glaze.json", with_silica(3))
+  expect on_disk() == with_silica(3)
+}
