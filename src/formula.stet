@@ -30,3 +30,42 @@ pub fn fired_moles(weights: Mix, shelf: Shelf) -> List<F64> {
 pub fn flux_total(moles: [F64]) -> F64 {
   Oxide.all.sum(oxide => if oxide.is_flux() { moles[Int(oxide)] } else { 0.0 })
 }
+
+pub fn Formula.total_of(self, oxides: [Oxide]) -> F64 { oxides.sum(oxide => @moles_of(oxide)) }
+
+// The oxides that keep `found` from being a close match for `target`.
+pub fn off_oxides(target: Formula, found: Formula) -> List<Oxide> {
+  claim every oxide in Oxide.all {
+    result.has(oxide) != ((found.moles_of(oxide) - target.moles_of(oxide)).abs() <= oxide.tolerance)
+  }
+
+  // An oxide that isn't named is never out by more than a tenth of a mole.
+  claim every oxide in Oxide.all {
+    result.has(oxide) or (found.moles_of(oxide) - target.moles_of(oxide)).abs() <= 0.1
+  }
+
+  Oxide.all.filter(oxide => not is_within_tolerance(target, found, oxide))
+}
+
+fn is_within_tolerance(target: Formula, found: Formula, oxide: Oxide) -> Bool {
+  (found.moles_of(oxide) - target.moles_of(oxide)).abs() <= oxide.tolerance
+}
+
+// One of the totals that two formulas are compared by.
+pub data Measure { oxides: List<Oxide>, tolerance: F64 }
+
+// Soda and potash act much alike. Counting their total too makes each the other's best stand-in.
+pub const soda_and_potash = Measure { oxides: [:soda, :potash], tolerance: 0.02 }
+
+pub fn measures() -> List<Measure> {
+  Oxide.all.map(oxide => Measure { oxides: [oxide], tolerance: oxide.tolerance })
+    + [soda_and_potash]
+}
+
+// How far apart two formulas are by this measure, in tolerances.
+pub fn Measure.gap(self, a: Formula, b: Formula) -> F64 {
+  (a.total_of(@oxides) - b.total_of(@oxides)).abs() / @tolerance
+}
+
+// The closest recipe is the one for which this is least.
+pub fn distance(a: Formula, b: Formula) -> F64 { measures().sum(measure => measure.gap(a, b)) }

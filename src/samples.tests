@@ -1,6 +1,8 @@
 // Mixes for the tests of other modules.
-import ./material { starter_shelf }
+import ./analysis { Analysis, Percent }
+import ./material { Material, Shelf, starter_shelf }
 import ./mix { Mix, Weight }
+import ./oxide { Oxide }
 
 // Picks one of the starter materials by its position.
 pub type Pick = Int where 0 <= it < 26
@@ -14,4 +16,18 @@ pub fn picked_mix(lines: [(Pick, Weight)]) -> Mix {
 
 pub fn leach() -> Mix {
   mix_of([("Potash feldspar", 40), ("Silica", 30), ("Whiting", 20), ("Kaolin", 10)])
+}
+
+pub fn shelf_without(out: [Str]) -> Shelf {
+  var shelf = starter_shelf()
+  for name in out { shelf[name].is_out = true }
+  shelf
+}
+
+// A supplier's material, whose loss is whatever the oxides leave of 100.
+pub fn supplied(oxides: [(Oxide, Percent)]) -> Material {
+  loss = Percent(100 - oxides.sum(((_, percent)) => percent))
+  Material {
+    analysis: Analysis.new(Map.of_pairs(copy oxides), loss) catch _ { panic("it totals 100") },
+  }
 }

@@ -1,0 +1,80 @@
+// States the search for a substitute as goals for the solver. What comes out is only a proposal,
+// which src/substitute.stet judges afresh.
+import ./formula { Formula, fired_moles, flux_total }
+import ./goals { Goal }
+import ./material { Shelf }
+import ./mix { Mix, to_float }
+import ./oxide { Oxide }
+
+// The solver counts in hundreds of grams for each mole of flux, which keeps its numbers near one.
+const grams_per_unit = 100.0
+
+// `moles` is what one unit leaves of each oxide, and `original` is the units in the old recipe.
+type Candidate { moles: List<F64>, original: F64 }
+
+// Returns how much of each named material comes closest to `target`, which is the formula of
+// `original`. With `reach`, keeping every oxide within that share of its tolerance comes first.
+pub fn proportions(
+  original: Mix,
+  target: Formula,
+  shelf: Shelf,
+  names: [Text],
+  reach: F64?,
+) -> List<F64> {
+  flux = flux_total(fired_moles(original, shelf))
+  candidates = names.map(name => Candidate {
+    moles: shelf[name].analysis.moles_per_gram().map(moles => moles * grams_per_unit),
+    original: to_float(original.get(name) else 0) / flux / grams_per_unit,
+  })
+
+  // With the fluxes held at one, the moles are the unity formula, and so every goal is linear.
+  unity = Goal { terms: candidates.map(candidate => flux_total(candidate.moles)), target: 1.0 }
+  limits = if reach is some(share) { within_tolerance(candidates, target, share) } else { [] }
+  goals.solve(names.size, [
+    [unity],
+    limits,
+    same_formula(candidates, target),
+    same_materials(candidates),
+  ])
+}
+
+fn terms_for(candidates: [Candidate], oxides: [Oxide]) -> List<F64> {
+  candidates.map(candidate => oxides.sum(oxide => candidate.moles[Int(oxide)]))
+}
+
+fn within_tolerance(candidates: [Candidate], target: Formula, share: F64) -> List<Goal> {
+  var limits = List<Goal>()
+  for oxide in Oxide.all {
+    terms = terms_for(candidates, [oxide])
+    low = target.moles_of(oxide) - share * oxide.tolerance
+    high = target.moles_of(oxide) + share * oxide.tolerance
+    limits.push(Goal { terms, target: high, under_cost: 0.0 })
+    if low > 0.0 { limits.push(Goal { terms, target: low, over_cost: 0.0 }) }
+  }
+
+  limits
+}
+
+// The cost of these goals is `formula.distance`.
+fn same_formula(candidates: [Candidate], target: Formula) -> List<Goal> {
+  formula.measures().map(measure => Goal {
+    terms: terms_for(candidates, measure.oxides),
+    target: target.total_of(measure.oxides),
+    under_cost: 1.0 / measure.tolerance,
+    over_cost: 1.0 / measure.tolerance,
+  })
+}
+
+// Of recipes with the same chemistry, the best is the one that changes the least.
+fn same_materials(candidates: [Candidate]) -> List<Goal> {
+  is_new = candidates.map(candidate => if candidate.original == 0.0 { 1.0 } else { 0.0 })
+  var wishes: List<Goal> = [Goal { terms: is_new, target: 0.0 }]
+  for at, candidate in candidates {
+    if candidate.original == 0.0 { continue }
+    var terms = List.filled(candidates.size, 0.0)
+    terms[at] = 1.0
+    wishes.push(Goal { terms, target: candidate.original })
+  }
+
+  wishes
+}

@@ -1,0 +1,140 @@
+import ./analysis
+import ./formula { distance }
+import ./material { starter_shelf }
+import ./samples { Pick, leach, mix_of, picked_mix, shelf_without, supplied }
+
+test "wollastonite stands in for whiting exactly, with less silica" {
+  // 0.1998 moles of lime take 23.21 g of wollastonite, which brings 12.01 g of the silica. That
+  // makes 91.21 g where there were 100, since no carbon dioxide has to be weighed.
+  found = find(leach(), shelf_without(["Whiting"]))
+  expected = mix_of([
+    ("Potash feldspar", 43.86),
+    ("Silica", 19.73),
+    ("Kaolin", 10.96),
+    ("Wollastonite", 25.45),
+  ])
+  expect found.weights == expected and found.off() == []
+}
+
+test "with no other source of potash, soda takes its place and both are named" {
+  found = find(leach(), shelf_without(["Potash feldspar", "Nepheline syenite"]))
+  expect found.weights.keys() == ["Silica", "Whiting", "Kaolin", "Soda feldspar"]
+  expect found.off() == [:soda, :potash]
+}
+
+test "with nothing out, the recipe comes back as it is" {
+  var shelf = starter_shelf(), original = leach()
+  shelf["Gum"] = supplied([])
+  original["Gum"] = 0.5
+  original["Wollastonite"] = 3
+  expect find(original, shelf).weights == original
+}
+
+test "a missing colorant is named, however little there was" {
+  var blue = leach()
+  blue["Cobalt carbonate"] = 0.1
+  expect find(blue, shelf_without(["Cobalt carbonate"])).off() == [:cobalt]
+}
+
+test "an error that's too large for one oxide is spread over several" {
+  // The frit is the only source of boron, and it has more silica than the old material had.
+  var shelf: Shelf = Map()
+  shelf["Old"] = supplied([(:calcia, 56.077), (:boria, 6.962), (:silica, 30.042)])
+  shelf["Old"].is_out = true
+  shelf["Lime"] = supplied([(:calcia, 56)])
+  shelf["Frit"] = supplied([(:boria, 6.962), (:silica, 39.055)])
+  original = mix_of([("Old", 100)])
+
+  // The right silica leaves the boron 0.023 short. Boron that's 0.01 short brings 0.085 too much
+  // silica, and both of those are within tolerance.
+  expect attempt(original, shelf, ["Lime", "Frit"], none).off() == [:boria]
+  expect find(original, shelf).off() == []
+}
+
+test "a recipe in a few parts is given out of 100" {
+  found = find(mix_of([("Wollastonite", 0.01)]), shelf_without(["Wollastonite"]))
+  expect found.weights == mix_of([("Silica", 37.51), ("Whiting", 62.49)])
+}
+
+test "it says why when there's nothing to show" {
+  expect find(mix_of([("Silica", 1)]), starter_shelf()) fails :no_flux_in_recipe
+  expect find(Map(), starter_shelf()) fails :no_flux_in_recipe
+
+  var bare = starter_shelf()
+  for name in bare.keys() { bare[name].is_out = name != "Silica" }
+  expect find(leach(), bare) fails :no_flux_on_shelf([:potash, :calcia])
+
+  sand = mix_of([("Silica", 100), ("Potash feldspar", 0.01)])
+  expect find(sand, starter_shelf()).weights == sand
+  bare["Pearl ash"].is_out = false
+  expect find(sand, bare) fails :too_little_flux_to_weigh
+}
+
+// Weights like those of a real recipe, for which rounding to hundredths matters little.
+type Parts = Int where 10 <= it <= 40
+
+fn glaze(lines: [(Pick, Parts)]) -> Mix {
+  var weights =
+    picked_mix(lines.first_items(6).map(((pick, parts)) => (pick, Weight.units(parts * 100))))
+  weights["Dolomite"] = 40
+  weights
+}
+
+// A shelf that has just the materials of this mix.
+fn stocked_for(weights: Mix) -> Shelf {
+  var shelf = starter_shelf()
+  for name in shelf.keys() { shelf[name].is_out = not weights.has(name) }
+  shelf
+}
+
+test "no rival from the same shelf is closer" (
+  lines: List<(Pick, Parts)>,
+  rival_lines: List<(Pick, Parts)>,
+) {
+  rival = glaze(rival_lines)
+  shelf = stocked_for(rival)
+  found = find(glaze(lines), shelf)
+  rival_formula = Formula.from_mix(rival, shelf) else panic("it has dolomite")
+  margin = distance(found.target, rival_formula) - distance(found.target, found.formula)
+  expect found.off().is_empty() or margin > -1.0
+}
+
+type Nudge = Int where -9 <= it <= 9
+
+test "a close match that's planted on the shelf is found" (
+  lines: List<(Pick, Parts)>,
+  nudges: [Nudge; 22],
+) {
+  planted = glaze(lines)
+  var shelf = stocked_for(planted)
+  near = Formula.from_mix(planted, shelf) else panic("it has dolomite")
+
+  // The material that's out is the planted mix, with each oxide but the fluxes moved by up to nine
+  // tenths of its tolerance.
+  grams = Oxide.all.map(oxide => {
+    shift = if oxide.is_flux() { 0.0 } else { F64(nudges[Int(oxide)]) / 10.0 * oxide.tolerance }
+    max(near.moles_of(oxide) + shift, 0.0) * oxide.molar_mass
+  })
+
+  shelf["Frit"] = supplied(Oxide.all.map(oxide => {
+    units =
+      (grams[Int(oxide)] / grams.sum() * 99_000.0).to_int(0, 99_000) else panic("it's a share")
+    (oxide, analysis.Percent.units(units))
+  }))
+
+  shelf["Frit"].is_out = true
+  expect find(mix_of([("Frit", 100)]), shelf).off() == []
+}
+
+test "the solver settles for any weights and any shelf" (
+  lines: List<(Pick, Weight)>,
+  stock: List<(Pick, Weight)>,
+) {
+  original = picked_mix(lines)
+  found = find(original, stocked_for(picked_mix(stock))) catch e {
+    expect e != :unsettled
+    return
+  }
+
+  expect mix.total(found.weights) == new_total(original)
+}
