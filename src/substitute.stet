@@ -1,5 +1,5 @@
 // Finds the closest recipe that can be made from what's on the shelf.
-import ./formula { Formula, flux_total, off_oxides }
+import ./formula { Formula, distance, flux_total, off_oxides }
 import ./material { Shelf, is_in_stock }
 import ./mix { Amount, Mix, Weight, max_amount, to_float }
 import ./oxide { Oxide }
@@ -26,6 +26,9 @@ pub type Obstacle =
 // Rounding the weights moves each oxide a little, so the search first leaves plenty of room.
 const reaches = [0.8, 0.95, 0.99]
 
+// A new material that's less than this share of the recipe is a nuisance to weigh.
+const pinch = 0.005
+
 spec fn is_sound(found: Substitute, original: Mix, shelf: Shelf) -> Bool {
   (every name, weight in found.weights {
     weight > 0 and shelf.get(name) is some(material) and not material.is_out
@@ -43,15 +46,40 @@ pub fn find(original: Mix, shelf: Shelf) -> Substitute fails Obstacle {
 
   names = candidates(original, shelf)
   nearest = attempt(original, shelf, names, none)
-  if nearest.off().is_empty() { return nearest }
+  if nearest.off().is_empty() { return without_pinches(nearest, original, shelf, none) }
 
   // The nearest overall may put its whole error in one oxide, where spreading it would be close.
   for reach in reaches {
     spread = attempt(original, shelf, names, reach) catch :too_little_flux_to_weigh { continue }
-    if spread.off().is_empty() { return spread }
+    if spread.off().is_empty() { return without_pinches(spread, original, shelf, reach) }
   }
 
-  nearest
+  without_pinches(nearest, original, shelf, none)
+}
+
+// A supplier's analysis lists traces, which the solver would match with a pinch of each of several
+// materials. Each is left out if no more oxides are off without it, and if all that's been left out
+// costs less than one tolerance.
+fn without_pinches(best: Substitute, original: Mix, shelf: Shelf, reach: F64?) -> Substitute {
+  proved require is_sound(best, original, shelf)
+  claim is_sound(result, original, shelf)
+
+  var kept = best
+  limit = pinch * to_float(mix.total(best.weights))
+  for name, weight in best.weights {
+    invariant is_sound(kept, original, shelf)
+
+    if original.has(name) or to_float(weight) >= limit { continue }
+    names = candidates(original, shelf)
+      .filter(other => other != name and (original.has(other) or kept.weights.has(other)))
+
+    // If there's no recipe without it, it stays.
+    simpler = attempt(original, shelf, names, reach) catch _ { continue }
+    cost = distance(best.target, simpler.formula) - distance(best.target, best.formula)
+    if cost < 1.0 and simpler.off().all(oxide => best.off().has(oxide)) { kept = simpler }
+  }
+
+  kept
 }
 
 // The materials in stock, starting with the recipe's own, in its order.

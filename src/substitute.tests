@@ -51,6 +51,22 @@ test "an error that's too large for one oxide is spread over several" {
   expect find(original, shelf).off() == []
 }
 
+test "the traces in a supplier's analysis aren't matched with pinches" {
+  var shelf = shelf_without(["Whiting"])
+  shelf["Whiting"].analysis =
+    supplied([(:calcia, 55), (:magnesia, 0.1), (:iron, 0.1), (:titania, 0.05)]).analysis
+  expect attempt(leach(), shelf, candidates(leach(), shelf), none).weights.size == 7
+  expect find(leach(), shelf).weights.keys()
+    == ["Potash feldspar", "Silica", "Kaolin", "Wollastonite"]
+}
+
+test "a pinch that matters is kept" {
+  var shelf = shelf_without(["Cobalt carbonate"]), blue = leach()
+  shelf["Cobalt oxide"] = supplied([(:cobalt, 93.4)])
+  blue["Cobalt carbonate"] = 0.1
+  expect find(blue, shelf).weights.get("Cobalt oxide") == 0.07
+}
+
 test "a recipe in a few parts is given out of 100" {
   found = find(mix_of([("Wollastonite", 0.01)]), shelf_without(["Wollastonite"]))
   expect found.weights == mix_of([("Silica", 37.51), ("Whiting", 62.49)])
@@ -96,6 +112,8 @@ test "no rival from the same shelf is closer" (
   found = find(glaze(lines), shelf)
   rival_formula = Formula.from_mix(rival, shelf) else panic("it has dolomite")
   margin = distance(found.target, rival_formula) - distance(found.target, found.formula)
+
+  // Leaving out pinches may cost up to one tolerance, and a close match comes before a nearer one.
   expect found.off().is_empty() or margin > -1.0
 }
 
