@@ -1,11 +1,25 @@
 // The state of the interface, and what the user can do to it. This module knows nothing about how
 // it's drawn.
 import ./bench { Bench }
-import ./mix { Amount, Mix, Weight, max_amount }
+import ./mix { Amount, Batch, Mix, Weight, max_amount }
+import ./typing { as_decimal }
 
-// `row` is the selected ingredient. `notice` is shown until the next key, and `save_problem`
-// until a save succeeds.
-pub data App { bench: Bench, row: Size = 0, notice: Text = "", save_problem: Text? = none }
+// What a dialog asks, along with what the answer will apply to.
+pub type Question = weight(Text) | batch | new_recipe(Mix) | replace(Mix)
+
+pub data App {
+  bench: Bench,
+  // The selected ingredient.
+  row: Size = 0,
+  question: Question? = none,
+  // The answer so far, and why it was last refused.
+  typed: Text = "",
+  complaint: Text = "",
+  // This is shown until the next key.
+  notice: Text = "",
+  // This is shown until a save succeeds.
+  save_problem: Text? = none,
+}
 
 pub fn App.weights(self) -> Mix { @bench.recipe().current() }
 
@@ -23,3 +37,44 @@ pub fn App.remove_ingredient(edit self) {
   @bench.remove_ingredient(name)
   @notice = "Removed {name}."
 }
+
+pub fn App.ask(edit self, take question: Question) {
+  @question = question
+  @typed.clear()
+  @complaint.clear()
+}
+
+// Acts on what's been typed, or on a yes. An answer that's refused leaves the question open.
+pub fn App.answer(edit self) {
+  question = @question else return
+  match question {
+    :weight(name) => {
+      weight = read_weight(@typed) else return @refuse("Type a number from 0 to {amount_limit()}.")
+      @bench.set_weight(name, weight)
+      @row = @weights().keys().find(name) else panic("it has just been set")
+    }
+    :batch => {
+      @bench.batch =
+        read_batch(@typed) else return @refuse("Type a number from 0.01 to {amount_limit()}.")
+    }
+    :new_recipe(weights) => {
+      @bench.add_recipe(@typed, weights) catch refusal { return @refuse(refusal.message) }
+    }
+    :replace(weights) => {
+      @bench.replace_original(weights)
+      @notice = "Replaced {@bench.open}."
+    }
+  }
+
+  @question = none
+}
+
+fn App.refuse(edit self, complaint: Str) { @complaint = complaint }
+
+fn amount_limit() -> Text {
+  "{max_amount.text().without_trailing_zeros()}, with up to two decimals"
+}
+
+fn read_weight(typed: Str) -> Weight? { Weight.of(try Amount.read(as_decimal(typed))) }
+
+fn read_batch(typed: Str) -> Batch? { Batch.of(try Amount.read(as_decimal(typed))) }

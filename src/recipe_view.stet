@@ -76,8 +76,17 @@ fn keys(edit state: App) {
   if ui.is_pressed(:char('-'), help: "lower") or ui.is_pressed(:left) { state.nudge(-1) }
   if ui.is_pressed(:char(']'), help: "+0.1") { state.nudge(0.1) }
   if ui.is_pressed(:char('['), help: "-0.1") { state.nudge(-0.1) }
+  if state.selected_ingredient() is some(name) and ui.is_pressed(:enter, help: "type") {
+    state.ask(:weight(name))
+  }
+
+  if ui.is_pressed(:char('b'), help: "batch") { state.ask(:batch) }
   if ui.is_pressed(:char('d'), help: "drop") { state.remove_ingredient() }
   if state.bench.recipe().adjusted is not none {
     if ui.is_pressed(:char('u'), help: "back to original") { state.bench.undo_adjustments() }
+    if ui.is_pressed(:char('k'), help: "keep as new") { state.ask(:new_recipe(state.weights())) }
+    if ui.is_pressed(:char('s'), help: "save over original") {
+      state.ask(:replace(state.weights()))
+    }
   }
 }

@@ -1,3 +1,4 @@
+import random
 import ./analysis
 import ./formula { distance }
 import ./material { starter_shelf }
@@ -155,4 +156,27 @@ test "the solver settles for any weights and any shelf" (
   }
 
   expect mix.total(found.weights) == new_total(original)
+}
+
+// Three main oxides and traces of about half of the others, as on a supplier's sheet.
+fn random_material(edit rng: random.Rng) -> material.Material {
+  var units = Oxide.all.map(_ => rng.below(2) * rng.below(10).pow(2))
+  for _ in 0..3 { units[rng.below(12)] = 1000 + rng.below(31_000) }
+  supplied(Oxide.all.map(oxide => (oxide, analysis.Percent.units(units[Int(oxide)]))))
+}
+
+test "a recipe is matched from a crowded shelf that has its materials under other names" (
+  seed: u32,
+) {
+  var rng = random.new(seed), shelf: Shelf = Map(), original = mix_of([("Whiting", 20)])
+  for number in 0..40 {
+    shelf["New {number}"] = random_material(edit rng)
+    if number % 8 == 0 {
+      shelf["Old {number}"] = material.Material { ..shelf["New {number}"], is_out: true }
+      original["Old {number}"] = Weight.units(1 + rng.below(3000))
+    }
+  }
+
+  shelf["Whiting"] = supplied([(:calcia, 56)])
+  expect find(original, shelf).off() == []
 }

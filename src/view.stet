@@ -3,6 +3,7 @@ import extra/term_ui as ui
 import extra/tui { Run }
 import ./app { App }
 import ./look
+import ./question_view
 import ./recipe_view
 
 // This runs again after every key or timer, so change the state only inside a handler, such as
@@ -19,6 +20,7 @@ pub fn show(edit state: App) {
   if not state.notice.is_empty() { ui.text(state.notice, style: look.changed) }
   if ui.is_pressed(:char('q'), help: "quit") { ui.quit() }
   ui.key_help()
+  if state.question is some(question) { question_view.show(edit state, question) }
 }
 
 fn title(state: App) {

@@ -1,0 +1,41 @@
+// The dialog that asks for a number, a name or a yes.
+import extra/term_ui as ui
+import ./app { App, Question }
+import ./look
+
+pub fn show(edit state: App, question: Question) {
+  ui.dialog("question", title(question), width: :fixed(56), () => {
+    ui.text(wording(state, question))
+    match question {
+      :weight(_) | :batch | :new_recipe(_) => {
+        if ui.text_input("answer", edit state.typed) { state.answer() }
+        if not state.complaint.is_empty() { ui.text(state.complaint, style: look.bad) }
+        ui.label("Enter accept  Esc cancel", style: look.muted)
+      }
+      // Enter doesn't count as a yes, since it's easily pressed twice.
+      :replace(_) => {
+        if ui.is_pressed(:char('y'), help: "yes") { state.answer() }
+        if ui.is_pressed(:char('n'), help: "no") { state.question = none }
+        ui.key_help()
+      }
+    }
+
+    if ui.is_pressed(:escape) { state.question = none }
+  })
+}
+
+table title(question: Question) -> Str {
+  :weight(_)     => "Weight"
+  :batch         => "Batch"
+  :new_recipe(_) => "New recipe"
+  :replace(_)    => "Replace the original?"
+}
+
+fn wording(state: App, question: Question) -> Text {
+  match question {
+    :weight(name) => "How many parts of {name}?"
+    :batch => "How many grams of dry glaze are you mixing?"
+    :new_recipe(_) => "What shall it be called?"
+    :replace(_) => "The original weights of {state.bench.open} will be gone for good."
+  }
+}
