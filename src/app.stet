@@ -2,15 +2,21 @@
 // it's drawn.
 import ./bench { Bench }
 import ./mix { Amount, Batch, Mix, Weight, max_amount }
+import ./substitute { Obstacle, Substitute }
 import ./typing { as_decimal }
+
+pub type Screen = recipe | substitute(Proposal)
+pub type Proposal = found(Substitute) | blocked(Obstacle)
 
 // What a dialog asks, along with what the answer will apply to.
 pub type Question = weight(Text) | batch | new_recipe(Mix) | replace(Mix)
 
 pub data App {
   bench: Bench,
-  // The selected ingredient.
+  screen: Screen = :recipe,
+  // The selected row of each screen.
   row: Size = 0,
+  proposal_row: Size = 0,
   question: Question? = none,
   // The answer so far, and why it was last refused.
   typed: Text = "",
@@ -38,6 +44,25 @@ pub fn App.remove_ingredient(edit self) {
   @notice = "Removed {name}."
 }
 
+pub fn App.toggle_out(edit self, name: Str) {
+  @bench.toggle_out(name)
+  @notice = if @bench.shelf[name].is_out {
+    "{name} is out."
+  } else {
+    "{name} is back on the shelf."
+  }
+}
+
+// Call this again if the shelf changes while the substitute is on the screen.
+pub fn App.find_substitute(edit self) {
+  proposal = Proposal.found(substitute.find(@weights(), @bench.shelf)) catch obstacle {
+    Proposal.blocked(obstacle)
+  }
+
+  if @screen is not :substitute(_) { @proposal_row = 0 }
+  @screen = :substitute(proposal)
+}
+
 pub fn App.ask(edit self, take question: Question) {
   @question = question
   @typed.clear()
@@ -58,10 +83,14 @@ pub fn App.answer(edit self) {
         read_batch(@typed) else return @refuse("Type a number from 0.01 to {amount_limit()}.")
     }
     :new_recipe(weights) => {
+      // allow(slow-guard): a recipe is short, and this runs once for each answer.
       @bench.add_recipe(@typed, weights) catch refusal { return @refuse(refusal.message) }
+      @screen = :recipe
     }
     :replace(weights) => {
+      // allow(slow-guard): a recipe is short, and this runs once for each answer.
       @bench.replace_original(weights)
+      @screen = :recipe
       @notice = "Replaced {@bench.open}."
     }
   }

@@ -7,8 +7,9 @@ import ./oxide { Oxide, Role }
 
 const min_width = 28
 
-pub fn show(now: Formula?, earlier: Formula?, titles: (Str, Str)) {
-  lines = if now is some(found) { formula_lines(found, earlier, titles) } else { no_formula() }
+// The oxides in `off` are marked.
+pub fn show(now: Formula?, earlier: Formula?, titles: (Str, Str), off: [Oxide] = []) {
+  lines = if now is some(found) { formula_lines(found, earlier, titles, off) } else { no_formula() }
   widest = lines.map(line => display_width(line.text)).max() else 0
 
   // The border takes two columns, and the scrollbar one.
@@ -21,7 +22,7 @@ fn no_formula() -> List<Run> {
   [Run { text: "There's no flux to scale by." }, Run { text: "Add one to see the formula." }]
 }
 
-fn formula_lines(now: Formula, earlier: Formula?, titles: (Str, Str)) -> List<Run> {
+fn formula_lines(now: Formula, earlier: Formula?, titles: (Str, Str), off: [Oxide]) -> List<Run> {
   var lines = List<Run>()
   if earlier is not none {
     lines.push(Run { text: columns("", [titles.0, titles.1, "Change"]), style: look.strong })
@@ -34,25 +35,25 @@ fn formula_lines(now: Formula, earlier: Formula?, titles: (Str, Str)) -> List<Ru
     })
 
     if not present.is_empty() { lines.push(Run { text: role.title, style: look.muted }) }
-    for oxide in present { lines.push(oxide_line(oxide, now, earlier)) }
+    for oxide in present { lines.push(oxide_line(oxide, now, earlier, off.has(oxide))) }
   }
 
   var ratios = List<Text>()
   if earlier is some(before) { ratios.push(silica_to_alumina(before)) }
   ratios.push(silica_to_alumina(now))
   lines.push(Run { text: "" })
-  lines.push(Run { text: columns(" Si:Al", ratios.map(ratio => ratio[..])) })
+  lines.push(Run { text: columns("  Si:Al", ratios.map(ratio => ratio[..])) })
   lines
 }
 
-fn oxide_line(oxide: Oxide, now: Formula, earlier: Formula?) -> Run {
+fn oxide_line(oxide: Oxide, now: Formula, earlier: Formula?, is_off: Bool) -> Run {
+  heading = "{if is_off { "!" } else { " " }} {oxide.symbol}"
   moles = now.moles_of(oxide)
-  before = earlier?.moles_of(oxide)
-    else return Run { text: columns(" {oxide.symbol}", [moles.to_fixed(3)]) }
+  before = earlier?.moles_of(oxide) else return Run { text: columns(heading, [moles.to_fixed(3)]) }
   change = if (moles - before).abs() < 0.0005 { "" } else { signed(moles - before) }
   Run {
-    text: columns(" {oxide.symbol}", [before.to_fixed(3), moles.to_fixed(3), change]),
-    style: if change.is_empty() { look.plain } else { look.changed },
+    text: columns(heading, [before.to_fixed(3), moles.to_fixed(3), change]),
+    style: if is_off { look.bad } else if change.is_empty() { look.plain } else { look.changed },
   }
 }
 

@@ -4,7 +4,7 @@ import ./app { App }
 import ./formula { Formula }
 import ./formula_view
 import ./look
-import ./mix { Mix }
+import ./mix
 
 pub fn show(edit state: App) {
   ui.row(height: :fill, () => {
@@ -16,6 +16,11 @@ pub fn show(edit state: App) {
 
     formula_panel(state)
   })
+
+  out = state.weights().keys().filter(name => state.bench.shelf[name].is_out)
+  if not out.is_empty() {
+    ui.label("Out: {out.join(", ")}. Press f for a substitute.", style: look.bad)
+  }
 
   keys(edit state)
 }
@@ -36,19 +41,14 @@ fn ingredients(edit state: App) {
     is_changed = recipe.original.get(name) != weights[name]
     match column {
       0 => look.material_name(name, state.bench.shelf[name].is_out)
-      1 => look.number(if is_changed { weight_text(recipe.original, name) } else { "" }, look.muted)
-      2 => look.number(
-        weight_text(weights, name),
-        if is_changed { look.changed } else { look.plain },
-      )
-      else => look.number(if grams is some(amounts) { amounts[at].text() } else { "-" })
+      1 => if is_changed { look.amount(recipe.original.get(name), look.muted) }
+      2 => look.amount(weights[name], if is_changed { look.changed } else { look.plain })
+      else => look.amount(if grams is some(amounts) { amounts[at] } else { none })
     }
   })
 
   state.row = row
 }
-
-fn weight_text(weights: Mix, name: Str) -> Text { weights.get(name)?.text() else "-" }
 
 fn batch_summary(state: App) -> Text {
   weights = state.weights()
@@ -80,6 +80,12 @@ fn keys(edit state: App) {
     state.ask(:weight(name))
   }
 
+  if state.selected_ingredient() is some(name) and ui.is_pressed(:char('o'), help: "out/in") {
+    state.toggle_out(name)
+    if state.bench.shelf[name].is_out { state.find_substitute() }
+  }
+
+  if ui.is_pressed(:char('f'), help: "substitute") { state.find_substitute() }
   if ui.is_pressed(:char('b'), help: "batch") { state.ask(:batch) }
   if ui.is_pressed(:char('d'), help: "drop") { state.remove_ingredient() }
   if state.bench.recipe().adjusted is not none {

@@ -5,6 +5,7 @@ import ./app { App }
 import ./look
 import ./question_view
 import ./recipe_view
+import ./substitute_view
 
 // This runs again after every key or timer, so change the state only inside a handler, such as
 // `if ui.is_pressed(…)`.
@@ -15,7 +16,11 @@ pub fn show(edit state: App) {
   })
 
   title(state)
-  recipe_view.show(edit state)
+  match state.screen {
+    :recipe => recipe_view.show(edit state)
+    :substitute(proposal) => substitute_view.show(edit state, proposal)
+  }
+
   if state.save_problem is some(problem) { ui.text("Not saved: {problem}", style: look.bad) }
   if not state.notice.is_empty() { ui.text(state.notice, style: look.changed) }
   if ui.is_pressed(:char('q'), help: "quit") { ui.quit() }

@@ -1,0 +1,120 @@
+// The old recipe and its substitute together, under a verdict on how close they are.
+import extra/term_ui as ui
+import ./app { App, Proposal }
+import ./formula { soda_and_potash }
+import ./formula_view
+import ./look
+import ./mix { Batch, Mix }
+import ./substitute { Obstacle, Substitute }
+
+pub fn show(edit state: App, proposal: Proposal) {
+  match proposal {
+    :found(found) => comparison(edit state, found)
+    :blocked(obstacle) => ui.panel("No substitute", height: :fill, padding: (1, 1), () => {
+      ui.text(explanation(obstacle), style: look.bad)
+    })
+  }
+
+  if ui.is_pressed(:escape, help: "back") { state.screen = :recipe }
+}
+
+fn comparison(edit state: App, found: Substitute) {
+  verdict(found)
+  original = state.weights()
+  names = original.keys() + found.weights.keys().filter(name => not original.has(name))
+  ui.row(height: :fill, () => {
+    ui.panel("Old recipe and substitute", width: :fill, () => {
+      ingredients(edit state, names, original, found.weights)
+      ui.separator()
+      ui.text(batch_summary(state, original, found.weights))
+    })
+
+    formula_view.show(found.formula, found.target, ("Old", "New"), found.off())
+  })
+
+  ui.text(
+    "This is no promise of how it fires, or that it's food safe. Test it first.",
+    style: look.muted,
+  )
+
+  if ui.is_pressed(:char('k'), help: "keep as new") { state.ask(:new_recipe(found.weights)) }
+  if ui.is_pressed(:char('s'), help: "save over original") { state.ask(:replace(found.weights)) }
+  if ui.is_pressed(:char('b'), help: "batch") { state.ask(:batch) }
+  if names.get(state.proposal_row) is some(name) and ui.is_pressed(:char('o'), help: "out/in") {
+    state.toggle_out(name)
+    state.find_substitute()
+  }
+}
+
+fn verdict(found: Substitute) {
+  off = found.off()
+  if off.is_empty() {
+    return ui.text("Close match: every oxide is within its tolerance.", style: look.good)
+  }
+
+  misses = off.map(oxide => {
+    change = found.formula.moles_of(oxide) - found.target.moles_of(oxide)
+    "{oxide.symbol} is {change.abs().to_fixed(3)} {if change < 0.0 { "low" } else { "high" }}"
+  })
+
+  ui.text("No close match: {misses.join(", ")}.", style: look.bad)
+  if off.has(:soda)
+      and off.has(:potash)
+      and soda_and_potash.gap(found.target, found.formula) <= 1.0 {
+    ui.text("Na2O and K2O together still match, so one is standing in for the other.")
+  }
+}
+
+fn ingredients(edit state: App, names: [Text], original: Mix, proposed: Mix) {
+  old_grams = grams_by_name(original, state.bench.batch)
+  new_grams = grams_by_name(proposed, state.bench.batch)
+  columns = [
+    ui.TableColumn { title: "  Material" },
+    look.number_column("Old"),
+    look.number_column("New"),
+    look.number_column("Old g"),
+    look.number_column("New g"),
+  ]
+  row = ui.table_list("comparison", columns, names.size, state.proposal_row, (at, column) => {
+    name = names[at]
+    match column {
+      0 => look.material_name(name, state.bench.shelf[name].is_out)
+      1 => look.amount(original.get(name))
+      2 => look.amount(proposed.get(name), look.strong)
+      3 => look.amount(old_grams.get(name))
+      else => look.amount(new_grams.get(name), look.strong)
+    }
+  })
+
+  state.proposal_row = row
+}
+
+fn grams_by_name(weights: Mix, batch: Batch) -> Map<Text, mix.Amount> {
+  grams = mix.batch_weights(weights, batch) else panic("a mix with a formula weighs something")
+  var by_name = Map<Text, mix.Amount>()
+  for at, name in weights.keys() { by_name[name] = grams[at] }
+  by_name
+}
+
+fn batch_summary(state: App, original: Mix, proposed: Mix) -> Text {
+  batch = state.bench.batch
+  fired = [original, proposed].map(weights => {
+    fraction = mix.fired_fraction(weights, state.bench.shelf) else panic("it has a formula")
+    (fraction * mix.to_float(batch)).to_fixed(1)
+  })
+
+  "Each batch is {batch.text().without_trailing_zeros()} g.\nOld fires to {fired[0]} g, and new to {fired[1]} g."
+}
+
+fn explanation(obstacle: Obstacle) -> Text {
+  match obstacle {
+    :no_flux_in_recipe => "This recipe has no flux, so it has no unity formula to match."
+    :no_flux_on_shelf(fluxes) => {
+      missing = fluxes.map(oxide => oxide.symbol).join(", ")
+      "No close match: nothing on the shelf has any flux. Missing: {missing}."
+    }
+    :too_little_flux_to_weigh =>
+      "The closest recipe has too little flux to weigh, under 0.01 parts."
+    :unsettled => "The solver couldn't settle on an answer for these weights and analyses."
+  }
+}
