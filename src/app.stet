@@ -5,7 +5,7 @@ import ./mix { Amount, Batch, Mix, Weight, max_amount }
 import ./substitute { Obstacle, Substitute }
 import ./typing { as_decimal }
 
-pub type Screen = recipe | substitute(Proposal)
+pub type Screen = recipe | substitute(Proposal) | shelf
 pub type Proposal = found(Substitute) | blocked(Obstacle)
 
 // What a dialog asks, along with what the answer will apply to.
@@ -17,6 +17,7 @@ pub data App {
   // The selected row of each screen.
   row: Size = 0,
   proposal_row: Size = 0,
+  shelf_row: Size = 0,
   question: Question? = none,
   // The answer so far, and why it was last refused.
   typed: Text = "",
@@ -77,6 +78,7 @@ pub fn App.answer(edit self) {
       weight = read_weight(@typed) else return @refuse("Type a number from 0 to {amount_limit()}.")
       @bench.set_weight(name, weight)
       @row = @weights().keys().find(name) else panic("it has just been set")
+      @screen = :recipe
     }
     :batch => {
       @bench.batch =

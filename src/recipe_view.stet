@@ -87,6 +87,10 @@ fn keys(edit state: App) {
 
   if ui.is_pressed(:char('f'), help: "substitute") { state.find_substitute() }
   if ui.is_pressed(:char('b'), help: "batch") { state.ask(:batch) }
+  if ui.is_pressed(:char('a'), help: "add") or ui.is_pressed(:char('m'), help: "materials") {
+    state.screen = :shelf
+  }
+
   if ui.is_pressed(:char('d'), help: "drop") { state.remove_ingredient() }
   if state.bench.recipe().adjusted is not none {
     if ui.is_pressed(:char('u'), help: "back to original") { state.bench.undo_adjustments() }

@@ -5,6 +5,7 @@ import ./app { App }
 import ./look
 import ./question_view
 import ./recipe_view
+import ./shelf_view
 import ./substitute_view
 
 // This runs again after every key or timer, so change the state only inside a handler, such as
@@ -19,6 +20,7 @@ pub fn show(edit state: App) {
   match state.screen {
     :recipe => recipe_view.show(edit state)
     :substitute(proposal) => substitute_view.show(edit state, proposal)
+    :shelf => shelf_view.show(edit state)
   }
 
   if state.save_problem is some(problem) { ui.text("Not saved: {problem}", style: look.bad) }

@@ -1,0 +1,60 @@
+// The list of materials, with the analysis of the one that's selected.
+import extra/term_ui as ui
+import ./analysis { Percent }
+import ./app { App }
+import ./look
+import ./material { Material }
+import ./oxide { Oxide }
+
+pub fn show(edit state: App) {
+  shelf = state.bench.shelf
+  names = shelf.keys()
+  ui.row(height: :fill, () => {
+    ui.panel("Materials", width: :fill, () => {
+      columns = [
+        ui.TableColumn { title: "  Material" },
+        ui.TableColumn { title: "Analysis", width: :fixed(24) },
+      ]
+      row = ui.table_list("shelf", columns, names.size, state.shelf_row, (at, column) => {
+        name = names[at]
+        if column == 0 {
+          look.material_name(name, shelf[name].is_out)
+        } else {
+          ui.label(shelf[name].ideal_formula else "supplier's", style: look.muted)
+        }
+      })
+
+      state.shelf_row = row
+    })
+
+    ui.panel("Weight %", width: :fixed(22), () => {
+      if names.get(state.shelf_row) is some(name) { details(shelf[name]) }
+    })
+  })
+
+  if names.get(state.shelf_row) is some(name) {
+    if ui.is_pressed(:enter, help: "add to recipe") { state.ask(:weight(name)) }
+    if ui.is_pressed(:char('o'), help: "out/in") { state.toggle_out(name) }
+  }
+
+  if ui.is_pressed(:escape, help: "back") { state.screen = :recipe }
+}
+
+fn details(selected: Material) {
+  ui.scroll("analysis", () => {
+    for oxide in Oxide.all {
+      if selected.analysis.oxides.get(oxide) is some(percent) {
+        percent_line(oxide.symbol, percent)
+      }
+    }
+
+    percent_line("Burns away", selected.analysis.loss)
+    if selected.analysis.basis() is :fired {
+      ui.text("The oxides are shares of the fired material.", style: look.muted)
+    }
+  })
+}
+
+fn percent_line(title: Str, percent: Percent) {
+  ui.label(" {title.pad_end(10)}{percent.text().pad_start(8)}")
+}

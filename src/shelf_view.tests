@@ -1,0 +1,24 @@
+import ./samples { leach }
+import ./screens { after, down, escape }
+
+test "the shelf shows each material's formula, and the selected one's analysis" {
+  tester = after("m" + down.repeat(4))
+  expect tester.shows("Kaolin Al2O3·2SiO2·2H2O") and tester.shows("✗ Spodumene")
+  expect tester.shows("Al2O3 39.495") and tester.shows("Burns away 13.957")
+}
+
+test "a material is added to the recipe from the shelf, and selected there" {
+  tester = after("a{down}\r5\r+")
+  expect tester.state.screen is :recipe and tester.state.weights()["Soda feldspar"] == 6
+  expect tester.state.bench.recipe().original == leach()
+}
+
+test "a material that's marked out on the shelf isn't proposed" {
+  tester = after("m{down}{down}o{escape}o")
+  expect tester.shows("Soda feldspar -") and not tester.shows("Nepheline")
+}
+
+test "a material that's put on the shelf can make a match close" {
+  tester = after("m" + down.repeat(20) + "o{escape}o")
+  expect tester.shows("Close match") and tester.shows("Pearl ash -")
+}
