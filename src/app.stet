@@ -1,5 +1,6 @@
 // The state of the interface, and what the user can do to it. This module knows nothing about how
 // it's drawn.
+import ./analysis_form { AnalysisForm }
 import ./bench { Bench }
 import ./mix { Amount, Batch, Mix, Weight, max_amount }
 import ./substitute { Obstacle, Substitute }
@@ -19,10 +20,11 @@ pub data App {
   proposal_row: Size = 0,
   shelf_row: Size = 0,
   question: Question? = none,
-  // The answer so far, and why it was last refused.
+  // The answer so far.
   typed: Text = "",
+  form: AnalysisForm? = none,
+  // These two are shown until the next key. A complaint says why an answer or a form was refused.
   complaint: Text = "",
-  // This is shown until the next key.
   notice: Text = "",
   // This is shown until a save succeeds.
   save_problem: Text? = none,
@@ -67,7 +69,6 @@ pub fn App.find_substitute(edit self) {
 pub fn App.ask(edit self, take question: Question) {
   @question = question
   @typed.clear()
-  @complaint.clear()
 }
 
 // Acts on what's been typed, or on a yes. An answer that's refused leaves the question open.
@@ -98,6 +99,22 @@ pub fn App.answer(edit self) {
   }
 
   @question = none
+}
+
+// A form that's refused stays open.
+pub fn App.submit_form(edit self) {
+  form = @form else return
+
+  // The form shows what's wrong with its numbers all the time.
+  supplied = form.read() catch _ { return @refuse("Correct that first.") }
+  if form.is_new {
+    @bench.add_material(form.name, supplied) catch refusal { return @refuse(refusal.message) }
+    @shelf_row = @bench.shelf.size - 1
+  } else {
+    @bench.set_analysis(form.name, supplied)
+  }
+
+  @form = none
 }
 
 fn App.refuse(edit self, complaint: Str) { @complaint = complaint }

@@ -1,7 +1,8 @@
 // All that the potter keeps: her shelf, her recipes and the size of her batch.
 import json { Json }
 import unicode
-import ./material { Shelf, starter_shelf }
+import ./analysis { Analysis }
+import ./material { Material, Shelf, starter_shelf }
 import ./mix { Batch, Mix, Weight }
 
 // Her changes go in `adjusted`, so that she can always go back to the original.
@@ -120,6 +121,19 @@ pub fn Bench.delete_recipe(edit self, name: Str) {
 
 pub fn Bench.toggle_out(edit self, material: Str) {
   @shelf[material].is_out = not @shelf[material].is_out
+}
+
+pub fn Bench.add_material(edit self, typed_name: Str, take supplied: Analysis) {
+  name = new_name(typed_name, @shelf.keys())
+  @shelf[name] = Material { analysis: supplied }
+}
+
+// A new analysis is no longer that of the material's ideal formula.
+pub fn Bench.set_analysis(edit self, material: Str, take supplied: Analysis) {
+  edit entry = @shelf[material]
+  if supplied != entry.analysis {
+    entry = Material { analysis: supplied, is_out: entry.is_out }
+  }
 }
 
 // Names that differ only in case, or in the spaces around them, count as the same.

@@ -1,6 +1,7 @@
 // The list of materials, with the analysis of the one that's selected.
 import extra/term_ui as ui
 import ./analysis { Percent }
+import ./analysis_form { AnalysisForm }
 import ./app { App }
 import ./look
 import ./material { Material }
@@ -35,8 +36,12 @@ pub fn show(edit state: App) {
   if names.get(state.shelf_row) is some(name) {
     if ui.is_pressed(:enter, help: "add to recipe") { state.ask(:weight(name)) }
     if ui.is_pressed(:char('o'), help: "out/in") { state.toggle_out(name) }
+    if ui.is_pressed(:char('e'), help: "edit analysis") {
+      state.form = AnalysisForm.filled(name, shelf[name].analysis)
+    }
   }
 
+  if ui.is_pressed(:char('n'), help: "new") { state.form = AnalysisForm.blank() }
   if ui.is_pressed(:escape, help: "back") { state.screen = :recipe }
 }
 

@@ -1,6 +1,7 @@
 // The frame around every screen: a title above it, and a notice and the keys below.
 import extra/term_ui as ui
 import extra/tui { Run }
+import ./analysis_view
 import ./app { App }
 import ./look
 import ./question_view
@@ -13,6 +14,7 @@ import ./substitute_view
 pub fn show(edit state: App) {
   ui.intercept_keys(_ => {
     state.notice.clear()
+    state.complaint.clear()
     false
   })
 
@@ -28,6 +30,7 @@ pub fn show(edit state: App) {
   if ui.is_pressed(:char('q'), help: "quit") { ui.quit() }
   ui.key_help()
   if state.question is some(question) { question_view.show(edit state, question) }
+  analysis_view.show(edit state)
 }
 
 fn title(state: App) {
