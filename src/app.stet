@@ -6,11 +6,17 @@ import ./mix { Amount, Batch, Mix, Weight, max_amount }
 import ./substitute { Obstacle, Substitute }
 import ./typing { as_decimal }
 
-pub type Screen = recipe | substitute(Proposal) | shelf
+pub type Screen = recipe | substitute(Proposal) | shelf | recipes
 pub type Proposal = found(Substitute) | blocked(Obstacle)
 
 // What a dialog asks, along with what the answer will apply to.
-pub type Question = weight(Text) | batch | new_recipe(Mix) | replace(Mix)
+pub type Question =
+  | weight(Text)
+  | batch
+  | new_recipe(Mix)
+  | replace(Mix)
+  | delete_recipe(Text)
+  | delete_material(Text)
 
 pub data App {
   bench: Bench,
@@ -19,6 +25,7 @@ pub data App {
   row: Size = 0,
   proposal_row: Size = 0,
   shelf_row: Size = 0,
+  recipes_row: Size = 0,
   question: Question? = none,
   // The answer so far.
   typed: Text = "",
@@ -66,6 +73,28 @@ pub fn App.find_substitute(edit self) {
   @screen = :substitute(proposal)
 }
 
+pub fn App.list_recipes(edit self) {
+  @recipes_row = @bench.recipes.keys().find(@bench.open) else panic("the open recipe is there")
+  @screen = :recipes
+}
+
+pub fn App.open_recipe(edit self, name: Str) {
+  @bench.open_recipe(name)
+  @row = 0
+  @screen = :recipe
+}
+
+// Makes the adjustments the original. A new recipe has no original to lose, so it isn't asked
+// about.
+pub fn App.save_over_original(edit self) {
+  if @bench.recipe().original.is_empty() {
+    // allow(slow-guard): a recipe is short, and this runs once for each key.
+    @bench.replace_original(@weights())
+  } else {
+    @ask(:replace(@weights()))
+  }
+}
+
 pub fn App.ask(edit self, take question: Question) {
   @question = question
   @typed.clear()
@@ -95,6 +124,10 @@ pub fn App.answer(edit self) {
       @bench.replace_original(weights)
       @screen = :recipe
       @notice = "Replaced {@bench.open}."
+    }
+    :delete_recipe(name) => @bench.delete_recipe(name) catch refusal { @notice = refusal.message }
+    :delete_material(name) => @bench.delete_material(name) catch refusal {
+      @notice = refusal.message
     }
   }
 

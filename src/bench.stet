@@ -33,6 +33,7 @@ pub table Refusal | message: Str {
   blank_name      | "It needs a name."
   name_taken      | "That name is taken."
   recipe_open     | "That recipe is open. Open another one first."
+  material_used   | "A recipe uses that material. You can mark it as out."
 }
 
 pub fn describes(shelf: Shelf, weights: Mix) -> Bool {
@@ -134,6 +135,14 @@ pub fn Bench.set_analysis(edit self, material: Str, take supplied: Analysis) {
   if supplied != entry.analysis {
     entry = Material { analysis: supplied, is_out: entry.is_out }
   }
+}
+
+pub fn Bench.delete_material(edit self, material: Str) {
+  if @recipes.any((_, recipe) => recipe.original.has(material) or recipe.current().has(material)) {
+    fail Refusal.material_used
+  }
+
+  @shelf.retain((name, _) => name != material)
 }
 
 // Names that differ only in case, or in the spaces around them, count as the same.

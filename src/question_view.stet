@@ -13,7 +13,7 @@ pub fn show(edit state: App, question: Question) {
         ui.label("Enter accept  Esc cancel", style: look.muted)
       }
       // Enter doesn't count as a yes, since it's easily pressed twice.
-      :replace(_) => {
+      :replace(_) | :delete_recipe(_) | :delete_material(_) => {
         if ui.is_pressed(:char('y'), help: "yes") { state.answer() }
         if ui.is_pressed(:char('n'), help: "no") { state.question = none }
         ui.key_help()
@@ -25,10 +25,12 @@ pub fn show(edit state: App, question: Question) {
 }
 
 table title(question: Question) -> Str {
-  :weight(_)     => "Weight"
-  :batch         => "Batch"
-  :new_recipe(_) => "New recipe"
-  :replace(_)    => "Replace the original?"
+  :weight(_)          => "Weight"
+  :batch              => "Batch"
+  :new_recipe(_)      => "New recipe"
+  :replace(_)         => "Replace the original?"
+  :delete_recipe(_)   => "Delete the recipe?"
+  :delete_material(_) => "Delete the material?"
 }
 
 fn wording(state: App, question: Question) -> Text {
@@ -37,5 +39,6 @@ fn wording(state: App, question: Question) -> Text {
     :batch => "How many grams of dry glaze are you mixing?"
     :new_recipe(_) => "What shall it be called?"
     :replace(_) => "The original weights of {state.bench.open} will be gone for good."
+    :delete_recipe(name) | :delete_material(name) => "{name} will be gone for good."
   }
 }

@@ -52,7 +52,8 @@ fn ingredients(edit state: App) {
 
 fn batch_summary(state: App) -> Text {
   weights = state.weights()
-  fired = mix.fired_fraction(weights, state.bench.shelf) else return "There's nothing to weigh yet."
+  fired = mix.fired_fraction(weights, state.bench.shelf)
+    else return "There's nothing to weigh yet.\nPress a to add a material."
   lost = (100.0 * (1.0 - fired)).to_fixed(1)
   grams = (fired * mix.to_float(state.bench.batch)).to_fixed(1)
   batch = state.bench.batch.text().without_trailing_zeros()
@@ -91,12 +92,11 @@ fn keys(edit state: App) {
     state.screen = :shelf
   }
 
+  if ui.is_pressed(:char('r'), help: "recipes") { state.list_recipes() }
   if ui.is_pressed(:char('d'), help: "drop") { state.remove_ingredient() }
   if state.bench.recipe().adjusted is not none {
     if ui.is_pressed(:char('u'), help: "back to original") { state.bench.undo_adjustments() }
     if ui.is_pressed(:char('k'), help: "keep as new") { state.ask(:new_recipe(state.weights())) }
-    if ui.is_pressed(:char('s'), help: "save over original") {
-      state.ask(:replace(state.weights()))
-    }
+    if ui.is_pressed(:char('s'), help: "save over original") { state.save_over_original() }
   }
 }

@@ -36,6 +36,7 @@ pub fn show(edit state: App) {
   if names.get(state.shelf_row) is some(name) {
     if ui.is_pressed(:enter, help: "add to recipe") { state.ask(:weight(name)) }
     if ui.is_pressed(:char('o'), help: "out/in") { state.toggle_out(name) }
+    if ui.is_pressed(:char('d'), help: "delete") { state.ask(:delete_material(name)) }
     if ui.is_pressed(:char('e'), help: "edit analysis") {
       state.form = AnalysisForm.filled(name, shelf[name].analysis)
     }

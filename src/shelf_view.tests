@@ -22,3 +22,12 @@ test "a material that's put on the shelf can make a match close" {
   tester = after("m" + down.repeat(20) + "o{escape}o")
   expect tester.shows("Close match") and tester.shows("Pearl ash -")
 }
+
+test "a material can be deleted unless a recipe uses it" {
+  expect not after("m{down}dy").state.bench.shelf.has("Soda feldspar")
+  expect after("m{down}dn").state.bench.shelf.has("Soda feldspar")
+
+  // The feldspar is only in the original, and the talc only in the adjustments.
+  expect after("dmdy").shows("A recipe uses that material.")
+  expect after("a" + down.repeat(8) + "\r5\rmdy").shows("A recipe uses that material.")
+}

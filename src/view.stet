@@ -6,6 +6,7 @@ import ./app { App }
 import ./look
 import ./question_view
 import ./recipe_view
+import ./recipes_view
 import ./shelf_view
 import ./substitute_view
 
@@ -22,6 +23,7 @@ pub fn show(edit state: App) {
   match state.screen {
     :recipe => recipe_view.show(edit state)
     :substitute(proposal) => substitute_view.show(edit state, proposal)
+    :recipes => recipes_view.show(edit state)
     :shelf => shelf_view.show(edit state)
   }
 

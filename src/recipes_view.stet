@@ -1,0 +1,46 @@
+// The list of recipes, with the ingredients of the one that's selected.
+import extra/term_ui as ui
+import ./app { App }
+import ./bench { Refusal }
+import ./look
+import ./mix { Mix }
+
+pub fn show(edit state: App) {
+  names = state.bench.recipes.keys()
+  ui.row(height: :fill, () => {
+    ui.panel("Recipes", width: :fill, () => {
+      row = ui.list("recipes", names.size, state.recipes_row, at => {
+        ui.label(if names[at] == state.bench.open { "• {names[at]}" } else { "  {names[at]}" })
+      })
+
+      state.recipes_row = row
+    })
+
+    ui.panel("Ingredients", width: :fill, () => {
+      ingredients(state, state.bench.recipes[names[state.recipes_row]].current())
+    })
+  })
+
+  name = names[state.recipes_row]
+  if ui.is_pressed(:enter, help: "open") { state.open_recipe(name) }
+  if ui.is_pressed(:char('n'), help: "new") { state.ask(:new_recipe(Map())) }
+  if ui.is_pressed(:char('d'), help: "delete") {
+    if name == state.bench.open {
+      state.notice = Refusal.recipe_open.message
+    } else {
+      state.ask(:delete_recipe(name))
+    }
+  }
+
+  if ui.is_pressed(:escape, help: "back") { state.screen = :recipe }
+}
+
+fn ingredients(state: App, weights: Mix) {
+  for name, weight in weights {
+    ui.row(() => {
+      look.material_name(name, state.bench.shelf[name].is_out)
+      ui.spacer()
+      look.amount(weight)
+    })
+  }
+}

@@ -1,0 +1,21 @@
+import ./bench { Bench }
+import ./screens { after, down, escape, up }
+
+test "a recipe is entered from nothing, and saved with no question" {
+  var tester = after("rnChalk wash\r")
+  expect tester.shows("Chalk wash") and tester.shows("Press a to add a material.")
+  tester.press("a" + down.repeat(5) + "\r60\ra{up}{up}\r40\rs")
+  expect tester.state.question is none and tester.shows("CaO 1.000")
+  expect tester.state.bench.recipe().original.keys() == ["Whiting", "Silica"]
+}
+
+test "a recipe's adjustments wait while another is open" {
+  tester = after("+rnOther\rr{up}\r")
+  expect tester.shows("Leach 4321 (adjusted)") and tester.shows("Potash feldspar 40.00 41.00")
+}
+
+test "a recipe is deleted only at a yes, and not while it's open" {
+  expect after("rdy").state.bench == Bench.starter() and after("rd").shows("That recipe is open.")
+  expect after("rnOther\rr{up}d\r{escape}").state.bench.recipes.size == 2
+  expect after("rnOther\rr{up}dy").state.bench.recipes.keys() == ["Other"]
+}
