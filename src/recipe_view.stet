@@ -68,35 +68,31 @@ fn formula_panel(state: App) {
 }
 
 fn keys(edit state: App) {
-  if ui.is_pressed(:char('+'), help: "raise")
-      or ui.is_pressed(:char('='))
-      or ui.is_pressed(:right) {
+  if ui.is_pressed(:char('+')) or ui.is_pressed(:char('=')) or ui.is_pressed(:right) {
     state.nudge(1)
   }
 
-  if ui.is_pressed(:char('-'), help: "lower") or ui.is_pressed(:left) { state.nudge(-1) }
-  if ui.is_pressed(:char(']'), help: "+0.1") { state.nudge(0.1) }
-  if ui.is_pressed(:char('['), help: "-0.1") { state.nudge(-0.1) }
-  if state.selected_ingredient() is some(name) and ui.is_pressed(:enter, help: "type") {
+  if ui.is_pressed(:char('-')) or ui.is_pressed(:left) { state.nudge(-1) }
+  if ui.is_pressed(:char(']')) { state.nudge(0.1) }
+  if ui.is_pressed(:char('[')) { state.nudge(-0.1) }
+  if state.selected_ingredient() is some(name) and ui.is_pressed(:enter) {
     state.ask(:weight(name))
   }
 
-  if state.selected_ingredient() is some(name) and ui.is_pressed(:char('o'), help: "out/in") {
+  if state.selected_ingredient() is some(name) and ui.is_pressed(:char('o')) {
     state.toggle_out(name)
     if state.bench.shelf[name].is_out { state.find_substitute() }
   }
 
-  if ui.is_pressed(:char('f'), help: "substitute") { state.find_substitute() }
-  if ui.is_pressed(:char('b'), help: "batch") { state.ask(:batch) }
-  if ui.is_pressed(:char('a'), help: "add") or ui.is_pressed(:char('m'), help: "materials") {
-    state.screen = :shelf
-  }
+  if ui.is_pressed(:char('f')) { state.find_substitute() }
+  if ui.is_pressed(:char('b')) { state.ask(:batch) }
+  if ui.is_pressed(:char('a')) or ui.is_pressed(:char('m')) { state.screen = :shelf }
 
-  if ui.is_pressed(:char('r'), help: "recipes") { state.list_recipes() }
-  if ui.is_pressed(:char('d'), help: "drop") { state.remove_ingredient() }
+  if ui.is_pressed(:char('r')) { state.list_recipes() }
+  if ui.is_pressed(:char('d')) { state.remove_ingredient() }
   if state.bench.recipe().adjusted is not none {
-    if ui.is_pressed(:char('u'), help: "back to original") { state.bench.undo_adjustments() }
-    if ui.is_pressed(:char('k'), help: "keep as new") { state.ask(:new_recipe(state.weights())) }
-    if ui.is_pressed(:char('s'), help: "save over original") { state.save_over_original() }
+    if ui.is_pressed(:char('u')) { state.bench.undo_adjustments() }
+    if ui.is_pressed(:char('k')) { state.ask(:new_recipe(state.weights())) }
+    if ui.is_pressed(:char('s')) { state.save_over_original() }
   }
 }

@@ -22,9 +22,9 @@ pub fn show(edit state: App) {
   })
 
   name = names[state.recipes_row]
-  if ui.is_pressed(:enter, help: "open") { state.open_recipe(name) }
-  if ui.is_pressed(:char('n'), help: "new") { state.ask(:new_recipe(Map())) }
-  if ui.is_pressed(:char('d'), help: "delete") {
+  if ui.is_pressed(:enter) { state.open_recipe(name) }
+  if ui.is_pressed(:char('n')) { state.ask(:new_recipe(Map())) }
+  if ui.is_pressed(:char('d')) {
     if name == state.bench.open {
       state.notice = Refusal.recipe_open.message
     } else {
@@ -32,7 +32,7 @@ pub fn show(edit state: App) {
     }
   }
 
-  if ui.is_pressed(:escape, help: "back") { state.screen = :recipe }
+  if ui.is_pressed(:escape) { state.screen = :recipe }
 }
 
 fn ingredients(state: App, weights: Mix) {

@@ -34,16 +34,14 @@ pub fn show(edit state: App) {
   })
 
   if names.get(state.shelf_row) is some(name) {
-    if ui.is_pressed(:enter, help: "add to recipe") { state.ask(:weight(name)) }
-    if ui.is_pressed(:char('o'), help: "out/in") { state.toggle_out(name) }
-    if ui.is_pressed(:char('d'), help: "delete") { state.ask(:delete_material(name)) }
-    if ui.is_pressed(:char('e'), help: "edit analysis") {
-      state.form = AnalysisForm.filled(name, shelf[name].analysis)
-    }
+    if ui.is_pressed(:enter) { state.ask(:weight(name)) }
+    if ui.is_pressed(:char('o')) { state.toggle_out(name) }
+    if ui.is_pressed(:char('d')) { state.ask(:delete_material(name)) }
+    if ui.is_pressed(:char('e')) { state.form = AnalysisForm.filled(name, shelf[name].analysis) }
   }
 
-  if ui.is_pressed(:char('n'), help: "new") { state.form = AnalysisForm.blank() }
-  if ui.is_pressed(:escape, help: "back") { state.screen = :recipe }
+  if ui.is_pressed(:char('n')) { state.form = AnalysisForm.blank() }
+  if ui.is_pressed(:escape) { state.screen = :recipe }
 }
 
 fn details(selected: Material) {

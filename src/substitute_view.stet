@@ -15,7 +15,7 @@ pub fn show(edit state: App, proposal: Proposal) {
     })
   }
 
-  if ui.is_pressed(:escape, help: "back") { state.screen = :recipe }
+  if ui.is_pressed(:escape) { state.screen = :recipe }
 }
 
 fn comparison(edit state: App, found: Substitute) {
@@ -37,10 +37,10 @@ fn comparison(edit state: App, found: Substitute) {
     style: look.muted,
   )
 
-  if ui.is_pressed(:char('k'), help: "keep as new") { state.ask(:new_recipe(found.weights)) }
-  if ui.is_pressed(:char('s'), help: "save over original") { state.ask(:replace(found.weights)) }
-  if ui.is_pressed(:char('b'), help: "batch") { state.ask(:batch) }
-  if names.get(state.proposal_row) is some(name) and ui.is_pressed(:char('o'), help: "out/in") {
+  if ui.is_pressed(:char('k')) { state.ask(:new_recipe(found.weights)) }
+  if ui.is_pressed(:char('s')) { state.ask(:replace(found.weights)) }
+  if ui.is_pressed(:char('b')) { state.ask(:batch) }
+  if names.get(state.proposal_row) is some(name) and ui.is_pressed(:char('o')) {
     state.toggle_out(name)
     state.find_substitute()
   }

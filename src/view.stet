@@ -3,12 +3,15 @@ import extra/term_ui as ui
 import extra/tui { Run }
 import ./analysis_view
 import ./app { App }
+import ./legend
 import ./look
 import ./question_view
 import ./recipe_view
 import ./recipes_view
 import ./shelf_view
 import ./substitute_view
+
+const min_columns = 80
 
 // This runs again after every key or timer, so change the state only inside a handler, such as
 // `if ui.is_pressed(…)`.
@@ -20,6 +23,10 @@ pub fn show(edit state: App) {
   })
 
   title(state)
+  ui.with_size(height: :fit, (columns, _) => if columns < min_columns {
+    ui.label("Widen to {min_columns} columns to see it all.", style: look.changed)
+  })
+
   match state.screen {
     :recipe => recipe_view.show(edit state)
     :substitute(proposal) => substitute_view.show(edit state, proposal)
@@ -29,8 +36,8 @@ pub fn show(edit state: App) {
 
   if state.save_problem is some(problem) { ui.text("Not saved: {problem}", style: look.bad) }
   if not state.notice.is_empty() { ui.text(state.notice, style: look.changed) }
-  if ui.is_pressed(:char('q'), help: "quit") { ui.quit() }
-  ui.key_help()
+  if ui.is_pressed(:char('q')) { ui.quit() }
+  legend.show(state.screen)
   if state.question is some(question) { question_view.show(edit state, question) }
   analysis_view.show(edit state)
 }

@@ -1,0 +1,38 @@
+// The keys that each screen lists at its foot. The library's `key_help` breaks a line in the middle
+// of an entry, and changes height under a dialog, which makes the whole form jump.
+import extra/term_ui as ui
+import extra/tui { Run, Style }
+import ./app { Screen }
+
+table entries(screen: Screen) -> List<(Str, Str)> {
+  :recipe        => [
+    ("+ -", "by 1"),
+    ("] [", "by 0.1"),
+    ("Enter", "type"),
+    ("a", "add"),
+    ("d", "drop"),
+    ("o", "out/in"),
+    ("f", "find substitute"),
+    ("b", "batch"),
+    ("u", "undo all"),
+    ("s", "save over"),
+    ("k", "keep as new"),
+    ("m", "materials"),
+    ("r", "recipes"),
+  ]
+  :substitute(_) => [("k", "keep as new"), ("s", "save over original"), ("o", "out/in"), ("b", "batch"), ("Esc", "back")]
+  :shelf         => [("Enter", "add to recipe"), ("o", "out/in"), ("e", "edit"), ("n", "new"), ("d", "delete"), ("Esc", "back")]
+  :recipes       => [("Enter", "open"), ("n", "new"), ("d", "delete"), ("Esc", "back")]
+}
+
+pub fn show(screen: Screen) {
+  var runs = List<Run>()
+  for (key, action) in entries(screen) + [("q", "quit")] {
+    runs.push(Run { text: unbroken(key), style: Style { color: :cyan, bold: true } })
+    runs.push(Run { text: unbroken(" {action}") + "  " })
+  }
+
+  ui.styled_text(runs)
+}
+
+fn unbroken(words: Str) -> Text { words.replace(" ", "\u{a0}") }
