@@ -1,6 +1,68 @@
+import json
 import ./bench { Bench }
-import ./screens { Tester, after }
+import ./bench_file
+import ./screens { Tester, after, down, escape, up }
+import ./substitute
 
 test "a narrow terminal is told so" {
   expect Tester.new(Bench.starter(), (79, 24)).shows("Widen") and not after("").shows("Widen")
+}
+
+// Single keys, and a few runs of them that random keys would seldom find.
+const strokes: List<Str> = [
+  "+",
+  "-",
+  "]",
+  "[",
+  "\r",
+  "\t",
+  "a",
+  "b",
+  "d",
+  "e",
+  "f",
+  "k",
+  "m",
+  "n",
+  "o",
+  "r",
+  "s",
+  "u",
+  "y",
+  "5",
+  up,
+  down,
+  escape,
+  "0\r",
+  "1000000\r",
+  "0.01\r",
+  "Gum\t100\r",
+]
+
+// Whether a recipe that had an original has lost it.
+fn loses_original(before: Bench, now: Bench) -> Bool {
+  before.recipes.any((name, recipe) => {
+    not recipe.original.is_empty() and now.recipes.get(name)?.original != recipe.original
+  })
+}
+
+test "whatever is pressed, the rules hold" (choices: List<u8>, size: (u8, u8)) {
+  var tester = Tester.new(Bench.starter(), (Int(size.0), Int(size.1 % 40)))
+  for choice in choices.first_items(60) {
+    before = copy tester.state
+    stroke = strokes[choice % strokes.size]
+    tester.press(stroke)
+    now = tester.state.bench
+
+    if loses_original(before.bench, now) {
+      expect stroke == "y" and before.question is some(:replace(_) | :delete_recipe(_))
+    }
+
+    // The substitute that's shown is never left over from another recipe or another shelf.
+    if tester.state.screen is :substitute(:found(shown)) {
+      expect shown.weights == substitute.find(now.recipe().current(), now.shelf).weights
+    }
+  }
+
+  expect json.decode_saved<Bench>(bench_file.encode(tester.state.bench)) == tester.state.bench
 }

@@ -1,7 +1,9 @@
 // Types into the built program, PROGRAM, on a terminal of its own, and checks what it draws.
 //
-// Keep this to starting, a key or two and quitting. Test whole screens with a ui.Session.
+// This covers restarting, and a large file. Whole screens are tested with a ui.Session.
 import exec
+import io
+import json
 import net
 import settings
 import tasks
@@ -15,7 +17,8 @@ fn wait_for(terminal: net.Conn, edit screen: tui.Pane, text: Str) {
   }
 }
 
-fn main() {
+// Runs the program on this file. It types each step's keys, waits for its text, and then quits.
+fn play(file: Str, steps: [(Str, Str)]) {
   program = settings.program("PROGRAM") else panic("PROGRAM isn't set")
   options = exec.Start {
     input: :terminal,
@@ -25,16 +28,50 @@ fn main() {
     input_permit: exec.any_input(),
   }
 
-  // To pass arguments, write "{program} ARG" in place of `program`.
-  :started(child) = exec.start(program, options) else panic("it didn't start")
+  :started(child) =
+    exec.start("{program} {exec.any_argument(file)}", options) else panic("it didn't start")
   terminal = Exec.stream(child, :input) else panic("it has no terminal")
   var screen = tui.Pane.new(80, 24, 0)
-  wait_for(terminal, edit screen, "40.00")
-  terminal.add("+".bytes)
-  wait_for(terminal, edit screen, "41.00")
+  for (keys, text) in steps {
+    terminal.add(keys.bytes)
+    wait_for(terminal, edit screen, text)
+  }
+
   terminal.add("q".bytes)
 
   // Read to the end, since it can't end while the terminal's buffer is full.
   while tasks.limit_waits(10s, () => terminal.next()) is not none {}
   if not exec.wait_for_end(child) is :exited(0) { panic("it didn't end cleanly") }
+}
+
+// A bench with 1,000 materials and 1,000 recipes, of which the open one has 100 ingredients, all at
+// the largest weight.
+fn large_bench() -> Text {
+  fluxes = ["Li2O", "Na2O", "K2O", "MgO", "CaO", "SrO", "BaO", "ZnO"]
+  others = ["Al2O3", "B2O3", "TiO2", "ZrO2", "Fe2O3"]
+  shelf = List.filled_by(1000, n => {
+    (flux, other) = (5 + n % 37, 1 + n % 23)
+    oxides = json.object()
+      .put(fluxes[n % 8], flux)
+      .put(others[n % 5], other)
+      .put("SiO2", 95 - flux - other)
+      .finish()
+    "\"M{n}\": \{\"analysis\": \{\"oxides\": {oxides}, \"loss\": 5}}"
+  })
+
+  recipes = List.filled_by(1000, n => {
+    weights =
+      List.filled_by(if n == 0 { 100 } else { 8 }, at => "\"M{(n + 7 * at) % 1000}\": 1000000")
+    "\"R{n}\": \{\"original\": \{{weights.join(", ")}}}"
+  })
+
+  "\{\"open\": \"R0\", \"batch\": 1000000, \"recipes\": \{{recipes.join(", ")}}, \"shelf\": \{{shelf.join(", ")}}}"
+}
+
+fn main() {
+  play("mine.json", [("", "40.00"), ("+", "41.00"), ("o", "No close match"), ("kSoda\r", "· Soda")])
+  play("mine.json", [("", "Nepheline syenite"), ("r\x1b[A\r", "41.00"), ("u", "400.00")])
+
+  io.save("large.json", large_bench())
+  play("large.json", [("", "· R0"), ("-", "adjusted"), ("o", "Close match"), ("sy", "Replaced R0")])
 }
