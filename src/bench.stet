@@ -17,9 +17,10 @@ pub type Bench {
   pub readonly recipes: Map<Text, Recipe>,
   pub readonly shelf: Shelf,
 }
-  claim @recipes.has(@open)
+  claim @recipes.has(@open), "the open recipe isn't among the recipes"
   // Every ingredient has an analysis.
-  claim every _, recipe in @recipes { describes_recipe(@shelf, recipe) }
+  claim every _, recipe in @recipes { describes_recipe(@shelf, recipe) },
+    "a recipe names a material that isn't under shelf"
   // An original recipe survives everything but being replaced or deleted.
   claim every method except [replace_original, delete_recipe] {
     every name, recipe in old @recipes {

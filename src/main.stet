@@ -53,7 +53,7 @@ fn run_on_screen(path: Path, edit state: State) -> ui.Ending {
   ending
 }
 
-fn main() -> u8 {
+pub fn main() -> u8 {
   options = cli.read<Options>("glaze") catch e { return cli.report(e) }
   path: Path = options.file?.path() else "glaze.json"
   file = BenchFile.load(path) catch e { return io.report(1, "glaze: can't read the bench: {e}") }
