@@ -37,6 +37,8 @@ const strokes: List<Str> = [
   "1000000\r",
   "0.01\r",
   "Gum\t100\r",
+  "+s",
+  "rnOther\rr{up}d",
 ]
 
 // Whether a recipe that had an original has lost it.
@@ -50,7 +52,10 @@ test "whatever is pressed, the rules hold" (choices: List<u8>, size: (u8, u8)) {
   var tester = Tester.new(Bench.starter(), (Int(size.0), Int(size.1 % 40)))
   for choice in choices.first_items(60) {
     before = copy tester.state
-    stroke = strokes[choice % strokes.size]
+
+    // Half of the questions get a yes, which chance alone would seldom give them.
+    is_yes = before.question is not none and choice % 2 == 0
+    stroke = if is_yes { "y" } else { strokes[choice % strokes.size] }
     tester.press(stroke)
     now = tester.state.bench
 
