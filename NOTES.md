@@ -17,3 +17,27 @@
 6. The batch weights add up to the batch that I asked for.
 7. My file is never half written, and never written over if it can't be read or someone else has
    changed it.
+
+## Other rules
+- The fluxes are Li2O, Na2O, K2O, MgO, CaO, SrO, BaO, ZnO and PbO. B2O3 and the colorants aren't.
+- A recipe with no flux has no formula and no substitute, and the screen says so.
+- An analysis has to total 97 to 103 with its LOI, and is used as typed. If its oxides alone total 99
+  to 101 and the LOI takes it past 101, the oxides are read as shares of the fired material.
+- Only the 22 oxides in src/oxide.stet can be entered. Fluorine and sulfur go in with the LOI.
+- The closest recipe has the least sum of misses, each counted in its oxide's tolerances, with
+  Na2O + K2O as one more. But a close match is preferred to a nearer one that has an oxide off, and
+  ties go to the recipe that changes least.
+- A close match that only just fits can be missed: the search keeps 1% inside each tolerance, and
+  its weights are then rounded to hundredths.
+- A new material under 0.5% of a substitute is left out if no other oxide goes off without it. All
+  that's left out may cost less than one tolerance.
+- A substitute matches the recipe as adjusted. It has the same total, but at least 100 and at most
+  a million, and its batch has the same dry weight, so the two may fire to different weights.
+- Weights and batches go up to a million, in hundredths. Raising and lowering stop at the ends.
+- A material that's out is out for every recipe. The less common starter materials begin as out.
+- Keeping adjustments as a new recipe leaves them on the old one too, until they're undone.
+- Saving over a recipe that has no ingredients yet doesn't ask first.
+- The open recipe can't be deleted, nor can a material that a recipe uses. Names can't be changed,
+  and a new one can't differ from another only in case.
+- The file is made at the first change. While it can't be saved, as when another copy has changed
+  it, the screen says so. If that lasts until the end, the work is printed and the exit code is 1.
