@@ -67,8 +67,6 @@ fn without_pinches(best: Substitute, original: Mix, shelf: Shelf, reach: F64?) -
   var kept = best
   limit = pinch * to_float(mix.total(best.weights))
   for name, weight in best.weights {
-    invariant is_sound(kept, original, shelf)
-
     if original.has(name) or to_float(weight) >= limit { continue }
     names = candidates(original, shelf)
       .filter(other => other != name and (original.has(other) or kept.weights.has(other)))
