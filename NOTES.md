@@ -4,7 +4,7 @@
 - **Is soda for potash a close match?** Many potters count K2O and Na2O as one. The spec doesn't, so
   they're kept apart here, and such a swap is reported as off. The solver does prefer it to any other
   flux, and the screen says when the two together still match.
-- **What is close?** The spec gives no number. Each oxide has a tolerance of its own, in src/oxide.stet.
+- **What is close?** The spec gives no number. Each oxide has a tolerance of its own, listed below.
 - **How much is left in a bin?** The spec speaks only of running out, so a material is either on the
   shelf, in any amount, or out.
 
@@ -20,6 +20,17 @@
 
 ## Other rules
 - The fluxes are Li2O, Na2O, K2O, MgO, CaO, SrO, BaO, ZnO and PbO. B2O3 and the colorants aren't.
+- A match is close if no oxide of the unity formula is further from the original than this:
+
+  | Moles | Oxides |
+  |-|-|
+  | 0.1 | SiO2 |
+  | 0.02 | Na2O, K2O, MgO, CaO, SrO, Al2O3, B2O3 |
+  | 0.01 | Li2O, ZnO, P2O5, TiO2, ZrO2, SnO2 |
+  | 0.005 | BaO, Fe2O3, MnO |
+  | 0.002 | CuO, NiO |
+  | 0.001 | PbO, CoO, Cr2O3 |
+
 - A recipe with no flux has no formula and no substitute, and the screen says so.
 - An analysis has to total 97 to 103 with its LOI, and is used as typed. If its oxides alone total 99
   to 101 and the LOI takes it past 101, the oxides are read as shares of the fired material.

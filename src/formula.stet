@@ -33,11 +33,26 @@ pub fn flux_total(moles: [F64]) -> F64 {
 
 pub fn Formula.total_of(self, oxides: [Oxide]) -> F64 { oxides.sum(oxide => @moles_of(oxide)) }
 
+// What NOTES.md means by close. It's written out apart from the code's table of tolerances, so that
+// neither can be changed unnoticed.
+pub spec fn is_close_in(oxide: Oxide, target: Formula, found: Formula) -> Bool {
+  (found.moles_of(oxide) - target.moles_of(oxide)).abs() <= match oxide {
+    :silica => 0.1
+    :soda | :potash | :magnesia | :calcia | :strontia | :alumina | :boria => 0.02
+    :lithia | :zinc | :phosphorus | :titania | :zirconia | :tin => 0.01
+    :baria | :iron | :manganese => 0.005
+    :copper | :nickel => 0.002
+    :lead | :cobalt | :chromia => 0.001
+  }
+}
+
 // The oxides that keep `found` from being a close match for `target`.
 pub fn off_oxides(target: Formula, found: Formula) -> List<Oxide> {
-  claim every oxide in Oxide.all {
-    result.has(oxide) != ((found.moles_of(oxide) - target.moles_of(oxide)).abs() <= oxide.tolerance)
-  }
+  claim every oxide in Oxide.all { result.has(oxide) != is_close_in(oxide, target, found) }
+
+  // A glaze that had no lead or barium never gains more than a trace of them without a word.
+  claim if target.moles_of(:lead) == 0.0 and found.moles_of(:lead) > 0.001 { result.has(:lead) }
+  claim if target.moles_of(:baria) == 0.0 and found.moles_of(:baria) > 0.005 { result.has(:baria) }
 
   // An oxide that isn't named is never out by more than a tenth of a mole.
   claim every oxide in Oxide.all {

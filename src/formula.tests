@@ -1,3 +1,4 @@
+import ./by_hand
 import ./material { starter_shelf }
 import ./mix { Weight }
 import ./samples { Pick, leach, mix_of, picked_mix }
@@ -51,4 +52,22 @@ test "the fluxes total one" (lines: [(Pick, Weight)]) {
     :lead,
   ]
   expect (fluxes.sum(oxide => found.moles_of(oxide)) - 1.0).abs() < 1e-12
+}
+
+// A formula with a ninth of a mole of everything, apart from this change to one oxide. If that's a
+// flux, the other eight share the opposite change.
+fn ninths(changed: Oxide, change: F64) -> Formula {
+  Formula {
+    moles: Oxide.all.map(oxide => {
+      if oxide == changed { return 1.0 / 9.0 + change }
+      if oxide.is_flux() and changed.is_flux() { 1.0 / 9.0 - change / 8.0 } else { 1.0 / 9.0 }
+    }),
+  }
+}
+
+test "an oxide is off once it's just past its tolerance, whether high or low" {
+  oxide = each(Oxide.all)
+  miss = each(-1.0, 1.0) * by_hand.allowed_miss(oxide.symbol)
+  expect not off_oxides(ninths(oxide, 0.0), ninths(oxide, 0.999 * miss)).has(oxide)
+  expect off_oxides(ninths(oxide, 0.0), ninths(oxide, 1.001 * miss)).has(oxide)
 }

@@ -1,28 +1,4 @@
-const atomic_weights = Map.of_pairs([
-  ("O", 15.999),
-  ("Li", 6.941),
-  ("Na", 22.990),
-  ("K", 39.098),
-  ("Mg", 24.305),
-  ("Ca", 40.078),
-  ("Sr", 87.62),
-  ("Ba", 137.327),
-  ("Zn", 65.38),
-  ("Pb", 207.2),
-  ("Al", 26.982),
-  ("B", 10.811),
-  ("Si", 28.085),
-  ("P", 30.974),
-  ("Ti", 47.867),
-  ("Zr", 91.224),
-  ("Sn", 118.710),
-  ("Fe", 55.845),
-  ("Mn", 54.938),
-  ("Cu", 63.546),
-  ("Ni", 58.693),
-  ("Co", 58.933),
-  ("Cr", 51.996),
-])
+import ./by_hand { atomic_weights }
 
 test "each molar mass is the sum of its atoms' weights" {
   oxide = each(Oxide.all)
