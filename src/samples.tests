@@ -31,3 +31,13 @@ pub fn supplied(oxides: [(Oxide, Percent)]) -> Material {
     analysis: Analysis.new(Map.of_pairs(copy oxides), loss) catch _ { panic("it totals 100") },
   }
 }
+
+// A material whose oxides are in these proportions, by moles, in the order of `Oxide.all`.
+pub fn frit(moles: [F64]) -> Material {
+  grams = Oxide.all.map(oxide => moles[Int(oxide)] * oxide.molar_mass)
+  supplied(Oxide.all.map(oxide => {
+    units =
+      (grams[Int(oxide)] / grams.sum() * 99_000.0).to_int(0, 99_000) else panic("it's a share")
+    (oxide, Percent.units(units))
+  }))
+}

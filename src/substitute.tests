@@ -2,7 +2,7 @@ import random
 import ./analysis
 import ./formula { distance }
 import ./material { starter_shelf }
-import ./samples { Pick, leach, mix_of, picked_mix, shelf_without, supplied }
+import ./samples { Pick, frit, leach, mix_of, picked_mix, shelf_without, supplied }
 
 test "wollastonite stands in for whiting exactly, with less silica" {
   // 0.1998 moles of lime take 23.21 g of wollastonite, which brings 12.01 g of the silica. That
@@ -130,15 +130,9 @@ test "a close match that's planted on the shelf is found" (
 
   // The material that's out is the planted mix, with each oxide but the fluxes moved by up to nine
   // tenths of its tolerance.
-  grams = Oxide.all.map(oxide => {
+  shelf["Frit"] = frit(Oxide.all.map(oxide => {
     shift = if oxide.is_flux() { 0.0 } else { F64(nudges[Int(oxide)]) / 10.0 * oxide.tolerance }
-    max(near.moles_of(oxide) + shift, 0.0) * oxide.molar_mass
-  })
-
-  shelf["Frit"] = supplied(Oxide.all.map(oxide => {
-    units =
-      (grams[Int(oxide)] / grams.sum() * 99_000.0).to_int(0, 99_000) else panic("it's a share")
-    (oxide, analysis.Percent.units(units))
+    max(near.moles_of(oxide) + shift, 0.0)
   }))
 
   shelf["Frit"].is_out = true

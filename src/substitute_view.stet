@@ -1,10 +1,11 @@
 // The old recipe and its substitute together, under a verdict on how close they are.
 import extra/term_ui as ui
 import ./app { App, Proposal }
-import ./formula { soda_and_potash }
+import ./formula { is_close_in, soda_and_potash }
 import ./formula_view
 import ./look
 import ./mix { Batch, Mix }
+import ./oxide { Oxide }
 import ./substitute { Obstacle, Substitute }
 
 pub fn show(edit state: App, proposal: Proposal) {
@@ -19,6 +20,8 @@ pub fn show(edit state: App, proposal: Proposal) {
 }
 
 fn comparison(edit state: App, found: Substitute) {
+  claim verdict(found) called
+
   verdict(found)
   original = state.weights()
   names = original.keys() + found.weights.keys().filter(name => not original.has(name))
@@ -46,18 +49,35 @@ fn comparison(edit state: App, found: Substitute) {
   }
 }
 
-fn verdict(found: Substitute) {
-  off = found.off()
-  if off.is_empty() {
-    return ui.text("Close match: every oxide is within its tolerance.", style: look.good)
+spec fn is_close(found: Substitute) -> Bool {
+  every oxide in Oxide.all { is_close_in(oxide, found.target, found.formula) }
+}
+
+fn headline(found: Substitute) -> Text {
+  // She's told that it's close exactly when it is, and otherwise each oxide that's off is named.
+  claim result.starts_with("Close match") == is_close(found)
+  claim result.starts_with("No close match") != is_close(found)
+  claim every oxide in Oxide.all {
+    is_close_in(oxide, found.target, found.formula) or result.contains("{oxide.symbol} is ")
   }
+
+  off = found.off()
+  if off.is_empty() { return "Close match: every oxide is within its tolerance." }
 
   misses = off.map(oxide => {
     change = found.formula.moles_of(oxide) - found.target.moles_of(oxide)
     "{oxide.symbol} is {change.abs().to_fixed(3)} {if change < 0.0 { "low" } else { "high" }}"
   })
 
-  ui.text("No close match: {misses.join(", ")}.", style: look.bad)
+  "No close match: {misses.join(", ")}."
+}
+
+fn verdict(found: Substitute) {
+  claim ui.text(headline(found)) called
+  claim before ui.text(words) { is_close(found) or not words.starts_with("Close match") }
+
+  off = found.off()
+  ui.text(headline(found), style: if off.is_empty() { look.good } else { look.bad })
   if off.has(:soda)
       and off.has(:potash)
       and soda_and_potash.gap(found.target, found.formula) <= 1.0 {
