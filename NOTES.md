@@ -7,6 +7,8 @@
 - **What is close?** The spec gives no number. Each oxide has a tolerance of its own, listed below.
 - **How much is left in a bin?** The spec speaks only of running out, so a material is either on the
   shelf, in any amount, or out.
+- **Is ideal nepheline good enough for nepheline syenite?** The rock has no ideal formula, so the
+  starter is pure nepheline, with 41% SiO2. What's sold has about 60%, so enter its analysis.
 
 ## Rules that must always hold
 1. A substitute never calls for a negative amount, or for anything that I'm out of.

@@ -1,7 +1,10 @@
 // The chemistry as a potter would do it on paper, for tests to compare the program with. It shares
 // no numbers and no arithmetic with the code, and mustn't come to.
+import ./analysis { Percent }
 
-pub const atomic_weights = Map.of_pairs([
+const atomic_weights = Map.of_pairs([
+  ("H", 1.008),
+  ("C", 12.011),
   ("O", 15.999),
   ("Li", 6.941),
   ("Na", 22.990),
@@ -26,6 +29,35 @@ pub const atomic_weights = Map.of_pairs([
   ("Co", 58.933),
   ("Cr", 51.996),
 ])
+
+pub fn percent(share: Percent) -> F64 { F64(share.units) / 1000.0 }
+
+// Reads a term such as "Al2" or "Ca".
+fn element_and_count(term: Str) -> (Str, F64) {
+  element = term.trim_chars(ascii_set("0123456789"))
+  (element, term[element.size..].to_float() else 1.0)
+}
+
+// The grams in a mole of a compound that's written as "Ca C O3".
+fn compound_mass(atoms: Str) -> F64 {
+  atoms.words().list().sum(term => {
+    (element, count) = element_and_count(term)
+    count * atomic_weights[element]
+  })
+}
+
+pub fn oxide_mass(symbol: Str) -> F64 { compound_mass(symbol.replace("O", " O")) }
+
+// The percent by weight of this oxide that a compound leaves, if all of its metal is fired to it.
+pub fn oxide_percent(atoms: Str, symbol: Str) -> F64 {
+  (metal, per_oxide) = element_and_count(symbol.cut('O').0)
+  metals = atoms.words().list().sum(term => {
+    (element, count) = element_and_count(term)
+    if element == metal { count } else { 0.0 }
+  })
+
+  100.0 * metals / per_oxide * oxide_mass(symbol) / compound_mass(atoms)
+}
 
 // How far a close match may be out, as NOTES.md lists it.
 pub table allowed_miss(symbol: Str) -> F64 {
