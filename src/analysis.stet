@@ -45,15 +45,37 @@ fn fraction(percent: Percent) -> F64 { F64(percent.units) / 100_000.0 }
 // The part of the raw material that's left after firing, from 0 to 1.
 pub fn Analysis.fired_fraction(self) -> F64 { 1.0 - fraction(@loss) }
 
+// Parts in ten billion, in which a percent of a percent is a whole number.
+pub type Parts = Int where 0 <= it <= 10_000_000_000
+
+// How much of the raw material stays in the glaze as this oxide. That's the number on the sheet,
+// unless the sheet is for the fired material, when the loss has to come off first.
+pub spec fn Analysis.parts_left(self, oxide: Oxide) -> Int {
+  claim 0 <= result <= 10_000_000_000
+
+  listed = Oxide.all.sum(each => (@oxides.get(each) else 0).units)
+  is_for_fired = 99_000 <= listed <= 101_000 and listed + @loss.units > 101_000
+  (@oxides.get(oxide) else 0).units * if is_for_fired { 100_000 - @loss.units } else { 100_000 }
+}
+
+// What the raw material leaves of each oxide, in the order of `Oxide.all`.
+pub fn Analysis.fired_parts(self) -> List<Parts> {
+  claim result.size == Oxide.all.size
+  claim every at, oxide in Oxide.all { result[at] == @parts_left(oxide) }
+
+  described: Percent = match @basis() {
+    :raw => 100
+    :fired => 100 - @loss
+  }
+
+  Oxide.all.map(oxide => Parts((@oxides.get(oxide) else 0).units * described.units))
+}
+
 // The moles of each oxide that one gram of the raw material leaves in the glaze, in the order of
 // `Oxide.all`.
 pub fn Analysis.moles_per_gram(self) -> List<F64> {
-  scale = match @basis() {
-    :raw => 1.0
-    :fired => @fired_fraction()
-  }
-
-  Oxide.all.map(oxide => scale * fraction(@oxides.get(oxide) else 0) / oxide.molar_mass)
+  parts = @fired_parts()
+  Oxide.all.map(oxide => F64(parts[Int(oxide)]) / 1e10 / oxide.molar_mass)
 }
 
 table gas_molar_mass(symbol: Str) -> F64? {

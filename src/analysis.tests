@@ -38,3 +38,22 @@ test "a gum burns away altogether" {
   gum = sheet([], 100)
   expect gum.fired_fraction() == 0.0 and gum.moles_per_gram().all(moles => moles == 0.0)
 }
+
+fn basis_for(silica: Percent, loss: Percent) -> Basis? {
+  sheet([(:silica, silica)], loss).basis() catch _ { return none }
+}
+
+// A sheet is for the fired material if its oxides total 99 to 101, and the loss takes it past 101.
+test basis_for {
+  99, 2         => :raw
+  99, 2.001     => :fired
+  98.999, 2.002 => :raw
+  98.999, 14    => none
+  100, 0        => :raw
+  100, 100      => :fired
+}
+
+test "oxides that total over 101 are never read as a sheet for the fired material" {
+  expect sheet([(:silica, 100), (:alumina, 1)], 14).basis() == :fired
+  expect sheet([(:silica, 100), (:alumina, 1.001)], 14) fails BadTotal { .. }
+}

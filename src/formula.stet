@@ -1,34 +1,89 @@
 // The unity formula: a glaze's oxides in moles, scaled so that the fluxes total one.
 import ./material { Shelf }
-import ./mix { Mix, to_float }
+import ./mix { Mix }
 import ./oxide { Oxide }
+import ./firing { fired_moles, is_ordinary, mass_left }
+import ./float_lemmas
 
 pub type Formula { moles: List<F64> } where moles.size == Oxide.all.size
+  claim (fluxes_in(@moles) - 1.0).abs() <= 1e-12
+
+// The total of the nine fluxes that NOTES.md lists, written out apart from the oxides' roles.
+spec fn fluxes_in(moles: [F64]) -> F64 {
+  alkalis = 0.0 + moles[Int(Oxide.lithia)] + moles[Int(Oxide.soda)] + moles[Int(Oxide.potash)]
+  with_light = alkalis + moles[Int(Oxide.magnesia)] + moles[Int(Oxide.calcia)]
+  with_heavy = with_light + moles[Int(Oxide.strontia)] + moles[Int(Oxide.baria)]
+  with_heavy + moles[Int(Oxide.zinc)] + moles[Int(Oxide.lead)]
+}
+
+const fluxes = Oxide.all.filter(oxide => oxide.is_flux())
 
 // Returns none if the mix has no flux to scale by. The shelf has to describe all of its materials.
 pub fn Formula.from_mix(weights: Mix, shelf: Shelf) -> Formula? {
-  moles = fired_moles(weights, shelf)
+  spec lines = weights.entry_list()
+  spec fired = fired_moles(weights, shelf)
+  claim (result is none) == every oxide in fluxes { mass_left(lines, shelf, oxide) == 0 }
+  claim if result is some(found) {
+    every at in 0..Oxide.all.size { identical(found.moles[at], fired[at] / fluxes_in(fired)) }
+  }
+
+  // Nothing is in the formula that isn't in the fired glaze, and no trace of anything is left out.
+  claim if result is some(found) {
+    every at, oxide in Oxide.all {
+      if mass_left(lines, shelf, oxide) == 0 {
+        found.moles[at] == 0.0
+      } else {
+        found.moles[at] > 0.0
+      }
+    }
+  }
+
+  Formula.scaled(fired_moles(weights, shelf))
+}
+
+fn Formula.scaled(moles: [F64]) -> Formula? {
+  proved require moles.size == Oxide.all.size, every amount in moles { is_ordinary(amount) }
+  claim (result is none) == every oxide in fluxes { moles[Int(oxide)] == 0.0 }
+  claim if result is some(found) {
+    every at, amount in moles { identical(found.moles[at], amount / fluxes_in(moles)) }
+  }
+
+  claim if result is some(found) {
+    every at, amount in moles {
+      if amount == 0.0 { found.moles[at] == 0.0 } else { found.moles[at] > 0.0 }
+    }
+  }
+
   flux = flux_total(moles)
+  proof float_lemmas.nine_shares(
+    moles[0],
+    moles[1],
+    moles[2],
+    moles[3],
+    moles[4],
+    moles[5],
+    moles[6],
+    moles[7],
+    moles[8],
+  )
   if flux == 0.0 { return none }
+  prove 1e-15 <= flux <= 1e27
+  prove every amount in moles {
+    if amount == 0.0 { amount / flux == 0.0 } else { amount / flux > 0.0 }
+  } by {
+    float_lemmas.one_share(amount, flux)
+  }
+
   Formula { moles: moles.map(amount => amount / flux) }
 }
 
 pub fn Formula.moles_of(self, oxide: Oxide) -> F64 { @moles[Int(oxide)] }
 
-// The moles of each oxide that these grams leave after firing, in the order of `Oxide.all`.
-pub fn fired_moles(weights: Mix, shelf: Shelf) -> List<F64> {
-  var moles = List.filled(Oxide.all.size, 0.0)
-  for name, weight in weights {
-    for at, per_gram in shelf[name].analysis.moles_per_gram() {
-      moles[at] += to_float(weight) * per_gram
-    }
-  }
-
-  moles
-}
-
 pub fn flux_total(moles: [F64]) -> F64 {
-  Oxide.all.sum(oxide => if oxide.is_flux() { moles[Int(oxide)] } else { 0.0 })
+  require moles.size == Oxide.all.size
+  claim identical(result, fluxes_in(moles))
+
+  fluxes.sum(oxide => moles[Int(oxide)])
 }
 
 pub fn Formula.total_of(self, oxides: [Oxide]) -> F64 { oxides.sum(oxide => @moles_of(oxide)) }
@@ -50,9 +105,9 @@ pub spec fn is_close_in(oxide: Oxide, target: Formula, found: Formula) -> Bool {
 pub fn off_oxides(target: Formula, found: Formula) -> List<Oxide> {
   claim every oxide in Oxide.all { result.has(oxide) != is_close_in(oxide, target, found) }
 
-  // A glaze that had no lead or barium never gains more than a trace of them without a word.
-  claim if target.moles_of(:lead) == 0.0 and found.moles_of(:lead) > 0.001 { result.has(:lead) }
-  claim if target.moles_of(:baria) == 0.0 and found.moles_of(:baria) > 0.005 { result.has(:baria) }
+  // A glaze never gains more than a trace of lead or barium without a word.
+  claim result.has(:lead) or (found.moles_of(:lead) - target.moles_of(:lead)).abs() <= 0.001
+  claim result.has(:baria) or (found.moles_of(:baria) - target.moles_of(:baria)).abs() <= 0.005
 
   // An oxide that isn't named is never out by more than a tenth of a mole.
   claim every oxide in Oxide.all {

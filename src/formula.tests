@@ -1,7 +1,7 @@
 import ./by_hand
 import ./material { starter_shelf }
 import ./mix { Weight }
-import ./samples { Pick, leach, mix_of, picked_mix }
+import ./samples { Pick, leach, mix_of, picked_mix, supplied }
 
 fn written(weights: Mix) -> Text? {
   found = try Formula.from_mix(weights, starter_shelf())
@@ -70,4 +70,17 @@ test "an oxide is off once it's just past its tolerance, whether high or low" {
   miss = each(-1.0, 1.0) * by_hand.allowed_miss(oxide.symbol)
   expect not off_oxides(ninths(oxide, 0.0), ninths(oxide, 0.999 * miss)).has(oxide)
   expect off_oxides(ninths(oxide, 0.0), ninths(oxide, 1.001 * miss)).has(oxide)
+}
+
+test "the largest weights don't overflow, and the least trace beside them isn't lost" {
+  var shelf: Shelf = Map(), weights: Mix = Map()
+  for number in 0..100 {
+    shelf["Lime {number}"] = supplied([(:calcia, 100)])
+    weights["Lime {number}"] = 1_000_000
+  }
+
+  shelf["Trace"] = supplied([(:lead, 0.001)])
+  weights["Trace"] = 0.01
+  found = Formula.from_mix(weights, shelf) else panic("it has lime")
+  expect (found.moles_of(:lead) / (1e-7 / 223.199) * (1e8 / 56.077) - 1.0).abs() < 1e-12
 }

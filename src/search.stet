@@ -1,6 +1,7 @@
 // States the search for a substitute as goals for the solver. What comes out is only a proposal,
 // which src/substitute.stet judges afresh.
-import ./formula { Formula, fired_moles, flux_total }
+import ./firing { fired_moles }
+import ./formula { Formula, flux_total }
 import ./goals { Goal }
 import ./material { Shelf }
 import ./mix { Mix, to_float }
