@@ -1,6 +1,9 @@
 // The chemistry as a potter would do it on paper, for tests to compare the program with. It shares
 // no numbers and no arithmetic with the code, and mustn't come to.
-import ./analysis { Percent }
+import ./analysis { Analysis, Percent }
+import ./material { Shelf }
+import ./mix { Mix }
+import ./oxide { Oxide }
 
 const atomic_weights = Map.of_pairs([
   ("H", 1.008),
@@ -57,6 +60,41 @@ pub fn oxide_percent(atoms: Str, symbol: Str) -> F64 {
   })
 
   100.0 * metals / per_oxide * oxide_mass(symbol) / compound_mass(atoms)
+}
+
+// The grams of this oxide that 100 g of the raw material leave.
+fn grams_left(sheet: Analysis, oxide: Oxide) -> F64 {
+  listed = sheet.oxides.values().sum()
+  grams = percent(sheet.oxides.get(oxide) else 0)
+  is_for_fired = 99 <= listed <= 101 and listed + sheet.loss > 101
+  if is_for_fired { grams * (100.0 - percent(sheet.loss)) / 100.0 } else { grams }
+}
+
+const fluxes: List<Str> = ["Li2O", "Na2O", "K2O", "MgO", "CaO", "SrO", "BaO", "ZnO", "PbO"]
+
+// The unity formula, in the order of `Oxide.all`. It's none if there's no flux.
+pub fn unity(weights: Mix, shelf: Shelf) -> List<F64>? {
+  moles = Oxide.all.map(oxide => {
+    grams =
+      weights.map((name, weight) => F64(weight.units) * grams_left(shelf[name].analysis, oxide))
+    grams.sum() / oxide_mass(oxide.symbol)
+  })
+
+  flux = Oxide.all.filter(oxide => fluxes.has(oxide.symbol)).sum(oxide => moles[Int(oxide)])
+  if flux == 0.0 { none } else { moles.map(amount => amount / flux) }
+}
+
+// The part of the mix that isn't lost on ignition.
+pub fn part_left(weights: Mix, shelf: Shelf) -> F64 {
+  lost =
+    weights.map((name, weight) => F64(weight.units) * percent(shelf[name].analysis.loss) / 100.0)
+  1.0 - lost.sum() / F64(weights.values().sum().units)
+}
+
+// Whether a figure is this one, allowing for the last digits of the atomic weights, and for
+// rounding to a multiple of `step`.
+pub fn agrees(figure: F64, expected: F64, step: F64 = 0.0) -> Bool {
+  (figure - expected).abs() <= 1e-4 * expected + step / 2.0
 }
 
 // How far a close match may be out, as NOTES.md lists it.

@@ -1,7 +1,8 @@
+import random
 import ./by_hand
-import ./material { starter_shelf }
+import ./material { Material, starter_shelf }
 import ./mix { Weight }
-import ./samples { Pick, leach, mix_of, picked_mix, supplied }
+import ./samples { Pick, leach, mix_of, picked_mix, random_sheet, supplied }
 
 fn written(weights: Mix) -> Text? {
   found = try Formula.from_mix(weights, starter_shelf())
@@ -83,4 +84,24 @@ test "the largest weights don't overflow, and the least trace beside them isn't 
   weights["Trace"] = 0.01
   found = Formula.from_mix(weights, shelf) else panic("it has lime")
   expect (found.moles_of(:lead) / (1e-7 / 223.199) * (1e8 / 56.077) - 1.0).abs() < 1e-12
+}
+
+test "any mix of suppliers' materials has the formula that's worked out by hand" (
+  amounts: List<Weight>,
+  seed: u32,
+) {
+  var rng = random.new(seed), shelf: Shelf = Map(), weights: Mix = Map()
+  for at, weight in amounts {
+    shelf["M{at}"] = Material { analysis: random_sheet(edit rng), is_out: at % 2 == 0 }
+    weights["M{at}"] = weight
+  }
+
+  found = Formula.from_mix(weights, shelf)
+  expected = by_hand.unity(weights, shelf)
+  expect (found is none) == (expected is none)
+  if found is some(actual) and expected is some(moles) {
+    for oxide in Oxide.all {
+      expect by_hand.agrees(actual.moles_of(oxide), moles[Int(oxide)])
+    }
+  }
 }

@@ -1,4 +1,5 @@
 // Mixes for the tests of other modules.
+import random
 import ./analysis { Analysis, Percent }
 import ./material { Material, Shelf, starter_shelf }
 import ./mix { Mix, Weight }
@@ -40,4 +41,20 @@ pub fn frit(moles: [F64]) -> Material {
       (grams[Int(oxide)] / grams.sum() * 99_000.0).to_int(0, 99_000) else panic("it's a share")
     (oxide, Percent.units(units))
   }))
+}
+
+// A supplier's sheet with three main oxides and some traces. It may be for the raw powder or for
+// the fired material, and seldom totals exactly 100.
+pub fn random_sheet(edit rng: random.Rng) -> Analysis {
+  var sizes = Oxide.all.map(_ => if rng.below(4) == 0 { rng.below(500) } else { 0 })
+  for _ in 0..3 { sizes[rng.below(sizes.size)] = 5000 + rng.below(50_000) }
+  loss = rng.below(2) * rng.below(45_000)
+  listed = 99_100 + rng.below(900) - rng.below(2) * loss
+  oxides = Oxide.all.map(oxide => (oxide, Percent.units(sizes[Int(oxide)] * listed / sizes.sum())))
+  Analysis.new(Map.of_pairs(oxides), Percent.units(loss)) catch _ { panic("it totals about 100") }
+}
+
+// A weight from 0.01 to 99, as likely to be a small addition as a main ingredient.
+pub fn random_weight(edit rng: random.Rng) -> Weight {
+  Weight.units((1 + rng.below(99)) * 10.pow(rng.below(3)))
 }

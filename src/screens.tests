@@ -28,6 +28,17 @@ pub fn Tester.shows(self, words: Str) -> Bool {
   @screen.replace("│", " │ ").words().list().join(" ").contains(words)
 }
 
+// The numbers that follow this heading, in the first row of a panel that begins with it.
+pub fn Tester.figures(self, heading: Str) -> List<F64>? {
+  for row in @screen.split_text("│") {
+    if row.trim_chars(ascii_set(" !")).trim_prefix("✗ ").strip_prefix("{heading} ") is some(rest) {
+      return rest.words().filter_map(word => word.to_float())
+    }
+  }
+
+  none
+}
+
 pub fn after(keys: Str) -> Tester {
   var tester = Tester.new()
   tester.press(keys)
