@@ -40,12 +40,16 @@
 - The closest recipe has the least sum of misses, each counted in its oxide's tolerances, with
   Na2O + K2O as one more. But a close match is preferred to a nearer one that has an oxide off, and
   ties go to the recipe that changes least.
-- A close match that only just fits can be missed: the search keeps 1% inside each tolerance, and
-  its weights are then rounded to hundredths.
+- Weights in hundredths put two limits on rule 3. A match can be missed if it needs the last
+  thousandth of a tolerance, or if the recipe has so little flux that its formula totals over 50,000
+  moles.
 - A new material under 0.5% of a substitute is left out if no other oxide goes off without it. All
   that's left out may cost less than one tolerance.
 - A substitute matches the recipe as adjusted. It has the same total, but at least 100 and at most
   a million, and its batch has the same dry weight, so the two may fire to different weights.
+- If rounding to that total would spoil the match, a substitute gets another: one that suits its
+  rounded fluxes, or one that's 10 to 10,000 times as large. A match that can't be close may lose
+  less than one tolerance to rounding.
 - Weights and batches go up to a million, in hundredths. Raising and lowering stop at the ends.
 - A material that's out is out for every recipe. The less common starter materials begin as out.
 - Keeping adjustments as a new recipe leaves them on the old one too, until they're undone.

@@ -107,3 +107,11 @@ pub table allowed_miss(symbol: Str) -> F64 {
   "PbO" or "CoO" or "Cr2O3" => 0.001
   else                      => panic("{symbol} has no tolerance")
 }
+
+// The sum of two formulas' misses, each in its oxide's tolerances, with Na2O + K2O as one more.
+pub fn distance(a: [F64], b: [F64]) -> F64 {
+  misses = Oxide.all.map(oxide => a[Int(oxide)] - b[Int(oxide)])
+  alkali = misses[Int(Oxide.soda)] + misses[Int(Oxide.potash)]
+  Oxide.all.sum(oxide => misses[Int(oxide)].abs() / allowed_miss(oxide.symbol))
+    + alkali.abs() / 0.02
+}

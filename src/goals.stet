@@ -4,6 +4,7 @@
 // variables, for how far it's under and over its target, so using nothing at all is a place to
 // start from. Minimizing the sum of the misses, and not of their squares, gives answers that use
 // few of the amounts.
+import random
 
 // Asks that the sum of `terms[i] * amounts[i]` be `target`. Each unit under or over it has a cost.
 pub data Goal { terms: List<F64>, target: F64, under_cost: F64 = 1.0, over_cost: F64 = 1.0 }
@@ -66,11 +67,10 @@ fn Tableau.minimize(edit self, take costs: List<F64>) {
   // From here on, a cost is what one more unit of that variable would add to the total.
   for row, variable in @basis { subtract(edit costs, @rows[row], costs[variable]) }
 
-  // The steepest step is the quickest, but steps that gain nothing can go round in a circle.
-  // Bland's rule can't, so it takes over after one of those.
-  var uses_bland = false
-  for _ in 0..100 * (costs.size + 1) {
-    column = @entering(costs, uses_bland) else {
+  var rng = random.new(0)
+  for step in 1..=100 * (costs.size + 1) {
+    if step % (2 * @rows.size + 1) == 0 { @shake(edit rng) }
+    column = @entering(costs) else {
       for at, cost in costs {
         if cost > epsilon { @is_fixed[at] = true }
       }
@@ -84,7 +84,6 @@ fn Tableau.minimize(edit self, take costs: List<F64>) {
       continue
     }
 
-    uses_bland = @values[row] < epsilon
     @pivot(row, column)
     subtract(edit costs, @rows[row], costs[column])
   }
@@ -92,23 +91,32 @@ fn Tableau.minimize(edit self, take costs: List<F64>) {
   fail Unsettled {}
 }
 
-// Chooses a variable that would lower the total if it grew.
-fn Tableau.entering(self, costs: [F64], takes_first: Bool) -> Size? {
+// While several values are zero, steps can gain nothing and go round in a circle. Lifting each by a
+// different hair gets the method moving again.
+fn Tableau.shake(edit self, edit rng: random.Rng) {
+  for edit value in @values {
+    if value < epsilon { value = 10.0 * epsilon * (1.0 + rng.float()) }
+  }
+}
+
+// Chooses the variable that would lower the total fastest if it grew.
+fn Tableau.entering(self, costs: [F64]) -> Size? {
   var best: Size? = none, best_cost = -epsilon
   for column, cost in costs {
-    if cost < best_cost and not @is_fixed[column] {
-      if takes_first { return column }
-      (best, best_cost) = (column, cost)
-    }
+    if cost < best_cost and not @is_fixed[column] { (best, best_cost) = (column, cost) }
   }
 
   best
 }
 
-// Finds the row whose variable is the first to reach zero as this column's grows.
+// Finds the row whose variable is the first to reach zero as this column's grows. Of those that
+// tie but for rounding errors, it takes the largest term, since dividing by a tiny one would spoil
+// the whole tableau.
 fn Tableau.leaving(self, column: Size) -> Size? {
   rows = List.filled_by(@rows.size, row => Size(row)).filter(row => @rows[row][column] > epsilon)
-  rows.min_by(row => (@values[row] / @rows[row][column], @basis[row]))
+  limit = try rows.map(row => (@values[row] + epsilon) / @rows[row][column]).min()
+  tied = rows.filter(row => @values[row] / @rows[row][column] <= limit)
+  tied.max_by(row => @rows[row][column])
 }
 
 fn Tableau.pivot(edit self, row: Size, column: Size) {

@@ -1,8 +1,9 @@
 // Finds the closest recipe that can be made from what's on the shelf.
 import ./formula { Formula, distance, flux_total, off_oxides }
 import ./material { Shelf, is_in_stock }
-import ./mix { Amount, Mix, Weight, max_amount, to_float }
+import ./mix { Mix, Weight, max_amount, to_float }
 import ./oxide { Oxide }
+import ./rounding { Portion }
 import ./search
 
 // `target` is the old recipe's formula, and `formula` is what `weights` give.
@@ -15,6 +16,8 @@ pub type Substitute {
 // The match is close if there are none.
 pub fn Substitute.off(self) -> List<Oxide> { off_oxides(@target, @formula) }
 
+fn Substitute.distance(self) -> F64 { distance(@target, @formula) }
+
 // Why there's no substitute to show, not even a poor one.
 pub type Obstacle =
   | no_flux_in_recipe
@@ -23,8 +26,10 @@ pub type Obstacle =
   | too_little_flux_to_weigh
   | unsettled
 
-// Rounding the weights moves each oxide a little, so the search first leaves plenty of room.
+// Shares of each tolerance that the search may use. A match with room to spare is preferred, since
+// rounding the weights moves each oxide a little.
 const reaches = [0.8, 0.95, 0.99]
+const full_reach = 0.9999
 
 // A new material that's less than this share of the recipe is a nuisance to weigh.
 const pinch = 0.005
@@ -49,12 +54,18 @@ pub fn find(original: Mix, shelf: Shelf) -> Substitute fails Obstacle {
   if nearest.off().is_empty() { return without_pinches(nearest, original, shelf, none) }
 
   // The nearest overall may put its whole error in one oxide, where spreading it would be close.
+  widest = attempt(original, shelf, names, full_reach) catch :too_little_flux_to_weigh {
+    copy nearest
+  }
+
+  if not widest.off().is_empty() { return without_pinches(nearest, original, shelf, none) }
+
   for reach in reaches {
     spread = attempt(original, shelf, names, reach) catch :too_little_flux_to_weigh { continue }
     if spread.off().is_empty() { return without_pinches(spread, original, shelf, reach) }
   }
 
-  without_pinches(nearest, original, shelf, none)
+  without_pinches(widest, original, shelf, full_reach)
 }
 
 // A supplier's analysis lists traces, which the solver would match with a pinch of each of several
@@ -73,7 +84,7 @@ fn without_pinches(best: Substitute, original: Mix, shelf: Shelf, reach: F64?) -
 
     // If there's no recipe without it, it stays.
     simpler = attempt(original, shelf, names, reach) catch _ { continue }
-    cost = distance(best.target, simpler.formula) - distance(best.target, best.formula)
+    cost = simpler.distance() - best.distance()
     if cost < 1.0 and simpler.off().all(oxide => best.off().has(oxide)) { kept = simpler }
   }
 
@@ -100,25 +111,39 @@ fn attempt(original: Mix, shelf: Shelf, names: [Text], reach: F64?) -> Substitut
     fail Obstacle.unsettled
   }
 
-  shares = apportion(new_total(original), amounts) else fail Obstacle.unsettled
+  portions = List.filled_by(names.size, at => {
+    Portion { amount: amounts[at], flux: flux_total(shelf[names[at]].analysis.moles_per_gram()) }
+  })
+
+  choices = rounding.choices(portions, new_total(original))
+  if choices.is_empty() { fail Obstacle.unsettled }
+
+  var tried = List<Substitute>()
+  for shares in choices {
+    invariant every earlier in tried { is_sound(earlier, original, shelf) }
+
+    weights = named(names, shares)
+    found = Substitute { weights, target, formula: Formula.from_mix(weights, shelf) else continue }
+    if found.off().is_empty() { return found }
+    tried.push(found)
+  }
+
+  // No way of rounding is close, so take the handiest one that loses less than a tolerance.
+  best = tried.min_by(found => found.distance()) else fail Obstacle.too_little_flux_to_weigh
+  tried.first_where(found => found.distance() - best.distance() < 1.0) else best
+}
+
+fn named(names: [Text], shares: [Weight]) -> Mix {
+  claim every name, weight in result { weight > 0 and names.has(name) }
 
   var weights: Mix = Map()
   for at, name in names {
-    if shares[at] > 0 { weights[name] = Weight(shares[at]) }
+    if shares[at] > 0 { weights[name] = shares[at] }
   }
 
-  found = Formula.from_mix(weights, shelf) else fail Obstacle.too_little_flux_to_weigh
-  Substitute { weights, target, formula: found }
+  weights
 }
 
 // The same total as the old recipe's makes the two easy to compare. But under 100, rounding to
 // hundredths would spoil the match, and no one weight may pass `max_amount`.
-fn new_total(original: Mix) -> Amount { mix.total(original).clamp(100, max_amount) }
-
-// Shares out the total in these proportions. It's none unless they add up to a positive number.
-fn apportion(total: Amount, proportions: [F64]) -> List<Amount>? {
-  whole = proportions.sum()
-  var parts = List<Int>()
-  for proportion in proportions { parts.push(try (proportion / whole * 1e12).round().to_int()) }
-  total.split_by_weights(parts)
-}
+fn new_total(original: Mix) -> Weight { mix.total(original).clamp(100, max_amount) }

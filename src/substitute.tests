@@ -84,7 +84,15 @@ test "it says why when there's nothing to show" {
   sand = mix_of([("Silica", 100), ("Potash feldspar", 0.01)])
   expect find(sand, starter_shelf()).weights == sand
   bare["Pearl ash"].is_out = false
-  expect find(sand, bare) fails :too_little_flux_to_weigh
+  expect find(sand, bare).off() == [:alumina]
+  dune = mix_of([("Silica", 1_000_000), ("Potash feldspar", 0.01)])
+  expect find(dune, bare) fails :too_little_flux_to_weigh
+}
+
+test "the total gives way when rounding to it would spoil the match" {
+  // Out of 100, that wollastonite would leave 97.79 of silica, which is 0.11 moles too little.
+  found = find(mix_of([("Whiting", 1.73), ("Silica", 90)]), shelf_without(["Whiting"]))
+  expect found.off() == [] and found.weights == mix_of([("Silica", 97.92), ("Wollastonite", 2.21)])
 }
 
 // Weights like those of a real recipe, for which rounding to hundredths matters little.
@@ -116,6 +124,17 @@ test "no rival from the same shelf is closer" (
 
   // Leaving out pinches may cost up to one tolerance, and a close match comes before a nearer one.
   expect found.off().is_empty() or margin > -1.0
+
+  // With so much flux, another total is only called for by a match that just fits.
+  expect mix.total(found.weights) == new_total(glaze(lines))
+    or (found.off().is_empty() and Oxide.all.any(oxide => {
+      (found.formula.moles_of(oxide) - found.target.moles_of(oxide)).abs() > 0.7 * oxide.tolerance
+    }))
+}
+
+test "a match that only just fits is found" {
+  shelf = stocked_for(glaze([(0, 10), (2, 10), (4, 10)]))
+  expect find(glaze([(1, 11)]), shelf).off() == []
 }
 
 type Nudge = Int where -9 <= it <= 9
@@ -144,12 +163,29 @@ test "the solver settles for any weights and any shelf" (
   stock: List<(Pick, Weight)>,
 ) {
   original = picked_mix(lines)
-  found = find(original, stocked_for(picked_mix(stock))) catch e {
+  shelf = stocked_for(picked_mix(stock))
+  found = find(original, shelf) catch e {
     expect e != :unsettled
     return
   }
 
-  expect mix.total(found.weights) == new_total(original)
+  // The total is the usual one, unless rounding to that doesn't give a close match.
+  if mix.total(found.weights) != new_total(original) {
+    expect not rounds_well(original, shelf, candidates(original, shelf))
+  }
+}
+
+// Whether the solver's proportions make a close match when they're shared out to the usual total.
+fn rounds_well(original: Mix, shelf: Shelf, names: [Text]) -> Bool {
+  target = Formula.from_mix(original, shelf) else panic("it has a substitute")
+  amounts = search.proportions(original, target, shelf, names, none) catch _ { panic("it settled") }
+  parts = amounts.map(
+    amount => (amount / amounts.sum() * 1e12).round().to_int() else panic("it's a share")
+  )
+  shares = new_total(original).split_by_weights(parts) else panic("they add up")
+  found =
+    Formula.from_mix(named(names, shares.map(share => Weight(share))), shelf) else return false
+  off_oxides(target, found).is_empty()
 }
 
 // Three main oxides and traces of about half of the others, as on a supplier's sheet.
@@ -159,9 +195,7 @@ fn random_material(edit rng: random.Rng) -> material.Material {
   supplied(Oxide.all.map(oxide => (oxide, analysis.Percent.units(units[Int(oxide)]))))
 }
 
-test "a recipe is matched from a crowded shelf that has its materials under other names" (
-  seed: u32,
-) {
+fn expect_match_from_crowded_shelf(seed: u32) {
   var rng = random.new(seed), shelf: Shelf = Map(), original = mix_of([("Whiting", 20)])
   for number in 0..40 {
     shelf["New {number}"] = random_material(edit rng)
@@ -173,4 +207,14 @@ test "a recipe is matched from a crowded shelf that has its materials under othe
 
   shelf["Whiting"] = supplied([(:calcia, 56)])
   expect find(original, shelf).off() == []
+}
+
+test "a recipe is matched from a crowded shelf that has its materials under other names" (
+  seed: u32,
+) {
+  expect_match_from_crowded_shelf(seed)
+}
+
+test "the solver doesn't go round in circles at an exact match" {
+  expect_match_from_crowded_shelf(each(53, 3008, 23_391, 54_153, 250_512))
 }
