@@ -47,7 +47,8 @@
   that's left out may cost less than one tolerance.
 - A substitute matches the recipe as adjusted. It has the same total, but at least 100 and at most
   a million, and its batch has the same dry weight, so the two may fire to different weights.
-- If rounding to that total would spoil the match, a substitute gets another: one that suits its
+- A recipe that needs nothing that's out is its own substitute, whatever its total.
+- If rounding to the usual total would spoil the match, a substitute gets another: one that suits its
   rounded fluxes, or one that's 10 to 10,000 times as large. A match that can't be close may lose
   less than one tolerance to rounding.
 - Weights and batches go up to a million, in hundredths. Raising and lowering stop at the ends.

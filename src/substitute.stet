@@ -49,6 +49,14 @@ pub fn find(original: Mix, shelf: Shelf) -> Substitute fails Obstacle {
   // those of the old recipe and of the rounded weights that she'll be given.
   claim if succeeds { is_sound(result, original, shelf) }
 
+  // A recipe that she can make as it is comes back as it is.
+  claim if Formula.from_mix(original, shelf) is not none
+      and every name, weight in original { weight > 0 and is_in_stock(shelf, name) } {
+    succeeds and identical(result.weights, original) and identical(result.formula, result.target)
+  }
+
+  if as_it_is(original, shelf) is some(same) { return same }
+
   names = candidates(original, shelf)
   nearest = attempt(original, shelf, names, none)
   if nearest.off().is_empty() { return without_pinches(nearest, original, shelf, none) }
@@ -66,6 +74,17 @@ pub fn find(original: Mix, shelf: Shelf) -> Substitute fails Obstacle {
   }
 
   without_pinches(widest, original, shelf, full_reach)
+}
+
+// The recipe itself, if it needs nothing that's out. No rounding can do better.
+fn as_it_is(original: Mix, shelf: Shelf) -> Substitute? {
+  claim if result is some(same) { is_sound(same, original, shelf) }
+
+  var weights = original
+  if original.any((_, weight) => weight == 0) { weights.retain((_, weight) => weight > 0) }
+  if weights.any((name, _) => not is_in_stock(shelf, name)) { return none }
+  target = try Formula.from_mix(original, shelf)
+  Substitute { weights, target, formula: try Formula.from_mix(weights, shelf) }
 }
 
 // A supplier's analysis lists traces, which the solver would match with a pinch of each of several

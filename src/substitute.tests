@@ -29,6 +29,21 @@ test "with nothing out, the recipe comes back as it is" {
   original["Gum"] = 0.5
   original["Wollastonite"] = 3
   expect find(original, shelf).weights == original
+
+  // The search would choose it too, of all the recipes with its chemistry.
+  expect attempt(original, shelf, candidates(original, shelf), none).weights == original
+}
+
+test "a recipe that needs nothing that's out is a close match for itself" (
+  lines: List<(Pick, Weight)>,
+) {
+  original = picked_mix(lines)
+  var needed = picked_mix(lines)
+  needed.retain((_, weight) => weight > 0)
+  shelf = stocked_for(needed)
+  if Formula.from_mix(original, shelf) is none { return }
+  found = find(original, shelf)
+  expect found.weights == needed and found.off() == []
 }
 
 test "a missing colorant is named, however little there was" {
@@ -112,6 +127,11 @@ fn stocked_for(weights: Mix) -> Shelf {
   shelf
 }
 
+fn usual_total(original: Mix, shelf: Shelf) -> mix.Amount {
+  lacks_something = original.any((name, weight) => weight > 0 and shelf[name].is_out)
+  if lacks_something { mix.total(original).clamp(100, 1_000_000) } else { mix.total(original) }
+}
+
 test "no rival from the same shelf is closer" (
   lines: List<(Pick, Parts)>,
   rival_lines: List<(Pick, Parts)>,
@@ -126,7 +146,7 @@ test "no rival from the same shelf is closer" (
   expect found.off().is_empty() or margin > -1.0
 
   // With so much flux, another total is only called for by a match that just fits.
-  expect mix.total(found.weights) == new_total(glaze(lines))
+  expect mix.total(found.weights) == usual_total(glaze(lines), shelf)
     or (found.off().is_empty() and Oxide.all.any(oxide => {
       (found.formula.moles_of(oxide) - found.target.moles_of(oxide)).abs() > 0.7 * oxide.tolerance
     }))
@@ -170,7 +190,7 @@ test "the solver settles for any weights and any shelf" (
   }
 
   // The total is the usual one, unless rounding to that doesn't give a close match.
-  if mix.total(found.weights) != new_total(original) {
+  if mix.total(found.weights) != usual_total(original, shelf) {
     expect not rounds_well(original, shelf, candidates(original, shelf))
   }
 }
