@@ -51,6 +51,8 @@
 - If rounding to the usual total would spoil the match, a substitute gets another: one that suits its
   rounded fluxes, or one that's 10 to 10,000 times as large. A match that can't be close may lose
   less than one tolerance to rounding.
+- The verdict is on a substitute's weights. If rounding its batch to hundredths of a gram puts any
+  other oxide off, a line below the verdict names it.
 - Weights and batches go up to a million, in hundredths. Raising and lowering stop at the ends.
 - A material that's out is out for every recipe. The less common starter materials begin as out.
 - Keeping adjustments as a new recipe leaves them on the old one too, until they're undone.

@@ -1,10 +1,10 @@
 // The old recipe and its substitute together, under a verdict on how close they are.
 import extra/term_ui as ui
 import ./app { App, Proposal }
-import ./formula { is_close_in, soda_and_potash }
+import ./formula { Formula, is_close_in, off_oxides, soda_and_potash }
 import ./formula_view
 import ./look
-import ./mix { Batch, Mix }
+import ./mix { Batch, Mix, Weight }
 import ./oxide { Oxide }
 import ./substitute { Obstacle, Substitute }
 
@@ -23,6 +23,7 @@ fn comparison(edit state: App, found: Substitute) {
   claim verdict(found) called
 
   verdict(found)
+  batch_warning(state, found)
   original = state.weights()
   names = original.keys() + found.weights.keys().filter(name => not original.has(name))
   ui.row(height: :fill, () => {
@@ -85,6 +86,18 @@ fn verdict(found: Substitute) {
   }
 }
 
+// The verdict is on the weights. The grams are rounded again, which matters in a small test batch.
+fn batch_warning(state: App, found: Substitute) {
+  grams = grams_by_name(found.weights, state.bench.batch)
+  weighed = Formula.from_mix(grams, state.bench.shelf)
+    else return ui.text("In so small a batch, the flux rounds to nothing.", style: look.bad)
+  spoiled = off_oxides(found.target, weighed).filter(oxide => not found.off().has(oxide))
+  if not spoiled.is_empty() {
+    symbols = spoiled.map(oxide => oxide.symbol).join(", ")
+    ui.text("In a batch of this size, rounding the grams puts {symbols} off.", style: look.bad)
+  }
+}
+
 fn ingredients(edit state: App, names: [Text], original: Mix, proposed: Mix) {
   old_grams = grams_by_name(original, state.bench.batch)
   new_grams = grams_by_name(proposed, state.bench.batch)
@@ -109,10 +122,10 @@ fn ingredients(edit state: App, names: [Text], original: Mix, proposed: Mix) {
   state.proposal_row = row
 }
 
-fn grams_by_name(weights: Mix, batch: Batch) -> Map<Text, mix.Amount> {
+fn grams_by_name(weights: Mix, batch: Batch) -> Mix {
   grams = mix.batch_weights(weights, batch) else panic("a mix with a formula weighs something")
-  var by_name = Map<Text, mix.Amount>()
-  for at, name in weights.keys() { by_name[name] = grams[at] }
+  var by_name: Mix = Map()
+  for at, name in weights.keys() { by_name[name] = Weight(grams[at]) }
   by_name
 }
 

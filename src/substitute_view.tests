@@ -122,3 +122,27 @@ test "soda and potash are said to match together only if they do" {
   tester = swapping(base_with(:potash, 20.0), base_with(:soda, 5.0))
   expect tester.shows("! Na2O") and tester.shows("! K2O") and not tester.shows("together")
 }
+
+test "a batch that's too small to keep the match says so" {
+  expect not after("{whiting_out}{each("", "b10\r")}").shows("batch of this size")
+
+  // That's 0.01 g each of feldspar, silica and wollastonite, and no kaolin.
+  expect after("{whiting_out}b0.03\r").shows("rounding the grams puts K2O, CaO, Al2O3, SiO2 off.")
+}
+
+test "a colorant that rounds away in a test batch is named, and one that's off anyway isn't again" {
+  var blue = Bench.starter()
+  blue.set_weight("Cobalt carbonate", 0.04)
+  blue.toggle_out("Potash feldspar")
+  var tester = Tester.new(blue)
+  tester.press("fb10\r")
+  expect tester.shows("K2O is 0.198 low.") and tester.shows("rounding the grams puts CoO off.")
+}
+
+test "a batch with no flux left in it says so" {
+  var sand = Bench.starter()
+  sand.set_weight("Silica", 1000)
+  var tester = Tester.new(sand)
+  tester.press("fb0.01\r")
+  expect tester.shows("the flux rounds to nothing")
+}
