@@ -28,6 +28,19 @@ pub fn encode(current: Bench) -> Text { json.pretty(json.encode(current)) + "\n"
 
 // Fails with `changed` if anyone else has written to the file, since saving would erase their work.
 pub fn BenchFile.save(edit self, path: Path, current: Bench) {
+  // It writes this bench, and only over what this run has read or written itself.
+  claim before Snapshot.replace_if_unchanged(seen, _, written) {
+    written == encode(current).bytes
+      and (seen.bytes == old @contents.bytes
+        or (old @attempt is not none and seen.bytes == old @attempt))
+  }
+
+  claim if succeeds {
+    Snapshot.replace_if_unchanged returned _ and identical(@saved, current)
+  }
+
+  claim if fails { not @holds(current) }
+
   // A save can fail after its file is in place. That file mustn't be taken for someone else's.
   if @attempt is not none and file_changes.snapshot(path).bytes == @attempt {
     @contents = Snapshot { bytes: @attempt }

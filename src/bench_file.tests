@@ -45,3 +45,30 @@ test "saving works again once the disk does" {
   file.save("glaze.json", with_silica(3))
   expect on_disk() == with_silica(3)
 }
+
+test "a file that someone has edited, emptied or removed is never saved over, however often it's tried" {
+  var file = BenchFile.load("glaze.json")
+  file.save("glaze.json", with_silica(1))
+  theirs: Text? = each(some(encode(with_silica(9))), some(Text()), none)
+  if theirs is some(text) { io.save("glaze.json", text) } else { io.remove("glaze.json") }
+
+  for weight in [2, 2, 3] {
+    expect file.save("glaze.json", with_silica(Weight.units(weight))) fails io.Error {
+      reason: :changed,
+      ..,
+    }
+
+    expect Fs.files.get("glaze.json")?.utf8_lossy() == theirs
+  }
+}
+
+test "a power cut in the middle of a save leaves the old bench or the new one" {
+  var file = BenchFile.load("glaze.json")
+  file.save("glaze.json", with_silica(1))
+  Disk.garbles_torn_writes = true
+  Disk.power_loss_after = each(0..12)
+  file.save("glaze.json", with_silica(2)) catch _ {}
+  Disk.restart(each(0..9))
+  expect on_disk() == with_silica(2)
+    or (on_disk() == with_silica(1) and not file.holds(with_silica(2)))
+}

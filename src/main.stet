@@ -3,6 +3,7 @@
 // Shows a glaze recipe and its formula on the terminal until the user quits. The shelf and the
 // recipes are saved in FILE as they change.
 import cli
+import file_changes
 import io
 import screen_io { ScreenIo }
 import terminal
@@ -10,6 +11,10 @@ import extra/term_ui as ui
 import ./app { App }
 import ./bench_file { BenchFile }
 import ./view
+
+// The file is only ever written whole, by `BenchFile.save`, and only after it's been read.
+claim never uses files except [file_changes.snapshot, file_changes.Snapshot.replace_if_unchanged]
+claim never uses file_changes.Snapshot.replace_if_unchanged except [BenchFile.save]
 
 // Adjusts glaze recipes, and finds substitutes for materials that have run out. Your shelf and
 // recipes are kept in FILE, or else in glaze.json.
@@ -54,6 +59,8 @@ fn run_on_screen(path: Path, edit state: State) -> ui.Ending {
 }
 
 pub fn main() -> u8 {
+  claim before BenchFile.save(_, _, _) { BenchFile.load returned _ }
+
   options = cli.read<Options>("glaze") catch e { return cli.report(e) }
   path: Path = options.file?.path() else "glaze.json"
   file = BenchFile.load(path) catch e { return io.report(1, "glaze: can't read the bench: {e}") }

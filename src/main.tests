@@ -71,10 +71,22 @@ test "a damaged file is left alone" {
     good.replace(`"SiO2": 100.000`, `"SiO2": 10.000`),
     good.replace(`"SiO2"`, `"SiO3"`),
     good.replace(`"batch"`, `"color": "blue", "batch"`),
+    good.replace(`"recipes": {`, `"recipes": { "Leach 4321": { "original": { "Talc": 1 } },`),
+    good.replace(`"Silica": 30.00`, `"Silica": 30.00, "Silica": 5`),
+    good.replace(`"Silica": 30.00`, `"Silica": 30.005`),
   )
   Fs.files["glaze.json"] = copy damaged.bytes
   Stdin.after(1s, "+q")
   expect main() == 1 and Fs.files["glaze.json"] == damaged
+  expect Log.lines.any(line => line.contains("can't read the bench"))
+}
+
+test "a file that can't be opened isn't taken for a missing one" {
+  run_as_written()
+  Fs.files["glaze.json"] = copy "mine".bytes
+  Fs.denied.push("glaze.json")
+  Stdin.after(1s, "+q")
+  expect main() == 1 and Fs.files["glaze.json"] == "mine"
   expect Log.lines.any(line => line.contains("can't read the bench"))
 }
 
