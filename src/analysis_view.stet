@@ -1,13 +1,15 @@
 // The dialog in which an analysis is entered.
 import extra/term_ui as ui
 import ./analysis_form { AnalysisForm }
-import ./app { App }
+import ./app { App, keeps_originals }
 import ./look
 import ./oxide { Oxide }
 
 const fields_per_row = 4
 
 pub fn show(edit state: App) {
+  claim keeps_originals(old state.bench, state.bench)
+
   edit form = state.form else return
   var is_submitted = false, is_canceled = false
   title: Text = if form.is_new { "New material" } else { form.name }

@@ -37,24 +37,38 @@ pub data App {
   save_problem: Text? = none,
 }
 
+// Whether every recipe that had an original still has it.
+pub spec fn keeps_originals(earlier: Bench, now: Bench) -> Bool {
+  every name, recipe in earlier.recipes {
+    recipe.original.is_empty()
+      or (now.recipes.get(name) is some(kept) and identical(kept.original, recipe.original))
+  }
+}
+
 pub fn App.weights(self) -> Mix { @bench.recipe().current() }
 
 pub fn App.selected_ingredient(self) -> Text? { @weights().keys().get(@row) }
 
 // Raises or lowers the selected ingredient. Holding the key down stops at the end of the range.
 pub fn App.nudge(edit self, step: Amount) {
+  claim keeps_originals(old @bench, @bench)
+
   name = @selected_ingredient() else return
   weight: Weight = (@weights()[name] + step).clamp(0, max_amount)
   @bench.set_weight(name, weight)
 }
 
 pub fn App.remove_ingredient(edit self) {
+  claim keeps_originals(old @bench, @bench)
+
   name = @selected_ingredient() else return
   @bench.remove_ingredient(name)
   @notice = "Removed {name}."
 }
 
 pub fn App.toggle_out(edit self, name: Str) {
+  claim keeps_originals(old @bench, @bench)
+
   @bench.toggle_out(name)
   @notice = if @bench.shelf[name].is_out {
     "{name} is out."
@@ -65,6 +79,11 @@ pub fn App.toggle_out(edit self, name: Str) {
 
 // Call this again if the shelf changes while the substitute is on the screen.
 pub fn App.find_substitute(edit self) {
+  claim identical(@bench, old @bench)
+  claim if @screen is :substitute(:found(found)) {
+    substitute.is_sound(found, @weights(), @bench.shelf)
+  }
+
   proposal = Proposal.found(substitute.find(@weights(), @bench.shelf)) catch obstacle {
     Proposal.blocked(obstacle)
   }
@@ -87,6 +106,8 @@ pub fn App.open_recipe(edit self, name: Str) {
 // Makes the adjustments the original. A new recipe has no original to lose, so it isn't asked
 // about.
 pub fn App.save_over_original(edit self) {
+  claim keeps_originals(old @bench, @bench)
+
   if @bench.recipe().original.is_empty() {
     // allow(slow-guard): a recipe is short, and this runs once for each key.
     @bench.replace_original(@weights())
@@ -102,6 +123,9 @@ pub fn App.ask(edit self, take question: Question) {
 
 // Acts on what's been typed, or on a yes. An answer that's refused leaves the question open.
 pub fn App.answer(edit self) {
+  claim keeps_originals(old @bench, @bench)
+    or old @question is some(:replace(_) | :delete_recipe(_))
+
   question = @question else return
   match question {
     :weight(name) => {
@@ -136,6 +160,8 @@ pub fn App.answer(edit self) {
 
 // A form that's refused stays open.
 pub fn App.submit_form(edit self) {
+  claim keeps_originals(old @bench, @bench)
+
   form = @form else return
 
   // The form shows what's wrong with its numbers all the time.

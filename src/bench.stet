@@ -87,6 +87,7 @@ fn Bench.adjust(edit self, take weights: Mix) {
 // Makes these weights the open recipe's original, in place of the old one and its adjustments.
 pub fn Bench.replace_original(edit self, take weights: Mix) {
   require describes(@shelf, weights)
+  claim identical(@recipe().original, old weights) and @recipe().adjusted is none
   claim every name, recipe in old @recipes {
     name == old @open or (@recipes.get(name) is some(kept) and identical(kept, recipe))
   }
@@ -113,6 +114,12 @@ pub fn Bench.open_recipe(edit self, name: Str) {
 }
 
 pub fn Bench.delete_recipe(edit self, name: Str) {
+  claim if name == old @open {
+    fails and @recipes.has(name)
+  } else {
+    succeeds and not @recipes.has(name)
+  }
+
   claim every other, recipe in old @recipes {
     other == name or (@recipes.get(other) is some(kept) and identical(kept, recipe))
   }

@@ -1,9 +1,12 @@
 // The dialog that asks for a number, a name or a yes.
 import extra/term_ui as ui
-import ./app { App, Question }
+import ./app { App, Question, keeps_originals }
 import ./look
 
 pub fn show(edit state: App, question: Question) {
+  proved require state.question is some(asked) and identical(asked, question)
+  claim keeps_originals(old state.bench, state.bench) or ui.is_pressed(:char('y')) returned true
+
   ui.dialog("question", title(question), width: :fixed(56), () => {
     ui.text(wording(state, question))
     match question {

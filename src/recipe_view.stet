@@ -1,12 +1,14 @@
 // The main form: materials and weights on the left, and their formula on the right.
 import extra/term_ui as ui
-import ./app { App }
+import ./app { App, keeps_originals }
 import ./formula { Formula }
 import ./formula_view
 import ./look
 import ./mix
 
 pub fn show(edit state: App) {
+  claim keeps_originals(old state.bench, state.bench)
+
   ui.row(height: :fill, () => {
     ui.panel("Recipe", width: :fill, () => {
       ingredients(edit state)
@@ -68,6 +70,8 @@ fn formula_panel(state: App) {
 }
 
 fn keys(edit state: App) {
+  claim keeps_originals(old state.bench, state.bench)
+
   if ui.is_pressed(:char('+')) or ui.is_pressed(:char('=')) or ui.is_pressed(:right) {
     state.nudge(1)
   }

@@ -1,11 +1,13 @@
 // The list of recipes, with the ingredients of the one that's selected.
 import extra/term_ui as ui
-import ./app { App }
+import ./app { App, keeps_originals }
 import ./bench { Refusal }
 import ./look
 import ./mix { Mix }
 
 pub fn show(edit state: App) {
+  claim keeps_originals(old state.bench, state.bench)
+
   names = state.bench.recipes.keys()
   ui.row(height: :fill, () => {
     ui.panel("Recipes", width: :fill, () => {

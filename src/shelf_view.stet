@@ -2,12 +2,14 @@
 import extra/term_ui as ui
 import ./analysis { Percent }
 import ./analysis_form { AnalysisForm }
-import ./app { App }
+import ./app { App, keeps_originals }
 import ./look
 import ./material { Material }
 import ./oxide { Oxide }
 
 pub fn show(edit state: App) {
+  claim keeps_originals(old state.bench, state.bench)
+
   shelf = state.bench.shelf
   names = shelf.keys()
   ui.row(height: :fill, () => {

@@ -34,7 +34,7 @@ const full_reach = 0.9999
 // A new material that's less than this share of the recipe is a nuisance to weigh.
 const pinch = 0.005
 
-spec fn is_sound(found: Substitute, original: Mix, shelf: Shelf) -> Bool {
+pub spec fn is_sound(found: Substitute, original: Mix, shelf: Shelf) -> Bool {
   (every name, weight in found.weights {
     weight > 0 and shelf.get(name) is some(material) and not material.is_out
   })

@@ -1,6 +1,6 @@
 // The old recipe and its substitute together, under a verdict on how close they are.
 import extra/term_ui as ui
-import ./app { App, Proposal }
+import ./app { App, Proposal, keeps_originals }
 import ./formula { Formula, is_close_in, off_oxides, soda_and_potash }
 import ./formula_view
 import ./look
@@ -9,6 +9,8 @@ import ./oxide { Oxide }
 import ./substitute { Obstacle, Substitute }
 
 pub fn show(edit state: App, proposal: Proposal) {
+  claim keeps_originals(old state.bench, state.bench)
+
   match proposal {
     :found(found) => comparison(edit state, found)
     :blocked(obstacle) => ui.panel("No substitute", height: :fill, padding: (1, 1), () => {

@@ -2,7 +2,7 @@
 import extra/term_ui as ui
 import extra/tui { Run }
 import ./analysis_view
-import ./app { App }
+import ./app { App, keeps_originals }
 import ./legend
 import ./look
 import ./question_view
@@ -16,6 +16,9 @@ const min_columns = 80
 // This runs again after every key or timer, so change the state only inside a handler, such as
 // `if ui.is_pressed(…)`.
 pub fn show(edit state: App) {
+  // Whatever the screen and the key, no original is lost unless she has pressed y.
+  claim keeps_originals(old state.bench, state.bench) or ui.is_pressed(:char('y')) returned true
+
   ui.intercept_keys(_ => {
     state.notice.clear()
     state.complaint.clear()
