@@ -77,7 +77,9 @@ fn headline(found: Substitute) -> Text {
 
 fn verdict(found: Substitute) {
   claim ui.text(headline(found)) called
-  claim before ui.text(words) { is_close(found) or not words.starts_with("Close match") }
+  claim before ui.text(words, style) {
+    is_close(found) or (not words.starts_with("Close match") and style != look.good)
+  }
 
   off = found.off()
   ui.text(headline(found), style: if off.is_empty() { look.good } else { look.bad })
