@@ -44,22 +44,43 @@ supplier's analyses, in percent by weight with the loss on ignition (LOI).
 
 ## What's proved
 
-- A substitute calls for a positive weight of each of its materials, and all of them are in stock.
-- The formula that a substitute is judged by is worked out from its rounded weights, the ones that
-  you're given.
-- Comparing two formulas names exactly the oxides that differ by more than their tolerance. One that
-  isn't named is never out by more than 0.1 moles.
-- Of the changes that can be made to your shelf and recipes, only replacing or deleting a recipe
-  touches an original, and those two leave every other recipe alone.
-- Batch weights add up to the batch, and each is within 0.01 g of its exact share.
+- **Substitutes.** One calls for a positive weight of each of its materials, and all of them are in
+  stock when it's found. It's judged by the formula of its rounded weights, the ones that you're
+  given. If a recipe has flux, and all of its ingredients are in stock and weigh something, it comes
+  back as it is.
+- **The verdict.** Its line says "Close match" exactly when every oxide is within the tolerance that
+  NOTES.md lists. Otherwise it says "No close match", and names each oxide that's off. The proof stops
+  where that line is handed to the terminal library.
+- **The formula.** Its nine fluxes total one, to twelve places. Each oxide's moles come from what the
+  analyses say is left after firing, and are divided by the fluxes' total. An oxide is in it exactly
+  when some is left, and there's no formula exactly when no flux is. The proof takes the molar masses
+  and the analyses as given, and stops before the figures are printed.
+- **Your originals.** On any screen, a recipe's original weights are replaced or deleted only when
+  `y` is pressed, unless it had none. Replacing or deleting one leaves every other recipe alone.
+- **Batch weights** add up to the batch, and each is within 0.01 g of its exact share.
+- **Your file** is written in one way only, by the standard library's call that replaces a whole
+  file if it's unchanged. That's never called unless the file was loaded, and is told to expect just
+  what this run last read or wrote.
+
+These are about calls that return. It isn't proved that the program never panics.
 
 ## What's only tested
 
-- The chemistry: molar masses, what burns away, and the unity formula.
-- That a substitute is found, that it's the closest, and that it's close whenever one can be.
-- The screens and keys, including that they show the figures above, and that an original is replaced
-  or deleted only when you say yes.
-- Saving, with a failing disk, a kill, a damaged file and two copies running at once.
+- That a substitute is found, that it's the closest, and that it's close whenever one can be. The
+  tests draw glazes, slips with little flux, additions down to 0.01 and suppliers' analyses. NOTES.md
+  gives two limits on this.
+- The molar masses and each starter material, against their atoms, and how much a batch loses in
+  the firing.
+- The figures on the screen, against a second version of the arithmetic. That includes by how much
+  an oxide is off, and the warning when a small batch's grams spoil a match.
+- The keys, including that a substitute on the screen is never left over from another shelf, and that
+  `y` only answers the question that's shown.
+- That your work is saved and reads back, with a failing disk, a power cut, a kill, a damaged file
+  and two copies running at once. Another program that writes to the file in the very instant of a
+  save can still lose its change.
+
+## What's checked as it runs
 
 The file is checked each time it's read: weights, the totals of analyses, and that every ingredient
-has one. [NOTES.md](NOTES.md) has the open questions and the finer rules.
+has one. What you type is checked in the same way. [NOTES.md](NOTES.md) has the open questions and the
+finer rules.
