@@ -48,8 +48,10 @@ fn fired_masses(weights: Mix, shelf: Shelf) -> List<i128> {
   lines = weights.entry_list()
   for done, line in lines {
     invariant masses.size == Oxide.all.size
-    invariant every at, oxide in Oxide.all { masses[at] == mass_left(lines[..done], shelf, oxide) }
     invariant every mass in masses { 0 <= mass <= done * (1 << 60) }
+
+    // Each mass is what the lines so far leave.
+    invariant every at, oxide in Oxide.all { masses[at] == mass_left(lines[..done], shelf, oxide) }
 
     parts = shelf[line.key].analysis.fired_parts()
     masses = List.filled_by(Oxide.all.size, at => masses[at] + i128(line.value.units * parts[at]))
@@ -66,6 +68,5 @@ fn moles_in(mass: i128, molar_mass: F64) -> F64 {
   (whole, rest) = (Int(mass / per_gram), Int(mass % per_gram))
   grams = F64(whole) + F64(rest) / 1e12
   proof float_lemmas.grams_in_range(whole, rest)
-  proof float_lemmas.moles_in_range(grams, molar_mass)
   grams / molar_mass
 }

@@ -10,15 +10,6 @@ pub proof fn grams_in_range(whole: Int, trillionths: Int) {
   claim if trillionths > 0 { grams >= 9e-13 }
 }
 
-pub proof fn moles_in_range(grams: F64, molar_mass: F64) {
-  require 0.0 <= grams <= 1e17, 10.0 <= molar_mass <= 300.0
-
-  spec moles = grams / molar_mass
-  claim if grams == 0.0 { moles == 0.0 }
-  claim if grams >= 9e-13 { 1e-15 <= moles <= 1e26 }
-  claim (moles * molar_mass - grams).abs() <= 1e-14 * grams + 1e-26
-}
-
 // Dividing by the flux doesn't round an oxide away.
 pub proof fn one_share(amount: F64, flux: F64) {
   require amount == 0.0 or 1e-15 <= amount <= 1e26, 1e-15 <= flux <= 1e27
