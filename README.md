@@ -60,7 +60,7 @@ supplier's analyses, in percent by weight with the loss on ignition (LOI).
 - **Batch weights** add up to the batch, and each is within 0.01 g of its exact share.
 - **Your file** is written in one way only, by the standard library's call that replaces a whole
   file if it's unchanged. That's never called unless the file was loaded, and is told to expect just
-  what this run last read or wrote.
+  what this run has read, or has itself tried to write.
 
 These are about calls that return. It isn't proved that the program never panics.
 

@@ -11,6 +11,10 @@ pub type BenchFile { contents: Snapshot, pub readonly saved: Bench, attempt: Lis
 // A missing file stands for the starter bench, and isn't made until something changes.
 pub fn BenchFile.load(path: Path) -> BenchFile {
   claim never uses files except [files.read]
+  claim if succeeds {
+    result.attempt is none
+      and any file_changes.snapshot(_) returned seen { seen.bytes == result.contents.bytes }
+  }
 
   contents = file_changes.snapshot(path)
   saved = if contents.bytes is some(bytes) {
@@ -40,6 +44,12 @@ pub fn BenchFile.save(edit self, path: Path, current: Bench) {
   }
 
   claim if fails { not @holds(current) }
+
+  // It never adopts anyone else's bytes as its own.
+  spec ours = encode(current).bytes
+  claim @contents.bytes == old @contents.bytes
+    or (@contents.bytes is some(kept) and (kept == ours or @contents.bytes == old @attempt))
+  claim if @attempt is some(tried) { tried == ours or @attempt == old @attempt }
 
   // A save can fail after its file is in place. That file mustn't be taken for someone else's.
   if @attempt is not none and file_changes.snapshot(path).bytes == @attempt {
