@@ -43,8 +43,8 @@
 - Weights in hundredths put two limits on rule 3. A match can be missed if it needs the last
   thousandth of a tolerance, or if the recipe has so little flux that its formula totals over 50,000
   moles.
-- A new material under 0.5% of a substitute is left out if no other oxide goes off without it. All
-  that's left out may cost less than one tolerance.
+- A new material under 0.5% of a substitute is left out if no other oxide goes off without it, and
+  the usual total isn't lost. All that's left out may cost less than one tolerance.
 - A substitute matches the recipe as adjusted. It has the same total, but at least 100 and at most
   a million, and its batch has the same dry weight, so the two may fire to different weights.
 - A recipe that needs nothing that's out is its own substitute, whatever its total.

@@ -103,6 +103,11 @@ fn without_pinches(best: Substitute, original: Mix, shelf: Shelf, reach: F64?) -
 
     // If there's no recipe without it, it stays.
     simpler = attempt(original, shelf, names, reach) catch _ { continue }
+
+    // Nor is it worth giving up the usual total for.
+    usual = new_total(original)
+    if mix.total(best.weights) == usual and mix.total(simpler.weights) != usual { continue }
+
     cost = simpler.distance() - best.distance()
     if cost < 1.0 and simpler.off().all(oxide => best.off().has(oxide)) { kept = simpler }
   }

@@ -83,6 +83,13 @@ test "a pinch that matters is kept" {
   expect find(blue, shelf).weights.get("Cobalt oxide") == 0.07
 }
 
+test "a pinch is kept if the match would need another total without it" {
+  original = mix_of([("Alumina hydrate", 0.02), ("Zircon", 94.06), ("Potash feldspar", 5.54)])
+  found =
+    find(original, stocked_for(mix_of([("Zircon", 1), ("Potash feldspar", 1), ("Kaolin", 1)])))
+  expect found.off() == [] and found.weights.has("Kaolin") and mix.total(found.weights) == 100
+}
+
 test "a recipe in a few parts is given out of 100" {
   found = find(mix_of([("Wollastonite", 0.01)]), shelf_without(["Wollastonite"]))
   expect found.weights == mix_of([("Silica", 37.51), ("Whiting", 62.49)])
@@ -190,9 +197,8 @@ test "the solver settles for any weights and any shelf" (
   }
 
   // The total is the usual one, unless rounding to that doesn't give a close match.
-  if mix.total(found.weights) != usual_total(original, shelf) {
-    expect not rounds_well(original, shelf, candidates(original, shelf))
-  }
+  expect mix.total(found.weights) == usual_total(original, shelf)
+    or not rounds_well(original, shelf, candidates(original, shelf))
 }
 
 // Whether the solver's proportions make a close match when they're shared out to the usual total.
