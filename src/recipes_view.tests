@@ -9,6 +9,11 @@ test "a recipe is entered from nothing, and saved with no question" {
   expect tester.state.bench.recipe().original.keys() == ["Whiting", "Silica"]
 }
 
+test "u doesn't wipe a recipe that's been typed in, but has no original yet" {
+  tester = after("rnChalk wash\ra" + down.repeat(5) + "\r60\ra{up}{up}\r40\r+u")
+  expect tester.state.weights().keys() == ["Whiting", "Silica"]
+}
+
 test "a recipe's adjustments wait while another is open" {
   tester = after("+rnOther\rr{up}\r")
   expect tester.shows("Leach 4321 (adjusted)") and tester.shows("Potash feldspar 40.00 41.00")
