@@ -27,6 +27,20 @@ pub type Bench {
       @recipes.get(name) is some(kept) and identical(kept.original, recipe.original)
     }
   }
+  // A recipe with no original yet is her only copy. It survives everything but those two, and a
+  // change to one of its ingredients.
+  claim every method except [
+    replace_original,
+    delete_recipe,
+    set_weight,
+    remove_ingredient,
+    adjust,
+  ] {
+    every name, recipe in old @recipes {
+      not recipe.original.is_empty()
+        or (@recipes.get(name) is some(kept) and identical(kept, recipe))
+    }
+  }
 
 pub Bench is Json { is_saved = true }
 

@@ -48,8 +48,21 @@ fn loses_original(before: Bench, now: Bench) -> Bool {
   })
 }
 
-test "whatever is pressed, the rules hold" (choices: List<u8>, size: (u8, u8)) {
+// How many of the weights that she has entered are gone, from recipes that had no original to go
+// back to.
+fn entries_lost(before: Bench, now: Bench) -> Int {
+  before.recipes
+    .filter_map((name, recipe) => {
+      if not recipe.original.is_empty() { return none }
+      kept = now.recipes.get(name)?.current() else Map()
+      some(recipe.current().count((material, weight) => kept.get(material) != weight))
+    })
+    .sum()
+}
+
+test "whatever is pressed, the rules hold" (choices: List<u8>, size: (u8, u8), is_typed_in: Bool) {
   var tester = Tester.new(Bench.starter(), (Int(size.0), Int(size.1 % 40)))
+  if is_typed_in { tester.press("rnTenmoku\ra\r45\ra{down}\r27\ra{down}\r17\r") }
   for choice in choices.first_items(60) {
     before = copy tester.state
 
@@ -59,7 +72,8 @@ test "whatever is pressed, the rules hold" (choices: List<u8>, size: (u8, u8)) {
     tester.press(stroke)
     now = tester.state.bench
 
-    if loses_original(before.bench, now) {
+    // One key may change one weight. Any greater loss takes a yes.
+    if loses_original(before.bench, now) or entries_lost(before.bench, now) > 1 {
       expect stroke == "y" and before.question is some(:replace(_) | :delete_recipe(_))
     }
 
