@@ -56,7 +56,8 @@
 - Weights and batches go up to a million, in hundredths. Raising and lowering stop at the ends.
 - A material that's out is out for every recipe. The less common starter materials begin as out.
 - Keeping adjustments as a new recipe leaves them on the old one too, until they're undone.
-- Saving over a recipe that has no ingredients yet doesn't ask first.
+- A new recipe has no original until `s` is pressed, which doesn't ask first. Until then the screen
+  says so, and `u` is refused.
 - The open recipe can't be deleted, nor can a material that a recipe uses. Names can't be changed,
   and a new one can't differ from another only in case.
 - The file is made at the first change. While it can't be saved, as when another copy has changed

@@ -36,7 +36,7 @@ That's a close match. Run out of the feldspar instead, and it says
 | `u` | Undo all adjustments, back to the original |
 | `k`, `s` | Keep what's shown as a new recipe, or save it over the original. Both work on a substitute too |
 | `m` | List materials. There, `o` marks one out or in, `e` edits its analysis, and `n` enters a new one |
-| `r` | List recipes, to open, start or delete one |
+| `r` | List recipes, to open, start or delete one. Once a new one is typed in, `s` makes that its original |
 | `q` | Quit. Your work is saved as you go, with adjustments kept apart from the original |
 
 The starter materials use ideal formulas. Mark those that you don't have as out, and enter your

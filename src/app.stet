@@ -66,6 +66,12 @@ pub fn App.remove_ingredient(edit self) {
   @notice = "Removed {name}."
 }
 
+pub fn App.undo_adjustments(edit self) {
+  claim keeps_originals(old @bench, @bench)
+
+  @bench.undo_adjustments() catch refusal { @notice = refusal.message }
+}
+
 pub fn App.toggle_out(edit self, name: Str) {
   claim keeps_originals(old @bench, @bench)
 
@@ -108,7 +114,7 @@ pub fn App.open_recipe(edit self, name: Str) {
 pub fn App.save_over_original(edit self) {
   claim keeps_originals(old @bench, @bench)
 
-  if @bench.recipe().original.is_empty() {
+  if @bench.recipe().is_new() {
     // allow(slow-guard): a recipe is short, and this runs once for each key.
     @bench.replace_original(@weights())
   } else {

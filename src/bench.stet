@@ -10,6 +10,9 @@ pub data Recipe { original: Mix, adjusted: Mix? = none }
 
 pub fn Recipe.current(self) -> Mix { @adjusted else @original }
 
+// A recipe that's being typed in has no original yet. All of its weights are in `adjusted`.
+pub fn Recipe.is_new(self) -> Bool { @original.is_empty() }
+
 // `open` names the recipe that's on the screen.
 pub type Bench {
   pub readonly open: Text,
@@ -49,6 +52,7 @@ pub table Refusal | message: Str {
   name_taken      | "That name is taken."
   recipe_open     | "That recipe is open. Open another one first."
   material_used   | "A recipe uses that material. You can mark it as out."
+  no_original     | "There's no original to go back to."
 }
 
 pub fn describes(shelf: Shelf, weights: Mix) -> Bool {
@@ -89,7 +93,10 @@ pub fn Bench.remove_ingredient(edit self, material: Str) {
   @adjust(weights)
 }
 
-pub fn Bench.undo_adjustments(edit self) { @recipes[@open].adjusted = none }
+pub fn Bench.undo_adjustments(edit self) {
+  if @recipe().is_new() { fail Refusal.no_original }
+  @recipes[@open].adjusted = none
+}
 
 fn Bench.adjust(edit self, take weights: Mix) {
   proved require describes(@shelf, weights)

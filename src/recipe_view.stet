@@ -24,6 +24,10 @@ pub fn show(edit state: App) {
     ui.label("Out: {out.join(", ")}. Press f for a substitute.", style: look.bad)
   }
 
+  if state.bench.recipe().is_new() and not state.weights().is_empty() {
+    ui.label("When it's all typed in, press s to keep it as the original.", style: look.changed)
+  }
+
   keys(edit state)
 }
 
@@ -95,7 +99,7 @@ fn keys(edit state: App) {
   if ui.is_pressed(:char('r')) { state.list_recipes() }
   if ui.is_pressed(:char('d')) { state.remove_ingredient() }
   if state.bench.recipe().adjusted is not none {
-    if ui.is_pressed(:char('u')) { state.bench.undo_adjustments() }
+    if ui.is_pressed(:char('u')) { state.undo_adjustments() }
     if ui.is_pressed(:char('k')) { state.ask(:new_recipe(state.weights())) }
     if ui.is_pressed(:char('s')) { state.save_over_original() }
   }

@@ -12,6 +12,15 @@ test "a recipe is entered from nothing, and saved with no question" {
 test "u doesn't wipe a recipe that's been typed in, but has no original yet" {
   tester = after("rnChalk wash\ra" + down.repeat(5) + "\r60\ra{up}{up}\r40\r+u")
   expect tester.state.weights().keys() == ["Whiting", "Silica"]
+  expect tester.shows("There's no original to go back to.")
+}
+
+test "a new recipe asks to be kept as the original, until it is" {
+  var tester = after("rnSpar\ra\r60\r")
+  expect tester.shows("Spar (new)") and tester.shows("press s to keep it as the original")
+  tester.press("s+u")
+  expect not tester.shows("(new)") and not tester.shows("press s")
+  expect tester.state.weights()["Potash feldspar"] == 60
 }
 
 test "a recipe's adjustments wait while another is open" {

@@ -46,12 +46,20 @@ pub fn show(edit state: App) {
 }
 
 fn title(state: App) {
-  is_adjusted = state.bench.recipe().adjusted is not none
+  recipe = state.bench.recipe()
+  mark = if recipe.is_new() {
+    " (new)"
+  } else if recipe.adjusted is none {
+    ""
+  } else {
+    " (adjusted)"
+  }
+
   ui.styled_text(
     runs: [
       Run { text: " Glaze Recipe Bench · ", style: look.muted },
       Run { text: state.bench.open, style: look.strong },
-      Run { text: if is_adjusted { " (adjusted)" } else { "" }, style: look.changed },
+      Run { text: mark, style: look.changed },
     ],
     wraps: false,
   )
