@@ -1,7 +1,7 @@
 import ./bench { Bench }
 import ./by_hand
 import ./material { Material }
-import ./samples { frit, leach, mix_of }
+import ./samples { frit, leach, mix_of, supplied }
 import ./screens { Tester, after, down, escape }
 
 const whiting_out = "{down}{down}o"
@@ -145,4 +145,16 @@ test "a batch with no flux left in it says so" {
   var tester = Tester.new(sand)
   tester.press("fb0.01\r")
   expect tester.shows("the flux rounds to nothing")
+}
+
+test "two frits can be told apart in a recipe that's written in grams" {
+  var start = Bench.starter()
+  sheet = supplied([(:soda, 10.3), (:calcia, 20.1), (:boria, 23.1), (:silica, 46.5)]).analysis
+  start.add_material("Ferro Frit 3134", sheet)
+  start.add_material("Ferro Frit 3124", sheet)
+  start.replace_original(mix_of([("Ferro Frit 3134", 3000), ("Kaolin", 2000)]))
+  start.batch = 5000
+  var tester = Tester.new(start)
+  tester.press("o")
+  expect tester.shows("✗ Ferro Frit 3134") and tester.shows("Ferro Frit 3124")
 }
