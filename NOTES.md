@@ -54,6 +54,7 @@
 - The verdict is on a substitute's weights. If rounding its batch to hundredths of a gram puts any
   other oxide off, a line below the verdict names it.
 - Weights and batches go up to a million, in hundredths. Raising and lowering stop at the ends.
+- No list cuts a name or a figure short. A name with no room beside its weights goes above them.
 - A material that's out is out for every recipe. The less common starter materials begin as out.
 - Keeping adjustments as a new recipe leaves them on the old one too, until they're undone.
 - A new recipe has no original until `s` is pressed, which doesn't ask first. Until then the screen

@@ -1,20 +1,19 @@
 // The panel that shows a formula, beside an earlier one if there is one.
 import extra/term_ui as ui
-import extra/tui { Run, display_width }
+import extra/tui { Run }
 import ./formula { Formula }
 import ./look
 import ./oxide { Oxide, Role }
 
-const min_width = 28
+// Of 80 columns, this is room for three figures of under 100 moles, and leaves the other panel room
+// for four weights of a million. Larger figures go on in the next row.
+const percent_of_width = 39
 
 // The oxides in `off` are marked.
 pub fn show(now: Formula?, earlier: Formula?, titles: (Str, Str), off: [Oxide] = []) {
   lines = if now is some(found) { formula_lines(found, earlier, titles, off) } else { no_formula() }
-  widest = lines.map(line => display_width(line.text)).max() else 0
-
-  // The border takes two columns, and the scrollbar one.
-  ui.panel("Unity formula, moles", width: :fixed(max(widest, min_width) + 3), () => {
-    ui.scroll("formula", () => for line in lines { ui.label(line.text, style: line.style) })
+  ui.panel("Unity formula, moles", width: :percent(percent_of_width), () => {
+    ui.scroll("formula", () => for line in lines { ui.text(line.text, style: line.style) })
   })
 }
 

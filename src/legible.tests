@@ -37,10 +37,12 @@ fn expect_legible(tester: Tester, panel: Size, names: [Text]) {
   rows = tester.screen.lines().filter(line => line.starts_with("│"))
   expect rows.filter(row => row.contains("…")) == []
 
-  // A name may go on in the next row.
+  // A name may go on in the next row, even between two wide characters. Its first row may end in
+  // a weight, or in "supplier's".
   cells = rows.map(row => row.split_text("│").get(1 + 2 * panel) else "")
-  words = cells.join(" ").words().list().join(" ")
-  for name in names { expect words.contains(name) }
+  letters =
+    cells.join(" ").words().filter(word => not word.has('.') and word != "supplier's").join("")
+  for name in names { expect letters.contains(name.replace(" ", "")) }
 }
 
 test "no name or figure is cut short, on any screen" (seed: u32) {

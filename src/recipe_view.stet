@@ -1,10 +1,12 @@
 // The main form: materials and weights on the left, and their formula on the right.
 import extra/term_ui as ui
+import extra/tui { Run }
 import ./app { App, keeps_originals }
 import ./formula { Formula }
 import ./formula_view
 import ./look
 import ./mix
+import ./weights_view { Line }
 
 pub fn show(edit state: App) {
   claim keeps_originals(old state.bench, state.bench)
@@ -36,24 +38,23 @@ fn ingredients(edit state: App) {
   weights = recipe.current()
   names = weights.keys()
   grams = mix.batch_weights(weights, state.bench.batch)
-  columns = [
-    ui.TableColumn { title: "  Material" },
-    look.number_column(if recipe.adjusted is none { "" } else { "Was" }),
-    look.number_column("Weight"),
-    look.number_column("Batch g"),
-  ]
-  row = ui.table_list("ingredients", columns, names.size, state.row, (at, column) => {
+  lines = List.filled_by(names.size, at => {
     name = names[at]
     is_changed = recipe.original.get(name) != weights[name]
-    match column {
-      0 => look.material_name(name, state.bench.shelf[name].is_out)
-      1 => if is_changed { look.amount(recipe.original.get(name), look.muted) }
-      2 => look.amount(weights[name], if is_changed { look.changed } else { look.plain })
-      else => look.amount(if grams is some(amounts) { amounts[at] } else { none })
-    }
+    figures: List<Run> = [
+      if is_changed {
+        look.amount(recipe.original.get(name), look.muted)
+      } else {
+        Run { text: "" }
+      },
+      look.amount(weights[name], if is_changed { look.changed } else { look.plain }),
+      look.amount(if grams is some(amounts) { amounts[at] } else { none }),
+    ]
+    Line { name, is_out: state.bench.shelf[name].is_out, figures }
   })
 
-  state.row = row
+  titles: List<Str> = [if recipe.adjusted is none { "" } else { "Was" }, "Weight", "Batch g"]
+  state.row = weights_view.show("ingredients", titles, lines, state.row)
 }
 
 fn batch_summary(state: App) -> Text {

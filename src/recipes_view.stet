@@ -12,7 +12,7 @@ pub fn show(edit state: App) {
   ui.row(height: :fill, () => {
     ui.panel("Recipes", width: :fill, () => {
       row = ui.list("recipes", names.size, state.recipes_row, at => {
-        ui.label(if names[at] == state.bench.open { "• {names[at]}" } else { "  {names[at]}" })
+        look.marked_name(if names[at] == state.bench.open { "•" } else { "" }, names[at])
       })
 
       state.recipes_row = row
@@ -41,8 +41,7 @@ fn ingredients(state: App, weights: Mix) {
   for name, weight in weights {
     ui.row(() => {
       look.material_name(name, state.bench.shelf[name].is_out)
-      ui.spacer()
-      look.amount(weight)
+      ui.label(" {weight}", width: :fit)
     })
   }
 }

@@ -7,6 +7,7 @@ import ./look
 import ./mix { Batch, Mix, Weight }
 import ./oxide { Oxide }
 import ./substitute { Obstacle, Substitute }
+import ./weights_view { Line }
 
 pub fn show(edit state: App, proposal: Proposal) {
   claim keeps_originals(old state.bench, state.bench)
@@ -105,25 +106,19 @@ fn batch_warning(state: App, found: Substitute) {
 fn ingredients(edit state: App, names: [Text], original: Mix, proposed: Mix) {
   old_grams = grams_by_name(original, state.bench.batch)
   new_grams = grams_by_name(proposed, state.bench.batch)
-  columns = [
-    ui.TableColumn { title: "  Material" },
-    look.number_column("Old"),
-    look.number_column("New"),
-    look.number_column("Old g"),
-    look.number_column("New g"),
-  ]
-  row = ui.table_list("comparison", columns, names.size, state.proposal_row, (at, column) => {
-    name = names[at]
-    match column {
-      0 => look.material_name(name, state.bench.shelf[name].is_out)
-      1 => look.amount(original.get(name))
-      2 => look.amount(proposed.get(name), look.strong)
-      3 => look.amount(old_grams.get(name))
-      else => look.amount(new_grams.get(name), look.strong)
-    }
+  lines = names.map(name => Line {
+    name,
+    is_out: state.bench.shelf[name].is_out,
+    figures: [
+      look.amount(original.get(name)),
+      look.amount(proposed.get(name), look.strong),
+      look.amount(old_grams.get(name)),
+      look.amount(new_grams.get(name), look.strong),
+    ],
   })
 
-  state.proposal_row = row
+  state.proposal_row =
+    weights_view.show("comparison", ["Old", "New", "Old g", "New g"], lines, state.proposal_row)
 }
 
 fn grams_by_name(weights: Mix, batch: Batch) -> Mix {
