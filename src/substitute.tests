@@ -76,6 +76,20 @@ test "the traces in a supplier's analysis aren't matched with pinches" {
     == ["Potash feldspar", "Silica", "Kaolin", "Wollastonite"]
 }
 
+test "leaving out one pinch doesn't shrink another material to a needless one" {
+  original = mix_of([("Soda feldspar", 25), ("Lithium carbonate", 28), ("Minspar", 9)])
+  var shelf = shelf_without(["Potash feldspar", "Nepheline syenite", "Whiting"])
+  shelf["Lithium carbonate"].is_out = false
+  shelf["Custer"] =
+    supplied([(:silica, 68.5), (:alumina, 17), (:potash, 10), (:soda, 3), (:calcia, 0.3)])
+  shelf["Minspar"] =
+    supplied([(:silica, 68.8), (:alumina, 18.2), (:potash, 4.1), (:soda, 6.5), (:calcia, 1.5)])
+  shelf["Minspar"].is_out = true
+  found = find(original, shelf)
+  expect found.off() == []
+  expect found.weights.keys() == ["Soda feldspar", "Lithium carbonate", "Custer"]
+}
+
 test "a pinch that matters is kept" {
   var shelf = shelf_without(["Cobalt carbonate"]), blue = leach()
   shelf["Cobalt oxide"] = supplied([(:cobalt, 93.4)])
