@@ -1,0 +1,48 @@
+// Draws glazes of suppliers' materials, whose traces tempt the solver to add a pinch of this and
+// that.
+import random
+import ./analysis { Analysis, Percent }
+import ./by_hand
+import ./material { Material, starter_shelf }
+import ./mix { Mix, Weight }
+import ./oxide { Oxide }
+import ./samples { supplied }
+import ./substitute { find }
+
+// The ideal material, with a twentieth of it given over to the usual impurities.
+fn impure(edit rng: random.Rng, ideal: Analysis) -> Material {
+  supplied(Oxide.all.map(oxide => {
+    is_usual = oxide is :soda | :potash | :magnesia | :calcia | :iron
+    impurity = if is_usual { rng.below(1000) } else { 0 }
+    (oxide, Percent.units((ideal.oxides.get(oxide) else 0).units * 19 / 20 + impurity))
+  }))
+}
+
+fn expect_no_needless_pinch(edit rng: random.Rng) {
+  var shelf = starter_shelf(), original: Mix = Map()
+  for name in ["Potash feldspar", "Soda feldspar", "Kaolin", "Whiting", "Talc"] {
+    for supplier in ["Old", "New"] {
+      shelf["{supplier} {name}"] = impure(edit rng, shelf[name].analysis)
+    }
+
+    original["Old {name}"] = Weight.units(1000 + rng.below(3000))
+  }
+
+  shelf[original.keys()[rng.below(original.size)]].is_out = true
+  found = find(original, shelf)
+  target = by_hand.unity(original, shelf) else panic("it has whiting")
+  for name, weight in found.weights {
+    if original.has(name) or weight * 200 >= mix.total(found.weights) { continue }
+
+    // It's needless if all of the misses together are under one tolerance when it's struck out.
+    // A tenth of that is allowed for rounding.
+    var without = copy found.weights
+    without[name] = 0
+    expect by_hand.distance(target, by_hand.unity(without, shelf) else panic("it has flux")) > 0.9
+  }
+}
+
+test "a substitute has no new pinch that could just be struck out" (seed: u32) {
+  var rng = random.new(seed)
+  for _ in 0..10 { expect_no_needless_pinch(edit rng) }
+}
