@@ -31,15 +31,17 @@ fn expect_no_needless_pinch(edit rng: random.Rng) {
   shelf[original.keys()[rng.below(original.size)]].is_out = true
   found = find(original, shelf)
   target = by_hand.unity(original, shelf) else panic("it has whiting")
-  for name, weight in found.weights {
-    if original.has(name) or weight * 200 >= mix.total(found.weights) { continue }
+  needless = found.weights.keys().filter(name => {
+    if original.has(name) or found.weights[name] * 200 >= mix.total(found.weights) { return false }
 
     // It's needless if all of the misses together are under one tolerance when it's struck out.
     // A tenth of that is allowed for rounding.
     var without = copy found.weights
     without[name] = 0
-    expect by_hand.distance(target, by_hand.unity(without, shelf) else panic("it has flux")) > 0.9
-  }
+    by_hand.distance(target, by_hand.unity(without, shelf) else panic("it has flux")) <= 0.9
+  })
+
+  expect needless == []
 }
 
 test "a substitute has no new pinch that could just be struck out" (seed: u32) {

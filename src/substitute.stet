@@ -94,10 +94,10 @@ fn without_pinches(best: Substitute, original: Mix, shelf: Shelf, reach: F64?) -
   proved require is_sound(best, original, shelf)
   claim is_sound(result, original, shelf)
 
-  var kept = best
-  limit = pinch * to_float(mix.total(best.weights))
-  for name, weight in best.weights {
-    if original.has(name) or to_float(weight) >= limit { continue }
+  var kept = best, suspects = pinches(best.weights, original), next: Size = 0
+  while next < suspects.size {
+    name = suspects[next]
+    next += 1
     names = candidates(original, shelf)
       .filter(other => other != name and (original.has(other) or kept.weights.has(other)))
 
@@ -109,10 +109,20 @@ fn without_pinches(best: Substitute, original: Mix, shelf: Shelf, reach: F64?) -
     if mix.total(best.weights) == usual and mix.total(simpler.weights) != usual { continue }
 
     cost = simpler.distance() - best.distance()
-    if cost < 1.0 and simpler.off().all(oxide => best.off().has(oxide)) { kept = simpler }
+    if cost < 1.0 and simpler.off().all(oxide => best.off().has(oxide)) {
+      kept = simpler
+
+      // The other weights have moved, so one of them may have shrunk to a pinch.
+      for shrunk in pinches(kept.weights, original) { suspects.push_unique(shrunk) }
+    }
   }
 
   kept
+}
+
+fn pinches(weights: Mix, original: Mix) -> List<Text> {
+  limit = pinch * to_float(mix.total(weights))
+  weights.keys().filter(name => not original.has(name) and to_float(weights[name]) < limit)
 }
 
 // The materials in stock, starting with the recipe's own, in its order.
