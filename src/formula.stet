@@ -89,9 +89,9 @@ pub fn flux_total(moles: [F64]) -> F64 {
 pub fn Formula.total_of(self, oxides: [Oxide]) -> F64 { oxides.sum(oxide => @moles_of(oxide)) }
 
 // What NOTES.md means by close. It's written out apart from the code's table of tolerances, so that
-// neither can be changed unnoticed.
+// neither can be changed unnoticed. For the same reason, it doesn't call `moles_of`.
 pub spec fn is_close_in(oxide: Oxide, target: Formula, found: Formula) -> Bool {
-  (found.moles_of(oxide) - target.moles_of(oxide)).abs() <= match oxide {
+  (found.moles[Int(oxide)] - target.moles[Int(oxide)]).abs() <= match oxide {
     :silica => 0.1
     :soda | :potash | :magnesia | :calcia | :strontia | :alumina | :boria => 0.02
     :lithia | :zinc | :phosphorus | :titania | :zirconia | :tin => 0.01
