@@ -9,6 +9,20 @@
   shelf, in any amount, or out.
 - **Is ideal nepheline good enough for nepheline syenite?** The rock has no ideal formula, so the
   starter is pure nepheline, with 41% SiO2. What's sold has about 60%, so enter its analysis.
+  It's what the starter recipe gets when its feldspar is out, and mixed with the real thing that
+  substitute has 4.37 moles of SiO2 where the screen says 3.71. It could begin as out instead.
+- **May a close match lose a whole addition, or gain a trace of lead?** Only the tolerances decide. In
+  the starter recipe it's still close without 0.4 parts of tin oxide, 0.04 of chrome oxide or any
+  amount of gum, or with 0.0008 moles of PbO from an impure lime. The tables show these, and the
+  verdict doesn't. It could name whatever is lost or gained altogether.
+- **Should a substitute keep some clay?** Only the fired chemistry counts, so alumina hydrate and
+  silica are a close match for kaolin, though that glaze would settle in the bucket.
+- **When do typed weights become the original?** At `s`, since the program can't tell when the typing
+  is done. Until then, raising or dropping one can't be undone. The first raise could do it instead,
+  but then `u` would lose whatever was typed after that.
+- **Should a sheet for the fired material be asked about?** It's told by its total, so a feldspar's
+  LOI typed as 30 for .30 is accepted, with a line in the form that says how it's read. An analysis
+  that's been saved over can't be got back.
 
 ## Rules that must always hold
 1. A substitute never calls for a negative amount, or for anything that I'm out of.

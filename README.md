@@ -56,7 +56,8 @@ supplier's analyses, in percent by weight with the loss on ignition (LOI).
   when some is left, and there's no formula exactly when no flux is. The proof takes the molar masses
   and the analyses as given, and stops before the figures are printed.
 - **Your originals.** On any screen, a recipe's original weights are replaced or deleted only when
-  `y` is pressed, unless it had none. Replacing or deleting one leaves every other recipe alone.
+  `y` is pressed. Replacing or deleting one leaves every other recipe alone. A new recipe has no
+  original until you press `s`, and of that it's only proved that undoing leaves it as it is.
 - **Batch weights** add up to the batch, and each is within 0.01 g of its exact share.
 - **Your file** is written in one way only, by the standard library's call that replaces a whole
   file if it's unchanged. That's never called unless the file was loaded, and is told to expect just
@@ -73,8 +74,10 @@ These are about calls that return. It isn't proved that the program never panics
   the firing.
 - The figures on the screen, against a second version of the arithmetic. That includes by how much
   an oxide is off, and the warning when a small batch's grams spoil a match.
-- The keys, including that a substitute on the screen is never left over from another shelf, and that
-  `y` only answers the question that's shown.
+- That no list cuts a name or a figure short at 80 columns, and that needless pinches are left out.
+- The keys, including that a substitute on the screen is never left over from another shelf, that
+  `y` only answers the question that's shown, and that no other key loses more than one weight of a
+  new recipe.
 - That your work is saved and reads back, with a failing disk, a power cut, a kill, a damaged file
   and two copies running at once. Another program that writes to the file in the very instant of a
   save can still lose its change.

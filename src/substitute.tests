@@ -46,7 +46,7 @@ test "a recipe that needs nothing that's out is a close match for itself" (
   expect found.weights == needed and found.off() == []
 }
 
-test "a missing colorant is named, however little there was" {
+test "a missing colorant is named, even at a tenth of a part" {
   var blue = leach()
   blue["Cobalt carbonate"] = 0.1
   expect find(blue, shelf_without(["Cobalt carbonate"])).off() == [:cobalt]
