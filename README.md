@@ -23,6 +23,8 @@ then `o`, to run out of whiting:
 That's a close match. Run out of the feldspar instead, and it says
 `No close match: Na2O is 0.198 high, K2O is 0.198 low.`
 
+Only the fired chemistry decides that verdict. A substitute with less clay may settle in the bucket.
+
 ## Keys
 
 | Key | On the recipe |
