@@ -1,3 +1,4 @@
+import ./analysis { Percent }
 import ./by_hand
 import ./oxide { Oxide }
 
@@ -46,6 +47,51 @@ test "each starter material has the analysis that its atoms give" {
 
 test "no starter material is missing from that list" {
   expect starter_shelf().keys() == minerals.map(((name, _)) => Text(name))
+}
+
+// Typical percents of the main oxides in what's sold under each name. They owe nothing to a
+// formula, so they show when a formula is for the wrong mineral.
+table as_sold(name: Str) -> List<(Oxide, Percent)> {
+  "Potash feldspar"     => [(:silica, 68.5), (:alumina, 17), (:potash, 10), (:soda, 3)]
+  "Soda feldspar"       => [(:silica, 68.8), (:alumina, 18.2), (:soda, 6.5), (:potash, 4.1)]
+  "Nepheline syenite"   => [(:silica, 60.7), (:alumina, 23.3), (:soda, 9.8), (:potash, 4.6)]
+  "Silica"              => [(:silica, 99.5)]
+  "Kaolin"              => [(:silica, 46), (:alumina, 37)]
+  "Whiting"             => [(:calcia, 55)]
+  "Wollastonite"        => [(:silica, 51), (:calcia, 46)]
+  "Dolomite"            => [(:calcia, 30), (:magnesia, 21)]
+  "Talc"                => [(:silica, 60), (:magnesia, 30)]
+  "Colemanite"          => [(:boria, 40), (:calcia, 27), (:silica, 5)]
+  "Zinc oxide"          => [(:zinc, 99.5)]
+  "Bone ash"            => [(:calcia, 55), (:phosphorus, 42)]
+  "Titanium dioxide"    => [(:titania, 99)]
+  "Zircon"              => [(:zirconia, 65), (:silica, 33)]
+  "Red iron oxide"      => [(:iron, 96)]
+  "Copper carbonate"    => [(:copper, 70)]
+  "Cobalt carbonate"    => [(:cobalt, 58)]
+  "Spodumene"           => [(:silica, 65), (:alumina, 26), (:lithia, 7)]
+  "Lithium carbonate"   => [(:lithia, 40)]
+  "Soda ash"            => [(:soda, 58)]
+  "Pearl ash"           => [(:potash, 67)]
+  "Magnesite"           => [(:magnesia, 45)]
+  "Strontium carbonate" => [(:strontia, 68)]
+  "Alumina hydrate"     => [(:alumina, 65)]
+  "Tin oxide"           => [(:tin, 99.5)]
+  "Chrome oxide"        => [(:chromia, 99)]
+  else                  => panic("{name} has no typical analysis")
+}
+
+test "each starter material comes near to what's sold under its name" {
+  name = each(starter_shelf().keys())
+  (starter, sold) = (starter_shelf()[name].analysis.oxides, Map.of_pairs(as_sold(name)))
+
+  // Colemanite is sold as an ore, with about a fifth less boron than the pure mineral.
+  allowed: Percent = if name == "Colemanite" { 11 } else { 7 }
+  far = Oxide.all.filter(oxide => {
+    ((starter.get(oxide) else 0) - (sold.get(oxide) else 0)).abs() > allowed
+  })
+
+  expect far == []
 }
 
 test "only the common materials begin in stock" {
