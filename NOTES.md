@@ -1,10 +1,7 @@
 # Notes
 
 ## Open questions
-- **Is ideal nepheline good enough for nepheline syenite?** The rock has no ideal formula, so the
-  starter is pure nepheline, with 41% SiO2. What's sold has about 60%, so enter its analysis.
-  It's what the starter recipe gets when its feldspar is out, and mixed with the real thing that
-  substitute has 4.37 moles of SiO2 where the screen says 3.71. It could begin as out instead.
+None.
 
 ## Rules that must always hold
 1. A substitute never calls for a negative amount, or for anything that I'm out of.
@@ -73,5 +70,6 @@
   `u` is refused.
 - The open recipe can't be deleted, nor can a material that a recipe uses. Names can't be changed,
   and a new one can't differ from another only in case.
+- A file keeps the analyses that it was saved with, even if a starter material has changed since.
 - The file is made at the first change. While it can't be saved, as when another copy has changed
   it, the screen says so. If that lasts until the end, the work is printed and the exit code is 1.

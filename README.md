@@ -41,8 +41,13 @@ Only the fired chemistry decides that verdict. A substitute with less clay may s
 | `r` | List recipes, to open, start or delete one. Once a new one is typed in, `s` makes that its original |
 | `q` | Quit. Your work is saved as you go, with adjustments kept apart from the original |
 
-The starter materials use ideal formulas. Mark those that you don't have as out, and enter your
-supplier's analyses, in percent by weight with the loss on ignition (LOI).
+The starter materials use ideal formulas, and an ideal formula only comes near to what's sold. Mark
+those that you don't have as out, and enter your supplier's analyses, in percent by weight with the
+loss on ignition (LOI).
+
+A saved file keeps its own analyses. If yours lists Nepheline syenite as `K2O·3Na2O·4Al2O3·8SiO2`, it
+has far too little silica. Select it under `m`, press `e`, and type Na2O 10.51, K2O 5.32, Al2O3 23.05
+and SiO2 61.12. That changes the formula of each recipe that uses it.
 
 ## What's proved
 

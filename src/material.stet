@@ -16,7 +16,7 @@ pub fn starter_shelf() -> Shelf {
   Map.of_pairs([
     ideal("Potash feldspar", "K2O·Al2O3·6SiO2"),
     ideal("Soda feldspar", "Na2O·Al2O3·6SiO2"),
-    ideal("Nepheline syenite", "K2O·3Na2O·4Al2O3·8SiO2"),
+    ideal("Nepheline syenite", "K2O·3Na2O·4Al2O3·18SiO2"),
     ideal("Silica", "SiO2"),
     ideal("Kaolin", "Al2O3·2SiO2·2H2O"),
     ideal("Whiting", "CaO·CO2"),

@@ -6,7 +6,7 @@ import ./oxide { Oxide }
 const minerals: List<(Str, Str)> = [
   ("Potash feldspar", "K Al Si3 O8"),
   ("Soda feldspar", "Na Al Si3 O8"),
-  ("Nepheline syenite", "Na3 K Al4 Si4 O16"),
+  ("Nepheline syenite", "Na3 K Al4 Si9 O26"),
   ("Silica", "Si O2"),
   ("Kaolin", "Al2 Si2 O5 O4 H4"),
   ("Whiting", "Ca C O3"),

@@ -7,6 +7,21 @@ test "the shelf shows each material's formula, and the selected one's analysis" 
   expect tester.shows("Al2O3 39.495") and tester.shows("Burns away 13.957")
 }
 
+test "nepheline syenite is in stock, with the silica of the rock" {
+  var tester = after("m{down}{down}")
+  expect tester.shows("Nepheline syenite K2O·3Na2O·4Al2O3·18SiO2") and not tester.shows("✗ Neph")
+  for (symbol, percent) in [("Na2O", 10.51), ("K2O", 5.32), ("Al2O3", 23.05), ("SiO2", 61.12)] {
+    some([shown]) = tester.figures(symbol) else panic("{symbol} has no row")
+    expect (shown - percent).abs() <= 0.005
+  }
+
+  expect tester.shows("Burns away 0.000")
+
+  tester.press("{escape}rnAlone\ra\r100\r")
+  expect tester.state.weights().keys() == ["Nepheline syenite"]
+  expect ["Na2O 0.750", "K2O 0.250", "Al2O3 1.000", "SiO2 4.500"].all(row => tester.shows(row))
+}
+
 test "a material is added to the recipe from the shelf, and selected there" {
   tester = after("a{down}\r5\r+")
   expect tester.state.screen is :recipe and tester.state.weights()["Soda feldspar"] == 6

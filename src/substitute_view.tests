@@ -1,3 +1,4 @@
+import json
 import ./bench { Bench }
 import ./by_hand
 import ./material { Material }
@@ -175,4 +176,26 @@ test "the feldspar's substitute has the silica that's shown, with the nepheline 
   mixed = by_hand.unity(found.weights, real) else panic("it has flux")
   expect tester.shows("SiO2 3.710 3.710")
   expect mixed[Int(Oxide.silica)].to_fixed(2) == "3.72"
+}
+
+test "nepheline syenite stands in for the feldspar" {
+  expected =
+    mix_of([("Silica", 37.12), ("Whiting", 20.35), ("Kaolin", 10.18), ("Nepheline syenite", 32.35)])
+  :substitute(:found(found)) = after("o").state.screen else panic("there's flux on the shelf")
+  expect found.weights.keys() == expected.keys()
+  for name, weight in expected { expect (found.weights[name] - weight).abs() <= 0.05 }
+}
+
+// The starter bench, as it was saved when its nepheline syenite was pure nepheline.
+const older_bench: [u8] = embed "golden/older_bench.json"
+
+test "an older file keeps its analyses, until README.md's figures are typed in" {
+  var tester = Tester.new(json.decode_saved<Bench>(older_bench))
+  tester.press("o")
+  expect tester.shows("Nepheline syenite - 21.37") and tester.shows("Silica 30.00 48.10")
+
+  clear = "\x15"
+  tester.press("{escape}m{down}{down}e\t{clear}10.51\t{clear}5.32")
+  tester.press("{"\t".repeat(7)}{clear}23.05\t\t{clear}61.12\r{escape}f")
+  expect tester.shows("Nepheline syenite - 32.35")
 }
