@@ -1,13 +1,5 @@
 import ./bench { Bench }
-import ./screens { after, down, escape }
-
-const clear = "\x15"
-
-// The keys that fill in a new material's form, from its first field to its last.
-fn typed_form(name: Str, percents: [(Oxide, Str)], loss: Str) -> Text {
-  fields = Oxide.all.map(oxide => percents.first_where(((other, _)) => other == oxide)?.1 else "")
-  "{name}\t{fields.join("\t")}\t{loss}"
-}
+import ./screens { after, clear, down, escape, typed_form }
 
 test "a supplier's feldspar makes a close match" {
   spar = typed_form(

@@ -115,3 +115,11 @@ pub fn distance(a: [F64], b: [F64]) -> F64 {
   Oxide.all.sum(oxide => misses[Int(oxide)].abs() / allowed_miss(oxide.symbol))
     + alkali.abs() / 0.02
 }
+
+const watched: List<Str> = ["PbO", "BaO", "SnO2", "MnO", "CuO", "NiO", "CoO", "Cr2O3"]
+
+// "lost" or "gained", if that's what NOTES.md calls this change in an oxide's moles.
+pub fn drift(symbol: Str, before: F64, now: F64) -> Str? {
+  if not watched.has(symbol) or before == now { return none }
+  if now / before < 0.5 { "lost" } else if now / before > 2.0 { "gained" } else { none }
+}

@@ -98,6 +98,11 @@ test "a substitute's figures and verdict are right, and its grams add up to the 
     words = " {oxide.symbol} is {miss.abs().to_fixed(3)} {if miss > 0.0 { "high" } else { "low" }}"
     expect tester.shows(words) == is_off and tester.shows("! {oxide.symbol} ") == is_off
     if is_off { is_close = false }
+
+    drift = by_hand.drift(oxide.symbol, found.target.moles_of(oxide), found.formula.moles_of(oxide))
+    for way in ["lost", "gained"] {
+      expect tester.shows(" {oxide.symbol} is {way}") == (drift == way and not is_off)
+    }
   }
 
   expect tester.shows("Close match") == is_close and tester.shows("No close match") != is_close

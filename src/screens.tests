@@ -2,11 +2,21 @@
 import extra/term_ui as ui
 import ./app { App }
 import ./bench { Bench }
+import ./material { Material }
+import ./oxide { Oxide }
+import ./samples { mix_of }
 import ./view
 
 pub const up = "\x1b[A"
 pub const down = "\x1b[B"
 pub const escape = "\x1b"
+pub const clear = "\x15"
+
+// The keys that fill in a new material's form, from its first field to its last.
+pub fn typed_form(name: Str, percents: [(Oxide, Str)], loss: Str) -> Text {
+  fields = Oxide.all.map(oxide => percents.first_where(((other, _)) => other == oxide)?.1 else "")
+  "{name}\t{fields.join("\t")}\t{loss}"
+}
 
 pub type Tester { pub state: App, pub session: ui.Session, pub screen: Text = "" }
 
@@ -42,5 +52,20 @@ pub fn Tester.figures(self, heading: Str) -> List<F64>? {
 pub fn after(keys: Str) -> Tester {
   var tester = Tester.new()
   tester.press(keys)
+  tester
+}
+
+// The screen for a recipe of just one material, when the other is all that's in stock.
+pub fn swapping(gone: Material, stocked: Material) -> Tester {
+  var start = Bench.starter()
+  start.add_material("Gone", gone.analysis) catch _ { panic("the name is free") }
+  for name, material in copy start.shelf {
+    if not material.is_out { start.toggle_out(name) }
+  }
+
+  start.add_material("Stocked", stocked.analysis) catch _ { panic("the name is free") }
+  start.replace_original(mix_of([("Gone", 100)]))
+  var tester = Tester.new(start)
+  tester.press("f")
   tester
 }

@@ -1,6 +1,7 @@
 // The old recipe and its substitute together, under a verdict on how close they are.
 import extra/term_ui as ui
 import ./app { App, Proposal, keeps_originals }
+import ./drift
 import ./formula { Formula, is_close_in, off_oxides, soda_and_potash }
 import ./formula_view
 import ./look
@@ -26,6 +27,7 @@ fn comparison(edit state: App, found: Substitute) {
   claim verdict(found) called
 
   verdict(found)
+  if drift_line(found) is some(line) { ui.text(line, style: look.changed) }
   batch_warning(state, found)
   original = state.weights()
   names = original.keys() + found.weights.keys().filter(name => not original.has(name))
@@ -89,6 +91,17 @@ fn verdict(found: Substitute) {
       and soda_and_potash.gap(found.target, found.formula) <= 1.0 {
     ui.text("Na2O and K2O together still match, so one is standing in for the other.")
   }
+}
+
+// Names what's lost or gained, unless the verdict has named it as off.
+fn drift_line(found: Substitute) -> Text? {
+  off = found.off()
+  changes = Oxide.all.filter_map(oxide => {
+    way = try drift.of_oxide(oxide, found.target, found.formula)
+    if off.has(oxide) { none } else { some("{oxide.symbol} is {way.name}") }
+  })
+
+  if changes.is_empty() { none } else { "{changes.join(", ")}." }
 }
 
 // The verdict is on the weights. The grams are rounded again, which matters in a small test batch.

@@ -3,7 +3,7 @@ import ./bench { Bench }
 import ./by_hand
 import ./material { Material }
 import ./samples { frit, leach, mix_of, supplied }
-import ./screens { Tester, after, down, escape }
+import ./screens { Tester, after, clear, down, escape, swapping }
 
 const whiting_out = "{down}{down}o"
 
@@ -65,21 +65,6 @@ test "a bare shelf names the fluxes that are missing" {
   var tester = Tester.new(bare)
   tester.press("f")
   expect tester.shows("No close match: nothing on the shelf has any flux. Missing: K2O, CaO.")
-}
-
-// The screen for a recipe of just one material, when the other is all that's in stock.
-fn swapping(gone: Material, stocked: Material) -> Tester {
-  var start = Bench.starter()
-  start.add_material("Gone", gone.analysis) catch _ { panic("the name is free") }
-  for name, material in copy start.shelf {
-    if not material.is_out { start.toggle_out(name) }
-  }
-
-  start.add_material("Stocked", stocked.analysis) catch _ { panic("the name is free") }
-  start.replace_original(mix_of([("Gone", 100)]))
-  var tester = Tester.new(start)
-  tester.press("f")
-  tester
 }
 
 // Four fluxes in equal parts, so that a little more of one moves the others less, and some more of
@@ -194,7 +179,6 @@ test "an older file keeps its analyses, until README.md's figures are typed in" 
   tester.press("o")
   expect tester.shows("Nepheline syenite - 21.37") and tester.shows("Silica 30.00 48.10")
 
-  clear = "\x15"
   tester.press("{escape}m{down}{down}e\t{clear}10.51\t{clear}5.32")
   tester.press("{"\t".repeat(7)}{clear}23.05\t\t{clear}61.12\r{escape}f")
   expect tester.shows("Nepheline syenite - 32.35")
