@@ -1,4 +1,4 @@
-import ./analysis { Percent }
+import ./analysis { Analysis, Percent }
 import ./bench { Bench }
 import ./by_hand
 import ./material { Material }
@@ -98,4 +98,41 @@ test "all eight can be lost or gained at once" {
   expect said(swapping(gone, stocked))
     == "{close} BaO is lost, PbO is gained, SnO2 is lost, MnO is gained, CuO is lost, "
       + "NiO is gained, CoO is lost, Cr2O3 is gained."
+}
+
+// The starter recipe, with this much of a gum.
+fn with_gum(weight: Weight) -> Bench {
+  var start = copy after("mn{typed_form("Gum", [], "100")}\r").state.bench
+  start.set_weight("Gum", weight)
+  start
+}
+
+test "a gum is named as lost if the recipe had some" {
+  (weight, words) = each((Weight(1), "{close} Gum is lost."), (Weight(0), Text(close)))
+  var start = with_gum(weight)
+  start.toggle_out("Gum")
+  expect said(substitute_for(start)) == words
+}
+
+test "a gum that's in stock is kept, and isn't named" {
+  var start = with_gum(1)
+  start.toggle_out("Whiting")
+  tester = substitute_for(start)
+  expect tester.figures("Gum") is some([before, now, _, _]) and before == 1.0 and now > 0.0
+  expect said(tester) == close
+}
+
+// What's said when the recipe has lost a material that has this much silica and this LOI.
+fn said_without(silica: Percent, loss: Percent) -> Text {
+  var start = Bench.starter()
+  start.add_material("Extra", Analysis.new(Map.of_pairs([(:silica, silica)]), loss))
+  start.set_weight("Extra", 1)
+  start.toggle_out("Extra")
+  said(substitute_for(start))
+}
+
+test "an ingredient is named only if it leaves no oxide at all" {
+  expect said_without(0, 97) == "{close} Extra is lost."
+  expect said_without(100, 100) == "{close} Extra is lost."
+  expect said_without(0.001, 99.999) == close
 }

@@ -5,6 +5,7 @@ import ./drift
 import ./formula { Formula, is_close_in, off_oxides, soda_and_potash }
 import ./formula_view
 import ./look
+import ./material { Shelf }
 import ./mix { Batch, Mix, Weight }
 import ./oxide { Oxide }
 import ./substitute { Obstacle, Substitute }
@@ -26,10 +27,13 @@ pub fn show(edit state: App, proposal: Proposal) {
 fn comparison(edit state: App, found: Substitute) {
   claim verdict(found) called
 
-  verdict(found)
-  if drift_line(found) is some(line) { ui.text(line, style: look.changed) }
-  batch_warning(state, found)
   original = state.weights()
+  verdict(found)
+  if drift_line(found, original, state.bench.shelf) is some(line) {
+    ui.text(line, style: look.changed)
+  }
+
+  batch_warning(state, found)
   names = original.keys() + found.weights.keys().filter(name => not original.has(name))
   ui.row(height: :fill, () => {
     ui.panel("Old recipe and substitute", width: :fill, () => {
@@ -94,13 +98,15 @@ fn verdict(found: Substitute) {
 }
 
 // Names what's lost or gained, unless the verdict has named it as off.
-fn drift_line(found: Substitute) -> Text? {
+fn drift_line(found: Substitute, original: Mix, shelf: Shelf) -> Text? {
   off = found.off()
-  changes = Oxide.all.filter_map(oxide => {
+  oxides = Oxide.all.filter_map(oxide => {
     way = try drift.of_oxide(oxide, found.target, found.formula)
     if off.has(oxide) { none } else { some("{oxide.symbol} is {way.name}") }
   })
 
+  additives = drift.lost_additives(original, found.weights, shelf).map(name => "{name} is lost")
+  changes = oxides + additives
   if changes.is_empty() { none } else { "{changes.join(", ")}." }
 }
 
