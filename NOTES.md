@@ -36,7 +36,7 @@ None.
 - Close match or not, a line below the verdict names each watched oxide that's lost or gained, unless
   the verdict names it as off. It also names as lost each ingredient that leaves no oxide after
   firing, if the old recipe has some and the substitute has none. With nothing to name there's no
-  line. At 80 by 24 nothing in it is cut short.
+  line. At 80 by 24 nothing in it is cut short. Past eight rows it scrolls, and Tab moves to it.
 - A recipe with no flux has no formula and no substitute, and the screen says so.
 - An analysis has to total 97 to 103 with its LOI, and is used as typed. If its oxides alone total 99
   to 101 and the LOI takes it past 101, the oxides are read as shares of the fired material.

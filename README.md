@@ -25,6 +25,10 @@ That's a close match. Run out of the feldspar instead, and it says
 
 Only the fired chemistry decides that verdict. A substitute with less clay may settle in the bucket.
 
+Even a close match can lose or gain a trace that matters, so a line below the verdict says so, as in
+`PbO is gained, Cr2O3 is lost, Gum is lost.` It watches for under half or over twice the PbO, BaO,
+SnO2, MnO, CuO, NiO, CoO and Cr2O3, and for a lost ingredient that leaves nothing after firing.
+
 ## Keys
 
 | Key | On the recipe |

@@ -3,8 +3,8 @@ import ./bench { Bench }
 import ./by_hand
 import ./material { Material }
 import ./mix { Weight }
-import ./samples { supplied }
-import ./screens { Tester, after, escape, swapping, typed_form }
+import ./samples { frit, supplied }
+import ./screens { Tester, after, down, escape, swapping, typed_form }
 
 // All that's said between the title and the panels, as one line.
 fn said(tester: Tester) -> Text {
@@ -135,4 +135,43 @@ test "an ingredient is named only if it leaves no oxide at all" {
   expect said_without(0, 97) == "{close} Extra is lost."
   expect said_without(100, 100) == "{close} Extra is lost."
   expect said_without(0.001, 99.999) == close
+}
+
+const watched: List<Oxide> = [:baria, :lead, :tin, :manganese, :copper, :nickel, :cobalt, :chromia]
+
+// A frit of every oxide and these gums are out, and only lime is left. So the watched oxides are
+// lost, and all of the others are off.
+fn losing_everything(gums: [Text]) -> Tester {
+  gone = frit(Oxide.all.map(oxide => if watched.has(oxide) { 0.003 } else { 1.0 }))
+  var start = copy swapping(gone, lime_with([])).state.bench
+  for name in gums {
+    start.add_material(name, supplied([]).analysis) catch _ { panic("the name is free") }
+    start.set_weight(name, 1)
+    start.toggle_out(name)
+  }
+
+  substitute_for(start)
+}
+
+fn long_names(count: Size) -> List<Text> {
+  List.filled_by(count, number => "Carboxymethyl cellulose (Laguna) lot {number}")
+}
+
+test "at 80 by 24, a long line is shown in full below a long verdict" {
+  gums = long_names(each(0..=9))
+  tester = losing_everything(gums)
+  lost = watched.map(oxide => Text(oxide.symbol)) + gums
+  expect said(tester).ends_with("low. {lost.join(" is lost, ")} is lost.")
+  expect tester.shows("✗ Gone 100.00") and not tester.screen.contains("…")
+}
+
+test "a line that the screen can't hold scrolls, and leaves the verdict and the weights in view" {
+  var tester = losing_everything(long_names(40))
+  expect tester.shows("Fe2O3 is 0.143 low. BaO is lost") and tester.shows("Cr2O3 is lost")
+  expect tester.shows("✗ Gone 100.00") and not tester.screen.contains("…")
+
+  tester.press(down)
+  expect tester.state.proposal_row == 1
+  tester.press("\t\t{down.repeat(40)}")
+  expect tester.shows("lot 39 is lost.") and tester.shows("Fe2O3 is 0.143 low.")
 }

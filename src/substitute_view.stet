@@ -1,5 +1,6 @@
 // The old recipe and its substitute together, under a verdict on how close they are.
 import extra/term_ui as ui
+import extra/tui { Run }
 import ./app { App, Proposal, keeps_originals }
 import ./drift
 import ./formula { Formula, is_close_in, off_oxides, soda_and_potash }
@@ -10,6 +11,9 @@ import ./mix { Batch, Mix, Weight }
 import ./oxide { Oxide }
 import ./substitute { Obstacle, Substitute }
 import ./weights_view { Line }
+
+// Of 24 rows, this many leave room for the longest verdict.
+const max_drift_rows = 8
 
 pub fn show(edit state: App, proposal: Proposal) {
   claim keeps_originals(old state.bench, state.bench)
@@ -29,10 +33,7 @@ fn comparison(edit state: App, found: Substitute) {
 
   original = state.weights()
   verdict(found)
-  if drift_line(found, original, state.bench.shelf) is some(line) {
-    ui.text(line, style: look.changed)
-  }
-
+  if drift_line(found, original, state.bench.shelf) is some(line) { show_drift(line) }
   batch_warning(state, found)
   names = original.keys() + found.weights.keys().filter(name => not original.has(name))
   ui.row(height: :fill, () => {
@@ -108,6 +109,19 @@ fn drift_line(found: Substitute, original: Mix, shelf: Shelf) -> Text? {
   additives = drift.lost_additives(original, found.weights, shelf).map(name => "{name} is lost")
   changes = oxides + additives
   if changes.is_empty() { none } else { "{changes.join(", ")}." }
+}
+
+// A recipe can have any number of additives, with names of any length. A line that would crowd out
+// the verdict and the weights scrolls instead.
+fn show_drift(line: Str) {
+  ui.with_size(height: :fit, (columns, _) => {
+    if tui.wrap([Run { text: line }], columns).size <= max_drift_rows {
+      return ui.text(line, style: look.changed)
+    }
+
+    ui.scroll("drift", height: :fixed(max_drift_rows), () => ui.text(line, style: look.changed))
+    ui.autofocus("comparison")
+  })
 }
 
 // The verdict is on the weights. The grams are rounded again, which matters in a small test batch.
