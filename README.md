@@ -47,7 +47,8 @@ SnO2, MnO, CuO, NiO, CoO and Cr2O3, and for a lost ingredient that leaves nothin
 
 The starter materials use ideal formulas, and an ideal formula only comes near to what's sold. Mark
 those that you don't have as out, and enter your supplier's analyses, in percent by weight with the
-loss on ignition (LOI).
+loss on ignition (LOI). If the oxides total about 100 without the LOI, they may be shares of the
+fired material, or the LOI may be a slip. So you're told what would burn away, and only `y` saves it.
 
 A saved file keeps its own analyses. If yours lists Nepheline syenite as `K2O·3Na2O·4Al2O3·8SiO2`, it
 has far too little silica. Select it under `m`, press `e`, and type Na2O 10.51, K2O 5.32, Al2O3 23.05

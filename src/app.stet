@@ -1,5 +1,6 @@
 // The state of the interface, and what the user can do to it. This module knows nothing about how
 // it's drawn.
+import ./analysis { Analysis }
 import ./analysis_form { AnalysisForm }
 import ./bench { Bench }
 import ./mix { Amount, Batch, Mix, Weight, max_amount }
@@ -17,6 +18,8 @@ pub type Question =
   | replace(Mix)
   | delete_recipe(Text)
   | delete_material(Text)
+  // The form stays open below this one.
+  | fired_sheet(AnalysisForm, Analysis)
 
 pub data App {
   bench: Bench,
@@ -159,12 +162,14 @@ pub fn App.answer(edit self) {
     :delete_material(name) => @bench.delete_material(name) catch refusal {
       @notice = refusal.message
     }
+    :fired_sheet(form, supplied) => @save_form(form, supplied)
   }
 
   @question = none
 }
 
-// A form that's refused stays open.
+// A form that's refused stays open. A sheet for the fired material is asked about first, since a
+// slip such as an LOI of 30 for .30 looks just like one.
 pub fn App.submit_form(edit self) {
   claim keeps_originals(old @bench, @bench)
 
@@ -172,6 +177,19 @@ pub fn App.submit_form(edit self) {
 
   // The form shows what's wrong with its numbers all the time.
   supplied = form.read() catch _ { return @refuse("Correct that first.") }
+  if form.is_new {
+    _ = @bench.new_material_name(form.name) catch refusal { return @refuse(refusal.message) }
+  }
+
+  match supplied.basis() {
+    :raw => @save_form(form, supplied)
+    :fired => @ask(:fired_sheet(form, supplied))
+  }
+}
+
+fn App.save_form(edit self, form: AnalysisForm, supplied: Analysis) {
+  claim keeps_originals(old @bench, @bench)
+
   if form.is_new {
     @bench.add_material(form.name, supplied) catch refusal { return @refuse(refusal.message) }
     @shelf_row = @bench.shelf.size - 1

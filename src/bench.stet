@@ -153,8 +153,12 @@ pub fn Bench.toggle_out(edit self, material: Str) {
   @shelf[material].is_out = not @shelf[material].is_out
 }
 
+pub fn Bench.new_material_name(self, typed_name: Str) -> Text {
+  new_name(typed_name, @shelf.keys())
+}
+
 pub fn Bench.add_material(edit self, typed_name: Str, take supplied: Analysis) {
-  name = new_name(typed_name, @shelf.keys())
+  name = @new_material_name(typed_name)
   @shelf[name] = Material { analysis: supplied }
 }
 

@@ -6,6 +6,7 @@ import unix { FakeTerminal }
 import ./bench { Bench }
 import ./mix { Weight }
 import ./samples { leach }
+import ./screens { whiting_as_fired }
 
 with Env = FakeEnv.new(),
   Fs, Disk, FileInfo, FileControl = FakeDisk.new(),
@@ -34,6 +35,13 @@ test "adjustments are there the next time, and so is the original" {
   Stdin.after(1s, "+q")
   expect main() == 0
   expect saved_feldspar() == 43 and BenchFile.load("glaze.json").saved.recipe().original == leach()
+}
+
+test "a sheet for the fired material isn't in the file without a yes" {
+  run_as_written()
+  Stdin.after(1s, "{whiting_as_fired}\r{each("", "\r", "n")}")
+  Stdin.after(5s, "\x03")
+  expect main() == 130 and not Fs.files.has("glaze.json")
 }
 
 test "Ctrl-C isn't a success, but loses nothing" {

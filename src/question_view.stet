@@ -16,7 +16,7 @@ pub fn show(edit state: App, question: Question) {
         ui.label("Enter accept  Esc cancel", style: look.muted)
       }
       // Enter doesn't count as a yes, since it's easily pressed twice.
-      :replace(_) | :delete_recipe(_) | :delete_material(_) => {
+      :replace(_) | :delete_recipe(_) | :delete_material(_) | :fired_sheet(_, _) => {
         if ui.is_pressed(:char('y'), help: "yes") { state.answer() }
         if ui.is_pressed(:char('n'), help: "no") { state.question = none }
         ui.key_help()
@@ -34,6 +34,7 @@ table title(question: Question) -> Str {
   :replace(_)         => "Replace the original?"
   :delete_recipe(_)   => "Delete the recipe?"
   :delete_material(_) => "Delete the material?"
+  :fired_sheet(_, _)  => "Save as a sheet for the fired material?"
 }
 
 fn wording(state: App, question: Question) -> Text {
@@ -43,5 +44,9 @@ fn wording(state: App, question: Question) -> Text {
     :new_recipe(_) => "What shall it be called?"
     :replace(_) => "The original weights of {state.bench.open} will be gone for good."
     :delete_recipe(name) | :delete_material(name) => "{name} will be gone for good."
+    :fired_sheet(_, supplied) => {
+      loss = supplied.loss.text().without_trailing_zeros()
+      "{loss}% would burn away, and the oxides would be read as shares of what's left.\nIf the LOI is a slip, press n."
+    }
   }
 }

@@ -18,6 +18,11 @@ pub fn typed_form(name: Str, percents: [(Oxide, Str)], loss: Str) -> Text {
   "{name}\t{fields.join("\t")}\t{loss}"
 }
 
+// From the starter recipe, these keys edit the whiting to CaO 100 and LOI 44, and stop before
+// Enter.
+pub const whiting_as_fired: Text =
+  "m{down.repeat(5)}e{"\t".repeat(4)}{clear}100{"\t".repeat(18)}{clear}44"
+
 pub type Tester { pub state: App, pub session: ui.Session, pub screen: Text = "" }
 
 pub fn Tester.new(take start: Bench = Bench.starter(), size: (Int, Int) = (80, 24)) -> Tester {

@@ -41,8 +41,10 @@ pub fn show(edit state: App) {
   if not state.notice.is_empty() { ui.text(state.notice, style: look.changed) }
   if ui.is_pressed(:char('q')) { ui.quit() }
   legend.show(state.screen)
-  if state.question is some(question) { question_view.show(edit state, question) }
   analysis_view.show(edit state)
+
+  // This comes last, so that a question about the form is on top of it and gets the keys.
+  if state.question is some(question) { question_view.show(edit state, question) }
 }
 
 fn title(state: App) {

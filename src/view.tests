@@ -1,7 +1,7 @@
 import json
 import ./bench { Bench }
 import ./bench_file
-import ./screens { Tester, after, down, escape, up }
+import ./screens { Tester, after, clear, down, escape, up }
 import ./substitute
 
 test "a narrow terminal is told so" {
@@ -9,7 +9,7 @@ test "a narrow terminal is told so" {
 }
 
 // Single keys, and a few runs of them that random keys would seldom find.
-const strokes: List<Str> = [
+const strokes: List<Text> = [
   "+",
   "-",
   "]",
@@ -37,6 +37,8 @@ const strokes: List<Str> = [
   "1000000\r",
   "0.01\r",
   "Gum\t100\r",
+  "Spar\t100{"\t".repeat(22)}30\r",
+  "me{"\t".repeat(22)}{clear}30\r",
   "+s",
   "rnOther\rr{up}d",
 ]
@@ -60,6 +62,13 @@ fn entries_lost(before: Bench, now: Bench) -> Int {
     .sum()
 }
 
+// Whether a sheet for the fired material is on the shelf that wasn't before.
+fn gains_fired_sheet(before: Bench, now: Bench) -> Bool {
+  now.shelf.any((name, material) => {
+    material.analysis.basis() is :fired and before.shelf.get(name)?.analysis != material.analysis
+  })
+}
+
 test "whatever is pressed, the rules hold" (choices: List<u8>, size: (u8, u8), is_typed_in: Bool) {
   var tester = Tester.new(Bench.starter(), (Int(size.0), Int(size.1 % 40)))
   if is_typed_in { tester.press("rnTenmoku\ra\r45\ra{down}\r27\ra{down}\r17\r") }
@@ -75,6 +84,10 @@ test "whatever is pressed, the rules hold" (choices: List<u8>, size: (u8, u8), i
     // One key may change one weight. Any greater loss takes a yes.
     if loses_original(before.bench, now) or entries_lost(before.bench, now) > 1 {
       expect stroke == "y" and before.question is some(:replace(_) | :delete_recipe(_))
+    }
+
+    if gains_fired_sheet(before.bench, now) {
+      expect stroke == "y" and before.question is some(:fired_sheet(_, _))
     }
 
     // The substitute that's shown is never left over from another recipe or another shelf.

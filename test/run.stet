@@ -72,6 +72,16 @@ fn main() {
   play("mine.json", [("", "40.00"), ("+", "41.00"), ("o", "No close match"), ("kSoda\r", "· Soda")])
   play("mine.json", [("", "Nepheline syenite"), ("r\x1b[A\r", "41.00"), ("u", "400.00")])
 
+  // The whiting becomes a sheet for the fired material, with CaO 100 and LOI 44.
+  edit_whiting = "m{"\x1b[B".repeat(5)}e{"\t".repeat(4)}\x15100{"\t".repeat(18)}\x1544\r"
+  play("fired.json", [
+    ("", "Leach 4321"),
+    (edit_whiting, "44% would burn away"),
+    ("\ry", "supplier's"),
+    ("\x1b", "0.735"),
+  ])
+  play("fired.json", [("", "0.265"), ("", "0.735")])
+
   io.save("large.json", large_bench())
   play("large.json", [("", "· R0"), ("-", "adjusted"), ("o", "Close match"), ("sy", "Replaced R0")])
 }
