@@ -63,6 +63,12 @@ and SiO2 61.12. That changes the formula of each recipe that uses it.
 - **The verdict.** Its line says "Close match" exactly when every oxide is within the tolerance that
   NOTES.md lists. Otherwise it says "No close match", and names each oxide that's off. The proof stops
   where that line is handed to the terminal library.
+- **Lost and gained traces.** Each of the eight watched oxides that a substitute loses or gains is
+  named as off by the verdict, or as lost or gained in the line below it. The proof stops where that
+  line is handed over to be drawn. The lost gums that are found for it are exactly the ingredients
+  that leave no oxide, and that the old recipe has and the substitute hasn't.
+- **Sheets for the fired material.** On any screen, one is put on the shelf only when `y` is pressed,
+  whether the material is new or edited.
 - **The formula.** Its nine fluxes total one, to twelve places. Each oxide's moles come from what the
   analyses say is left after firing, and are divided by the fluxes' total. An oxide is in it exactly
   when some is left, and there's no formula exactly when no flux is. The proof takes the molar masses
@@ -83,7 +89,11 @@ These are about calls that return. It isn't proved that the program never panics
   tests draw glazes, slips with little flux, additions down to 0.01 and suppliers' analyses. NOTES.md
   gives two limits on this.
 - The molar masses and each starter material, against their atoms, and how much a batch loses in
-  the firing.
+  the firing. Each starter is also compared, loosely, with a typical analysis of what's sold.
+- That the line below the verdict names the lost gums and nothing that it shouldn't, and that it can
+  all be read at 80 by 24.
+- What the question about a fired sheet says, that `n` and Esc keep the form, and that other analyses
+  save without it.
 - The figures on the screen, against a second version of the arithmetic. That includes by how much
   an oxide is off, and the warning when a small batch's grams spoil a match.
 - That no list cuts a name or a figure short at 80 columns, and that needless pinches are left out.

@@ -37,6 +37,8 @@ pub fn Analysis.new(take oxides: Map<Oxide, Percent>, loss: Percent) -> Analysis
 pub fn Analysis.total(self) -> Share { oxide_total(@oxides) + @loss }
 
 pub fn Analysis.basis(self) -> Basis {
+  claim (result is :fired) == @is_for_fired()
+
   basis_of(@oxides, @loss) else panic("every analysis has a basis")
 }
 
@@ -48,14 +50,18 @@ pub fn Analysis.fired_fraction(self) -> F64 { 1.0 - fraction(@loss) }
 // Parts in ten billion, in which a percent of a percent is a whole number.
 pub type Parts = Int where 0 <= it <= 10_000_000_000
 
+// What NOTES.md means by a sheet for the fired material, written out apart from `basis_of`.
+pub spec fn Analysis.is_for_fired(self) -> Bool {
+  listed = Oxide.all.sum(each => (@oxides.get(each) else 0).units)
+  99_000 <= listed <= 101_000 and listed + @loss.units > 101_000
+}
+
 // How much of the raw material stays in the glaze as this oxide. That's the number on the sheet,
 // unless the sheet is for the fired material, when the loss has to come off first.
 pub spec fn Analysis.parts_left(self, oxide: Oxide) -> Int {
   claim 0 <= result <= 10_000_000_000
 
-  listed = Oxide.all.sum(each => (@oxides.get(each) else 0).units)
-  is_for_fired = 99_000 <= listed <= 101_000 and listed + @loss.units > 101_000
-  (@oxides.get(oxide) else 0).units * if is_for_fired { 100_000 - @loss.units } else { 100_000 }
+  (@oxides.get(oxide) else 0).units * if @is_for_fired() { 100_000 - @loss.units } else { 100_000 }
 }
 
 // What the raw material leaves of each oxide, in the order of `Oxide.all`.

@@ -44,6 +44,12 @@ pub type Bench {
         or (@recipes.get(name) is some(kept) and identical(kept, recipe))
     }
   }
+  // Only these two put an analysis on the shelf.
+  claim every method except [add_material, set_analysis] {
+    every name, material in @shelf {
+      (old @shelf).get(name) is some(earlier) and identical(earlier.analysis, material.analysis)
+    }
+  }
 
 pub Bench is Json { is_saved = true }
 

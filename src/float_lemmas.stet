@@ -1,4 +1,4 @@
-// Facts about rounding, for the proofs in src/firing.stet and src/formula.stet.
+// Facts about rounding, for the proofs in src/firing.stet, src/formula.stet and src/drift.stet.
 
 pub proof fn grams_in_range(whole: Int, trillionths: Int) {
   require 0 <= whole <= 1 << 53, 0 <= trillionths < 1_000_000_000_000
@@ -31,4 +31,9 @@ pub proof fn nine_shares(a: F64, b: F64, c: F64, d: F64, e: F64, f: F64, g: F64,
   claim if sum >= 1e-15 {
     (first_five + f / sum + g / sum + h / sum + i / sum - 1.0).abs() <= 1e-12
   }
+}
+
+pub proof fn half_and_twice(amount: F64) {
+  require amount >= 0.0
+  claim amount / 2.0 <= amount * 2.0
 }

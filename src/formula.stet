@@ -7,6 +7,7 @@ import ./float_lemmas
 
 pub type Formula { moles: List<F64> } where moles.size == Oxide.all.size
   claim (fluxes_in(@moles) - 1.0).abs() <= 1e-12
+  claim every amount in @moles { amount >= 0.0 }
 
 // The total of the nine fluxes that NOTES.md lists, written out apart from the oxides' roles.
 spec fn fluxes_in(moles: [F64]) -> F64 {
@@ -100,6 +101,18 @@ pub spec fn is_close_in(oxide: Oxide, target: Formula, found: Formula) -> Bool {
     :lead | :cobalt | :chromia => 0.001
   }
 }
+
+// What NOTES.md means by lost and gained. Its list of oxides is written out apart from the code's
+// too.
+pub spec fn is_lost_in(oxide: Oxide, target: Formula, found: Formula) -> Bool {
+  watched.has(oxide.symbol) and found.moles[Int(oxide)] < target.moles[Int(oxide)] / 2.0
+}
+
+pub spec fn is_gained_in(oxide: Oxide, target: Formula, found: Formula) -> Bool {
+  watched.has(oxide.symbol) and found.moles[Int(oxide)] > target.moles[Int(oxide)] * 2.0
+}
+
+const watched: List<Str> = ["PbO", "BaO", "SnO2", "MnO", "CuO", "NiO", "CoO", "Cr2O3"]
 
 // The oxides that keep `found` from being a close match for `target`.
 pub fn off_oxides(target: Formula, found: Formula) -> List<Oxide> {

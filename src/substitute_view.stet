@@ -2,8 +2,8 @@
 import extra/term_ui as ui
 import extra/tui { Run }
 import ./app { App, Proposal, keeps_originals }
-import ./drift
-import ./formula { Formula, is_close_in, off_oxides, soda_and_potash }
+import ./drift { Drift }
+import ./formula { Formula, is_close_in, is_gained_in, is_lost_in, off_oxides, soda_and_potash }
 import ./formula_view
 import ./look
 import ./material { Shelf }
@@ -30,6 +30,9 @@ pub fn show(edit state: App, proposal: Proposal) {
 
 fn comparison(edit state: App, found: Substitute) {
   claim verdict(found) called
+  claim if drift_line(found, old state.weights(), old state.bench.shelf) is some(line) {
+    show_drift(line) called
+  }
 
   original = state.weights()
   verdict(found)
@@ -100,15 +103,53 @@ fn verdict(found: Substitute) {
 
 // Names what's lost or gained, unless the verdict has named it as off.
 fn drift_line(found: Substitute, original: Mix, shelf: Shelf) -> Text? {
-  off = found.off()
-  oxides = Oxide.all.filter_map(oxide => {
-    way = try drift.of_oxide(oxide, found.target, found.formula)
-    if off.has(oxide) { none } else { some("{oxide.symbol} is {way.name}") }
-  })
+  claim every oxide in Oxide.all {
+    if is_close_in(oxide, found.target, found.formula)
+        and is_lost_in(oxide, found.target, found.formula) {
+      result is some(line) and line.contains("{oxide.symbol} is lost")
+    }
+  }
 
-  additives = drift.lost_additives(original, found.weights, shelf).map(name => "{name} is lost")
-  changes = oxides + additives
-  if changes.is_empty() { none } else { "{changes.join(", ")}." }
+  claim every oxide in Oxide.all {
+    if is_close_in(oxide, found.target, found.formula)
+        and is_gained_in(oxide, found.target, found.formula) {
+      result is some(line) and line.contains("{oxide.symbol} is gained")
+    }
+  }
+
+  additives = drift.lost_additives(original, found.weights, shelf).map(name => phrase(name, :lost))
+  sentence(oxide_phrases(found) + additives)
+}
+
+fn oxide_phrases(found: Substitute) -> List<Text> {
+  claim every oxide in Oxide.all {
+    if is_close_in(oxide, found.target, found.formula)
+        and drift.of_oxide(oxide, found.target, found.formula) is some(way) {
+      result.has(phrase(oxide.symbol, way))
+    }
+  }
+
+  off = found.off()
+  Oxide.all.filter_map(oxide => {
+    way = try drift.of_oxide(oxide, found.target, found.formula)
+    if off.has(oxide) { none } else { some(phrase(oxide.symbol, way)) }
+  })
+}
+
+fn phrase(name: Str, way: Drift) -> Text {
+  match way {
+    :lost => "{name} is lost"
+    :gained => "{name} is gained"
+  }
+}
+
+fn sentence(phrases: [Text]) -> Text? {
+  claim (result is none) == phrases.is_empty()
+  claim if result is some(line) {
+    every words in phrases { line.contains(words) }
+  }
+
+  if phrases.is_empty() { none } else { "{phrases.join(", ")}." }
 }
 
 // A recipe can have any number of additives, with names of any length. A line that would crowd out

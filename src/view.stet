@@ -3,6 +3,7 @@ import extra/term_ui as ui
 import extra/tui { Run }
 import ./analysis_view
 import ./app { App, keeps_originals }
+import ./bench { Bench }
 import ./legend
 import ./look
 import ./question_view
@@ -18,6 +19,15 @@ const min_columns = 80
 pub fn show(edit state: App) {
   // Whatever the screen and the key, no original is lost unless she has pressed y.
   claim keeps_originals(old state.bench, state.bench) or ui.is_pressed(:char('y')) returned true
+
+  // Nor is a sheet for the fired material saved, as a new material or over an old one.
+  claim before Bench.add_material(_, _, supplied) {
+    not supplied.is_for_fired() or ui.is_pressed(:char('y')) returned true
+  }
+
+  claim before Bench.set_analysis(_, _, supplied) {
+    not supplied.is_for_fired() or ui.is_pressed(:char('y')) returned true
+  }
 
   ui.intercept_keys(_ => {
     state.notice.clear()
