@@ -1,7 +1,9 @@
 # Notes
 
 ## Open questions
-None.
+- **Should a trace that a small batch rounds away be named as lost?** The line below the verdict goes
+  by the substitute's weights, as the verdict does. So 0.04 parts of chrome oxide that are in stock
+  come to 0.00 g of a 10 g test batch, and only the table says so.
 
 ## Rules that must always hold
 1. A substitute never calls for a negative amount, or for anything that I'm out of.
