@@ -1,14 +1,13 @@
 # Notes
 
 ## Open questions
-- **Should a trace that a small batch rounds away be named as lost?** The line below the verdict goes
-  by the substitute's weights, as the verdict does. So 0.04 parts of chrome oxide that are in stock
-  come to 0.00 g of a 10 g test batch, and only the table says so.
+- **Should the simplest leave my other weights alone when they're already close?** It's the closest
+  of those with equally few new materials, so it may move them, or drop an ingredient that isn't held.
 
 ## Rules that must always hold
 1. A substitute never calls for a negative amount, or for anything that I'm out of.
 2. I'm never told that a substitute is close when it isn't, and I'm told every oxide that's off.
-3. If my shelf can make a close match, I get one.
+3. If my shelf can make a close match that keeps my holds and bars, I get one.
 4. My original recipe survives unless I choose to replace or delete it.
 5. The formula counts only what stays in the glaze after firing, and its fluxes total one.
 6. The batch weights add up to the batch that I asked for.
@@ -17,6 +16,10 @@
 8. I'm told of every watched oxide that a substitute loses or gains, by the verdict or by the line
    below it.
 9. An analysis that I type is never saved as a sheet for the fired material unless I say yes.
+10. A substitute never calls for what I've barred from that recipe.
+11. A held ingredient that's in stock keeps its share in every substitute that I'm shown.
+12. What's shown as the simplest is a close match, and no close match that keeps my holds and bars
+    has fewer new materials.
 
 ## Other rules
 - The fluxes are Li2O, Na2O, K2O, MgO, CaO, SrO, BaO, ZnO and PbO. B2O3 and the colorants aren't.
@@ -38,7 +41,10 @@
 - Close match or not, a line below the verdict names each watched oxide that's lost or gained, unless
   the verdict names it as off. It also names as lost each ingredient that leaves no oxide after
   firing, if the old recipe has some and the substitute has none. With nothing to name there's no
-  line. At 80 by 24 nothing in it is cut short. Past eight rows it scrolls, and Tab moves to it.
+  line.
+- The next line names each material of a substitute that comes to 0.00 g of the batch as too little
+  to weigh. That doesn't change the verdict. At 80 by 24 nothing in these two lines is cut short.
+  Past eight rows they scroll together, and Tab moves to them.
 - A recipe with no flux has no formula and no substitute, and the screen says so.
 - An analysis has to total 97 to 103 with its LOI, and is used as typed. If its oxides alone total 99
   to 101 and the LOI takes it past 101, the oxides are read as shares of the fired material.
@@ -50,19 +56,33 @@
 - The closest recipe has the least sum of misses, each counted in its oxide's tolerances, with
   Na2O + K2O as one more. But a close match is preferred to a nearer one that has an oxide off, and
   ties go to the recipe that changes least.
-- Weights in hundredths put two limits on rule 3. A match can be missed if it needs the last
+- Weights in hundredths put two limits on rules 3 and 12. A match can be missed if it needs the last
   thousandth of a tolerance, or if the recipe has so little flux that its formula totals over 50,000
   moles.
 - A new material under 0.5% of a substitute is left out if no other oxide goes off without it, and
   the usual total isn't lost. All that's left out may cost less than one tolerance.
 - A substitute matches the recipe as adjusted. It has the same total, but at least 100 and at most
   a million, and its batch has the same dry weight, so the two may fire to different weights.
-- A recipe that needs nothing that's out is its own substitute, whatever its total.
+- A recipe that needs nothing that's out or barred is its own substitute, whatever its total.
 - If rounding to the usual total would spoil the match, a substitute gets another: one that suits its
   rounded fluxes, or one that's 10 to 10,000 times as large. A match that can't be close may lose
   less than one tolerance to rounding.
 - The verdict is on a substitute's weights. If rounding its batch to hundredths of a gram puts any
   other oxide off, a line below the verdict names it.
+- A held ingredient has the same share of a substitute's total as of the adjusted recipe's, even if
+  that costs a close match. It's solved for exactly, and rounding moves it by under 0.01 parts. Only
+  what the adjusted recipe lists can be held. While it's out it's left out, and the hold waits.
+- What leaves no oxide never makes up weight. Unless it's held, it keeps its proportion to the fluxes.
+- If the holds leave no recipe with flux, there's no substitute, and the screen names those in stock.
+- A barred material is out for that recipe's substitutes alone, and keeps a row on their screen, even
+  when there's no substitute. Holding clears a bar, and barring clears a hold.
+- Holds and bars are saved with the recipe, and change none of its weights. `k` copies them, `u` and
+  `s` leave them, and a recipe that's started empty has none. A hold goes when the adjusted recipe no
+  longer lists its ingredient, and a bar goes when its material is deleted. Older files have none.
+- A material is new if the adjusted recipe doesn't list it, even at a weight of 0. The simplest is a
+  close match with the fewest new materials, up to two, and the closest of those. If there's none, a
+  line says so, and the closest is shown.
+- The choice of closest or simplest is saved, goes for every recipe, and begins as the closest.
 - Weights and batches go up to a million, in hundredths. Raising and lowering stop at the ends.
 - No list cuts a name or a figure short. A name with no room beside its weights goes above them.
 - A material is in stock or out, with no amount, and that goes for every recipe. The less common
