@@ -13,7 +13,7 @@ import ./substitute { Obstacle, Substitute }
 import ./weights_view { Line }
 
 // Of 24 rows, this many leave room for the longest verdict.
-const max_drift_rows = 8
+const max_remark_rows = 8
 
 pub fn show(edit state: App, proposal: Proposal) {
   claim keeps_originals(old state.bench, state.bench)
@@ -31,13 +31,14 @@ pub fn show(edit state: App, proposal: Proposal) {
 fn comparison(edit state: App, found: Substitute) {
   claim verdict(found) called
   claim if drift_line(found, old state.weights(), old state.bench.shelf) is some(line) {
-    show_drift(line) called
+    show_remarks(drifted: some(line)) called
   }
 
   original = state.weights()
   verdict(found)
-  if drift_line(found, original, state.bench.shelf) is some(line) { show_drift(line) }
-  batch_warning(state, found)
+  grams = grams_by_name(found.weights, state.bench.batch)
+  show_remarks(drift_line(found, original, state.bench.shelf), unweighable_line(grams))
+  batch_warning(found, grams, state.bench.shelf)
   names = original.keys() + found.weights.keys().filter(name => not original.has(name))
   ui.row(height: :fill, () => {
     ui.panel("Old recipe and substitute", width: :fill, () => {
@@ -152,23 +153,32 @@ fn sentence(phrases: [Text]) -> Text? {
   if phrases.is_empty() { none } else { "{phrases.join(", ")}." }
 }
 
-// A recipe can have any number of additives, with names of any length. A line that would crowd out
-// the verdict and the weights scrolls instead.
-fn show_drift(line: Str) {
+// Names the materials that come to 0.00 g.
+fn unweighable_line(grams: Mix) -> Text? {
+  names = grams.keys().filter(name => grams[name] == 0)
+  if names.is_empty() { return none }
+  "{names.join(", ")} {if names.size == 1 { "is" } else { "are" }} too little to weigh."
+}
+
+// A recipe can have any number of additives, with names of any length. Lines that would crowd out
+// the verdict and the weights scroll instead.
+fn show_remarks(drifted: Text?, unweighable: Text?) {
+  lines = [drifted, unweighable].filter_map(line => line).join("\n")
+  if lines.is_empty() { return }
+
   ui.with_size(height: :fit, (columns, _) => {
-    if tui.wrap([Run { text: line }], columns).size <= max_drift_rows {
-      return ui.text(line, style: look.changed)
+    if tui.wrap([Run { text: lines }], columns).size <= max_remark_rows {
+      return ui.text(lines, style: look.changed)
     }
 
-    ui.scroll("drift", height: :fixed(max_drift_rows), () => ui.text(line, style: look.changed))
+    ui.scroll("remarks", height: :fixed(max_remark_rows), () => ui.text(lines, style: look.changed))
     ui.autofocus("comparison")
   })
 }
 
 // The verdict is on the weights. The grams are rounded again, which matters in a small test batch.
-fn batch_warning(state: App, found: Substitute) {
-  grams = grams_by_name(found.weights, state.bench.batch)
-  weighed = Formula.from_mix(grams, state.bench.shelf)
+fn batch_warning(found: Substitute, grams: Mix, shelf: Shelf) {
+  weighed = Formula.from_mix(grams, shelf)
     else return ui.text("In so small a batch, the flux rounds to nothing.", style: look.bad)
   spoiled = off_oxides(found.target, weighed).filter(oxide => not found.off().has(oxide))
   if not spoiled.is_empty() {

@@ -3,7 +3,7 @@ import ./bench { Bench }
 import ./by_hand
 import ./material { Material }
 import ./samples { frit, leach, mix_of, supplied }
-import ./screens { Tester, after, clear, down, escape, swapping }
+import ./screens { Tester, after, clear, down, escape, swapping, up }
 
 const whiting_out = "{down}{down}o"
 
@@ -123,6 +123,20 @@ test "a colorant that rounds away in a test batch is named, and one that's off a
   var tester = Tester.new(blue)
   tester.press("fb10\r")
   expect tester.shows("K2O is 0.198 low.") and tester.shows("rounding the grams puts CoO off.")
+}
+
+test "a material that comes to 0.00 g is named as too little to weigh" {
+  var tester = after("m{down.repeat(25)}o\r0.04\rb10\r{up}{up}o")
+  expect tester.shows("Close match") and tester.shows("✗ Whiting")
+  expect tester.shows("Chrome oxide is too little to weigh.")
+
+  tester.press("b100\r")
+  expect tester.shows("Chrome oxide 0.04 0.04 0.04 0.04") and not tester.shows("too little")
+}
+
+test "each such material is named, but not one that the substitute does without" {
+  expect after("{whiting_out}b0.01\r").screen.lines()[2].trim()
+    == "Silica, Kaolin, Wollastonite are too little to weigh."
 }
 
 test "a batch with no flux left in it says so" {
