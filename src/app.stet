@@ -4,6 +4,7 @@ import ./analysis { Analysis }
 import ./analysis_form { AnalysisForm }
 import ./bench { Bench }
 import ./mix { Amount, Batch, Mix, Weight, max_amount }
+import ./steering { Steers }
 import ./substitute { Obstacle, Substitute }
 import ./typing { as_decimal }
 
@@ -50,6 +51,8 @@ pub spec fn keeps_originals(earlier: Bench, now: Bench) -> Bool {
 
 pub fn App.weights(self) -> Mix { @bench.recipe().current() }
 
+pub fn App.steers(self) -> read Steers { @bench.recipe().steers }
+
 pub fn App.selected_ingredient(self) -> Text? { @weights().keys().get(@row) }
 
 // Raises or lowers the selected ingredient. Holding the key down stops at the end of the range.
@@ -90,10 +93,10 @@ pub fn App.toggle_out(edit self, name: Str) {
 pub fn App.find_substitute(edit self) {
   claim identical(@bench, old @bench)
   claim if @screen is :substitute(:found(found)) {
-    substitute.is_sound(found, @weights(), @bench.shelf)
+    substitute.is_sound(found, @weights(), @bench.shelf, @steers())
   }
 
-  proposal = Proposal.found(substitute.find(@weights(), @bench.shelf)) catch obstacle {
+  proposal = Proposal.found(substitute.find(@weights(), @bench.shelf, @steers())) catch obstacle {
     Proposal.blocked(obstacle)
   }
 

@@ -4,9 +4,10 @@ import unicode
 import ./analysis { Analysis }
 import ./material { Material, Shelf, starter_shelf }
 import ./mix { Batch, Mix, Weight }
+import ./steering { Steer, Steers }
 
 // Her changes go in `adjusted`, so that she can always go back to the original.
-pub data Recipe { original: Mix, adjusted: Mix? = none }
+pub data Recipe { original: Mix, adjusted: Mix? = none, steers: Steers = Map() }
 
 pub fn Recipe.current(self) -> Mix { @adjusted else @original }
 
@@ -30,8 +31,8 @@ pub type Bench {
       @recipes.get(name) is some(kept) and identical(kept.original, recipe.original)
     }
   }
-  // A recipe with no original yet is her only copy. It survives everything but those two, and a
-  // change to one of its ingredients.
+  // A recipe with no original yet is her only copy. Its weights survive everything but those two,
+  // and a change to one of its ingredients.
   claim every method except [
     replace_original,
     delete_recipe,
@@ -41,7 +42,9 @@ pub type Bench {
   ] {
     every name, recipe in old @recipes {
       not recipe.original.is_empty()
-        or (@recipes.get(name) is some(kept) and identical(kept, recipe))
+        or (@recipes.get(name) is some(kept)
+          and identical(kept.original, recipe.original)
+          and identical(kept.adjusted, recipe.adjusted))
     }
   }
   // Only these two put an analysis on the shelf.
@@ -68,6 +71,11 @@ pub fn describes(shelf: Shelf, weights: Mix) -> Bool {
 fn describes_recipe(shelf: Shelf, recipe: Recipe) -> Bool {
   describes(shelf, recipe.original)
     and (if recipe.adjusted is some(weights) { describes(shelf, weights) } else { true })
+}
+
+// Whether a recipe bars a material that isn't on the shelf.
+pub fn Bench.has_stray_steer(self) -> Bool {
+  @recipes.any((_, recipe) => recipe.steers.any((name, _) => not @shelf.has(name)))
 }
 
 // A bench with the starter materials, and a classic recipe to try them on.
@@ -111,6 +119,18 @@ fn Bench.adjust(edit self, take weights: Mix) {
   recipe.adjusted = if weights == recipe.original { none } else { weights }
 }
 
+// Bars a material from the open recipe's substitutes, or allows it if it's barred already.
+pub fn Bench.toggle_steer(edit self, material: Str, steer: Steer) {
+  require @shelf.has(material)
+
+  edit steers = @recipes[@open].steers
+  if steers.get(material) == steer {
+    _ = steers.swap_remove(material)
+  } else {
+    steers[material] = steer
+  }
+}
+
 // Makes these weights the open recipe's original, in place of the old one and its adjustments.
 pub fn Bench.replace_original(edit self, take weights: Mix) {
   require describes(@shelf, weights)
@@ -119,18 +139,23 @@ pub fn Bench.replace_original(edit self, take weights: Mix) {
     name == old @open or (@recipes.get(name) is some(kept) and identical(kept, recipe))
   }
 
-  @recipes[@open] = Recipe { original: weights }
+  @recipes[@open] = Recipe { original: weights, steers: @recipe().steers }
 }
 
 // Adds a recipe beside the others, and opens it.
-pub fn Bench.add_recipe(edit self, typed_name: Str, take weights: Mix) {
+pub fn Bench.add_recipe(
+  edit self,
+  typed_name: Str,
+  take weights: Mix,
+  take steers: Steers = Map(),
+) {
   require describes(@shelf, weights)
 
   name = new_name(typed_name, @recipes.keys())
 
   // `new_name` has ruled this out, but the original's safety shouldn't rest on how it compares.
   if @recipes.has(name) { fail Refusal.name_taken }
-  @recipes[name] = Recipe { original: weights }
+  @recipes[name] = Recipe { original: weights, steers }
   @open = name
 }
 
@@ -181,6 +206,7 @@ pub fn Bench.delete_material(edit self, material: Str) {
     fail Refusal.material_used
   }
 
+  for name in @recipes.keys() { _ = @recipes[name].steers.swap_remove(material) }
   @shelf.retain((name, _) => name != material)
 }
 

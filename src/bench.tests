@@ -53,3 +53,26 @@ test "a material runs out and comes back" {
   bench.toggle_out("Whiting")
   expect bench == Bench.starter()
 }
+
+test "a bar changes no weight, and outlasts undoing and replacing" {
+  var bench = Bench.starter()
+  bench.toggle_steer("Whiting", :barred)
+  expect bench.recipe()
+    == Recipe { original: leach(), steers: Map.of_pairs([("Whiting", :barred)]) }
+
+  bench.remove_ingredient("Whiting")
+  bench.undo_adjustments()
+  bench.replace_original(mix_of([("Talc", 1)]))
+  expect bench.recipe().steers.keys() == ["Whiting"]
+
+  bench.toggle_steer("Whiting", :barred)
+  expect bench.recipe().steers.is_empty()
+}
+
+test "a deleted material takes its bars from every recipe" {
+  var bench = Bench.starter()
+  for name in ["Talc", "Zircon"] { bench.toggle_steer(name, :barred) }
+  bench.add_recipe("Second", leach(), bench.recipe().steers)
+  bench.delete_material("Talc")
+  expect bench.recipes.all((_, recipe) => recipe.steers.keys() == ["Zircon"])
+}

@@ -8,6 +8,12 @@ import ./bench { Bench }
 // `attempt` is what a save that failed was writing.
 pub type BenchFile { contents: Snapshot, pub readonly saved: Bench, attempt: List<u8>? = none }
 
+pub data StraySteer {}
+
+pub StraySteer is Shown {
+  fn text(self) -> LogLine { "a recipe bars a material that isn't under shelf" }
+}
+
 // A missing file stands for the starter bench, and isn't made until something changes.
 pub fn BenchFile.load(path: Path) -> BenchFile {
   claim never uses files except [files.read]
@@ -23,6 +29,7 @@ pub fn BenchFile.load(path: Path) -> BenchFile {
     Bench.starter()
   }
 
+  if saved.has_stray_steer() { fail StraySteer {} }
   BenchFile { contents, saved }
 }
 

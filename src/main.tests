@@ -82,6 +82,7 @@ test "a damaged file is left alone" {
     good.replace(`"recipes": {`, `"recipes": { "Leach 4321": { "original": { "Talc": 1 } },`),
     good.replace(`"Silica": 30.00`, `"Silica": 30.00, "Silica": 5`),
     good.replace(`"Silica": 30.00`, `"Silica": 30.005`),
+    good.replace(`"steers": {}`, `"steers": { "Flint": "barred" }`),
   )
   Fs.files["glaze.json"] = copy damaged.bytes
   Stdin.after(1s, "+q")

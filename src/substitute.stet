@@ -1,10 +1,11 @@
 // Finds the closest recipe that can be made from what's on the shelf.
 import ./formula { Formula, distance, flux_total, off_oxides }
-import ./material { Shelf, is_in_stock }
+import ./material { Shelf }
 import ./mix { Mix, Weight, max_amount, to_float }
 import ./oxide { Oxide }
 import ./rounding { Portion }
 import ./search
+import ./steering { Steers, is_usable }
 
 // `target` is the old recipe's formula, and `formula` is what `weights` give.
 pub type Substitute {
@@ -34,55 +35,65 @@ const full_reach = 0.9999
 // A new material that's less than this share of the recipe is a nuisance to weigh.
 const pinch = 0.005
 
-pub spec fn is_sound(found: Substitute, original: Mix, shelf: Shelf) -> Bool {
+pub spec fn is_sound(found: Substitute, original: Mix, shelf: Shelf, steers: Steers) -> Bool {
   (every name, weight in found.weights {
     weight > 0 and shelf.get(name) is some(material) and not material.is_out
   })
+    and (every name, _ in found.weights { steers.get(name) is not some(:barred) })
     and Formula.from_mix(original, shelf) is some(target)
     and identical(found.target, target)
     and Formula.from_mix(found.weights, shelf) is some(actual)
     and identical(found.formula, actual)
 }
 
-pub fn find(original: Mix, shelf: Shelf) -> Substitute fails Obstacle {
-  // It calls for something of each material, and only for those in stock. Its two formulas are
-  // those of the old recipe and of the rounded weights that she'll be given.
-  claim if succeeds { is_sound(result, original, shelf) }
+pub fn find(original: Mix, shelf: Shelf, steers: Steers = Map()) -> Substitute fails Obstacle {
+  // It calls for something of each material, and only for those in stock and not barred. Its two
+  // formulas are those of the old recipe and of the rounded weights that she'll be given.
+  claim if succeeds { is_sound(result, original, shelf, steers) }
 
   // A recipe that she can make as it is comes back as it is.
   claim if Formula.from_mix(original, shelf) is not none
-      and every name, weight in original { weight > 0 and is_in_stock(shelf, name) } {
+      and every name, weight in original { weight > 0 and is_usable(shelf, steers, name) } {
     succeeds and identical(result.weights, original) and identical(result.formula, result.target)
   }
 
-  if as_it_is(original, shelf) is some(same) { return same }
+  if as_it_is(original, shelf, steers) is some(same) { return same }
 
-  names = candidates(original, shelf)
-  nearest = attempt(original, shelf, names, none)
-  if nearest.off().is_empty() { return without_pinches(nearest, original, shelf, none) }
+  names = candidates(original, shelf, steers)
+  nearest = attempt(original, shelf, steers, names, none)
+  if nearest.off().is_empty() {
+    return without_pinches(nearest, original, shelf, steers, none)
+  }
 
   // The nearest overall may put its whole error in one oxide, where spreading it would be close.
-  widest = attempt(original, shelf, names, full_reach) catch :too_little_flux_to_weigh {
+  widest = attempt(original, shelf, steers, names, full_reach) catch :too_little_flux_to_weigh {
     copy nearest
   }
 
-  if not widest.off().is_empty() { return without_pinches(nearest, original, shelf, none) }
-
-  for reach in reaches {
-    spread = attempt(original, shelf, names, reach) catch :too_little_flux_to_weigh { continue }
-    if spread.off().is_empty() { return without_pinches(spread, original, shelf, reach) }
+  if not widest.off().is_empty() {
+    return without_pinches(nearest, original, shelf, steers, none)
   }
 
-  without_pinches(widest, original, shelf, full_reach)
+  for reach in reaches {
+    spread = attempt(original, shelf, steers, names, reach) catch :too_little_flux_to_weigh {
+      continue
+    }
+
+    if spread.off().is_empty() {
+      return without_pinches(spread, original, shelf, steers, reach)
+    }
+  }
+
+  without_pinches(widest, original, shelf, steers, full_reach)
 }
 
-// The recipe itself, if it needs nothing that's out. No rounding can do better.
-fn as_it_is(original: Mix, shelf: Shelf) -> Substitute? {
-  claim if result is some(same) { is_sound(same, original, shelf) }
+// The recipe itself, if it needs nothing that's out or barred. No rounding can do better.
+fn as_it_is(original: Mix, shelf: Shelf, steers: Steers) -> Substitute? {
+  claim if result is some(same) { is_sound(same, original, shelf, steers) }
 
   var weights = original
   if original.any((_, weight) => weight == 0) { weights.retain((_, weight) => weight > 0) }
-  if weights.any((name, _) => not is_in_stock(shelf, name)) { return none }
+  if weights.any((name, _) => not is_usable(shelf, steers, name)) { return none }
   target = try Formula.from_mix(original, shelf)
   Substitute { weights, target, formula: try Formula.from_mix(weights, shelf) }
 }
@@ -90,19 +101,25 @@ fn as_it_is(original: Mix, shelf: Shelf) -> Substitute? {
 // A supplier's analysis lists traces, which the solver would match with a pinch of each of several
 // materials. Each is left out if no more oxides are off without it, and if all that's been left out
 // costs less than one tolerance.
-fn without_pinches(best: Substitute, original: Mix, shelf: Shelf, reach: F64?) -> Substitute {
-  proved require is_sound(best, original, shelf)
-  claim is_sound(result, original, shelf)
+fn without_pinches(
+  best: Substitute,
+  original: Mix,
+  shelf: Shelf,
+  steers: Steers,
+  reach: F64?,
+) -> Substitute {
+  proved require is_sound(best, original, shelf, steers)
+  claim is_sound(result, original, shelf, steers)
 
   var kept = best, suspects = pinches(best.weights, original), next: Size = 0
   while next < suspects.size {
     name = suspects[next]
     next += 1
-    names = candidates(original, shelf)
+    names = candidates(original, shelf, steers)
       .filter(other => other != name and (original.has(other) or kept.weights.has(other)))
 
     // If there's no recipe without it, it stays.
-    simpler = attempt(original, shelf, names, reach) catch _ { continue }
+    simpler = attempt(original, shelf, steers, names, reach) catch _ { continue }
 
     // Nor is it worth giving up the usual total for.
     usual = new_total(original)
@@ -126,14 +143,15 @@ fn pinches(weights: Mix, original: Mix) -> List<Text> {
 }
 
 // The materials in stock, starting with the recipe's own, in its order.
-fn candidates(original: Mix, shelf: Shelf) -> List<Text> {
+fn candidates(original: Mix, shelf: Shelf, steers: Steers) -> List<Text> {
   others = shelf.keys().filter(name => not original.has(name))
-  (original.keys() + others).filter(name => is_in_stock(shelf, name))
+  (original.keys() + others).filter(name => is_usable(shelf, steers, name))
 }
 
-fn attempt(original: Mix, shelf: Shelf, names: [Text], reach: F64?) -> Substitute fails Obstacle {
-  proved require every name in names { is_in_stock(shelf, name) }
-  claim if succeeds { is_sound(result, original, shelf) }
+fn attempt(original: Mix, shelf: Shelf, steers: Steers, names: [Text], reach: F64?) -> Substitute
+    fails Obstacle {
+  proved require every name in names { is_usable(shelf, steers, name) }
+  claim if succeeds { is_sound(result, original, shelf, steers) }
 
   target = Formula.from_mix(original, shelf) else fail Obstacle.no_flux_in_recipe
   if names.all(name => flux_total(shelf[name].analysis.moles_per_gram()) == 0.0) {
@@ -154,7 +172,7 @@ fn attempt(original: Mix, shelf: Shelf, names: [Text], reach: F64?) -> Substitut
 
   var tried = List<Substitute>()
   for shares in choices {
-    invariant every earlier in tried { is_sound(earlier, original, shelf) }
+    invariant every earlier in tried { is_sound(earlier, original, shelf, steers) }
 
     weights = named(names, shares)
     found = Substitute { weights, target, formula: Formula.from_mix(weights, shelf) else continue }

@@ -17,6 +17,14 @@ test "wollastonite stands in for whiting exactly, with less silica" {
   expect found.weights == expected and found.off() == []
 }
 
+test "a barred material is treated as out" (picks: List<Pick>) {
+  names = starter_shelf().keys()
+  barred = picks.first_items(6).map(pick => names[pick][..])
+  steers: Steers = Map.of(barred, name => (Text(name), steering.Steer.barred))
+  expect find(leach(), starter_shelf(), steers).weights
+    == find(leach(), shelf_without(barred)).weights
+}
+
 test "with no other source of potash, soda takes its place and both are named" {
   found = find(leach(), shelf_without(["Potash feldspar", "Nepheline syenite"]))
   expect found.weights.keys() == ["Silica", "Whiting", "Kaolin", "Soda feldspar"]
@@ -31,7 +39,8 @@ test "with nothing out, the recipe comes back as it is" {
   expect find(original, shelf).weights == original
 
   // The search would choose it too, of all the recipes with its chemistry.
-  expect attempt(original, shelf, candidates(original, shelf), none).weights == original
+  expect attempt(original, shelf, Map(), candidates(original, shelf, Map()), none).weights
+    == original
 }
 
 test "a recipe that needs nothing that's out is a close match for itself" (
@@ -63,7 +72,7 @@ test "an error that's too large for one oxide is spread over several" {
 
   // The right silica leaves the boron 0.023 short. Boron that's 0.01 short brings 0.085 too much
   // silica, and both of those are within tolerance.
-  expect attempt(original, shelf, ["Lime", "Frit"], none).off() == [:boria]
+  expect attempt(original, shelf, Map(), ["Lime", "Frit"], none).off() == [:boria]
   expect find(original, shelf).off() == []
 }
 
@@ -71,7 +80,7 @@ test "the traces in a supplier's analysis aren't matched with pinches" {
   var shelf = shelf_without(["Whiting"])
   shelf["Whiting"].analysis =
     supplied([(:calcia, 55), (:magnesia, 0.1), (:iron, 0.1), (:titania, 0.05)]).analysis
-  expect attempt(leach(), shelf, candidates(leach(), shelf), none).weights.size == 7
+  expect attempt(leach(), shelf, Map(), candidates(leach(), shelf, Map()), none).weights.size == 7
   expect find(leach(), shelf).weights.keys()
     == ["Potash feldspar", "Silica", "Kaolin", "Wollastonite"]
 }
@@ -212,7 +221,7 @@ test "the solver settles for any weights and any shelf" (
 
   // The total is the usual one, unless rounding to that doesn't give a close match.
   expect mix.total(found.weights) == usual_total(original, shelf)
-    or not rounds_well(original, shelf, candidates(original, shelf))
+    or not rounds_well(original, shelf, candidates(original, shelf, Map()))
 }
 
 // Whether the solver's proportions make a close match when they're shared out to the usual total.

@@ -1,0 +1,14 @@
+// What the potter asks of a recipe's substitutes, besides its chemistry.
+import ./material { Shelf, is_in_stock }
+
+pub type Steer = barred
+
+// A recipe's bars, by material.
+pub type Steers = Map<Text, Steer>
+
+pub fn is_barred(steers: Steers, name: Str) -> Bool { steers.get(name) is some(:barred) }
+
+// Whether a substitute may call for this material.
+pub fn is_usable(shelf: Shelf, steers: Steers, name: Str) -> Bool {
+  is_in_stock(shelf, name) and not is_barred(steers, name)
+}
