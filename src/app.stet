@@ -4,7 +4,7 @@ import ./analysis { Analysis }
 import ./analysis_form { AnalysisForm }
 import ./bench { Bench }
 import ./mix { Amount, Batch, Mix, Weight, max_amount }
-import ./steering { Steers }
+import ./steering { Steers, is_barred }
 import ./substitute { Obstacle, Substitute }
 import ./typing { as_decimal }
 
@@ -15,7 +15,7 @@ pub type Proposal = found(Substitute) | blocked(Obstacle)
 pub type Question =
   | weight(Text)
   | batch
-  | new_recipe(Mix)
+  | new_recipe(Mix, Steers)
   | replace(Mix)
   | delete_recipe(Text)
   | delete_material(Text)
@@ -89,7 +89,18 @@ pub fn App.toggle_out(edit self, name: Str) {
   }
 }
 
-// Call this again if the shelf changes while the substitute is on the screen.
+pub fn App.toggle_bar(edit self, name: Str) {
+  claim keeps_originals(old @bench, @bench)
+
+  @bench.toggle_steer(name, :barred)
+  @notice = if is_barred(@steers(), name) {
+    "{name} is barred from this recipe's substitutes."
+  } else {
+    "{name} is allowed again."
+  }
+}
+
+// Call this again if the shelf or the steering changes while the substitute is on the screen.
 pub fn App.find_substitute(edit self) {
   claim identical(@bench, old @bench)
   claim if @screen is :substitute(:found(found)) {
@@ -150,9 +161,9 @@ pub fn App.answer(edit self) {
       @bench.batch =
         read_batch(@typed) else return @refuse("Type a number from 0.01 to {amount_limit()}.")
     }
-    :new_recipe(weights) => {
+    :new_recipe(weights, steers) => {
       // allow(slow-guard): a recipe is short, and this runs once for each answer.
-      @bench.add_recipe(@typed, weights) catch refusal { return @refuse(refusal.message) }
+      @bench.add_recipe(@typed, weights, steers) catch refusal { return @refuse(refusal.message) }
       @screen = :recipe
     }
     :replace(weights) => {

@@ -12,16 +12,17 @@ table entries(screen: Screen) -> List<(Str, Str)> {
     ("a", "add"),
     ("d", "drop"),
     ("o", "out/in"),
-    ("f", "find substitute"),
+    ("f", "substitute"),
     ("b", "batch"),
+    ("x", "bar"),
     ("u", "undo all"),
-    ("s", "save over"),
+    ("s", "save"),
     ("k", "keep as new"),
     ("m", "materials"),
     ("r", "recipes"),
   ]
-  :substitute(_) => [("k", "keep as new"), ("s", "save over original"), ("o", "out/in"), ("b", "batch"), ("Esc", "back")]
-  :shelf         => [("Enter", "add to recipe"), ("o", "out/in"), ("e", "edit"), ("n", "new"), ("d", "delete"), ("Esc", "back")]
+  :substitute(_) => [("k", "keep as new"), ("s", "save over"), ("o", "out/in"), ("x", "bar"), ("b", "batch"), ("Esc", "back")]
+  :shelf         => [("Enter", "add to recipe"), ("o", "out/in"), ("x", "bar"), ("e", "edit"), ("n", "new"), ("d", "delete"), ("Esc", "back")]
   :recipes       => [("Enter", "open"), ("n", "new"), ("d", "delete"), ("Esc", "back")]
 }
 

@@ -4,6 +4,7 @@ import ./bench { Bench }
 import ./mix { Batch, Mix, Weight }
 import ./samples { random_sheet }
 import ./screens { Tester, escape }
+import ./steering { Steers }
 
 // Up to 100 columns of words, some of them wide. As with suppliers' names, only the end may differ.
 fn random_name(edit rng: random.Rng, number: Int) -> Text {
@@ -17,16 +18,17 @@ fn random_units(edit rng: random.Rng) -> Int { (1 + rng.below(100)) * 10.pow(rng
 
 // A recipe of three suppliers' materials and whiting, with a weight adjusted and the first one out.
 fn random_bench(edit rng: random.Rng) -> Bench {
-  var start = Bench.starter(), weights: Mix = Map()
+  var start = Bench.starter(), weights: Mix = Map(), steers: Steers = Map()
   for number in 0..6 {
     name = random_name(edit rng, number)
     start.add_material(name, random_sheet(edit rng)) catch _ { panic("the name is free") }
     if number < 3 { weights[name] = Weight.units(random_units(edit rng)) }
     if number == 0 { start.toggle_out(name) }
+    if rng.below(3) == 0 { steers[name] = :barred }
   }
 
   weights["Whiting"] = 1
-  start.add_recipe(random_name(edit rng, 6), weights) catch _ { panic("the name is free") }
+  start.add_recipe(random_name(edit rng, 6), weights, steers) catch _ { panic("the name is free") }
   start.set_weight("Whiting", Weight.units(random_units(edit rng)))
   start.batch = Batch.units(random_units(edit rng))
   start

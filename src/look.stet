@@ -2,6 +2,7 @@
 import extra/term_ui as ui
 import extra/tui { Run, Style }
 import ./mix { Amount }
+import ./steering { Steer }
 
 pub const plain = Style {}
 pub const strong = Style { bold: true }
@@ -15,17 +16,22 @@ pub fn amount(value: Amount?, style: Style = plain) -> Run {
 }
 
 // The columns before a name, in which it may be marked.
-pub const mark_width = 2
+pub fn mark_width(mark: Str) -> Size { max(mark.char_count(), 1) + 1 }
 
 // A long name goes on in the next row, since two may differ only at the end.
 pub fn marked_name(mark: Str, name: Str, style: Style = plain) {
   ui.row(width: :fill, () => {
-    ui.label(mark, style: style, width: :fixed(mark_width))
+    ui.label(mark, style: style, width: :fixed(mark_width(mark)))
     ui.text(name, style: style, width: :fill)
   })
 }
 
-// A material that's out has a mark as well as a color, for terminals that have no colors.
-pub fn material_name(name: Str, is_out: Bool) {
-  if is_out { marked_name("✗", name, bad) } else { marked_name("", name) }
+pub table steer_mark(steer: Steer) -> Str { :barred => "⊘" }
+
+// A material has marks as well as a color, for terminals that have no colors.
+pub fn material_mark(is_out: Bool, steer: Steer?) -> Run {
+  steered = if steer is some(way) { steer_mark(way) } else { "" }
+  if is_out { Run { text: "✗{steered}", style: bad } } else { Run { text: steered } }
 }
+
+pub fn material_name(name: Str, mark: Run) { marked_name(mark.text, name, mark.style) }

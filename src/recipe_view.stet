@@ -50,7 +50,8 @@ fn ingredients(edit state: App) {
       look.amount(weights[name], if is_changed { look.changed } else { look.plain }),
       look.amount(if grams is some(amounts) { amounts[at] } else { none }),
     ]
-    Line { name, is_out: state.bench.shelf[name].is_out, figures }
+    mark = look.material_mark(state.bench.shelf[name].is_out, recipe.steers.get(name))
+    Line { name, mark, figures }
   })
 
   titles: List<Str> = [if recipe.adjusted is none { "" } else { "Was" }, "Weight", "Batch g"]
@@ -93,15 +94,19 @@ fn keys(edit state: App) {
     if state.bench.shelf[name].is_out { state.find_substitute() }
   }
 
+  if state.selected_ingredient() is some(name) {
+    if ui.is_pressed(:char('x')) { state.toggle_bar(name) }
+  }
+
   if ui.is_pressed(:char('f')) { state.find_substitute() }
   if ui.is_pressed(:char('b')) { state.ask(:batch) }
   if ui.is_pressed(:char('a')) or ui.is_pressed(:char('m')) { state.screen = :shelf }
 
   if ui.is_pressed(:char('r')) { state.list_recipes() }
   if ui.is_pressed(:char('d')) { state.remove_ingredient() }
+  if ui.is_pressed(:char('k')) { state.ask(:new_recipe(state.weights(), state.steers())) }
   if state.bench.recipe().adjusted is not none {
     if ui.is_pressed(:char('u')) { state.undo_adjustments() }
-    if ui.is_pressed(:char('k')) { state.ask(:new_recipe(state.weights())) }
     if ui.is_pressed(:char('s')) { state.save_over_original() }
   }
 }

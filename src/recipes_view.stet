@@ -25,7 +25,7 @@ pub fn show(edit state: App) {
 
   name = names[state.recipes_row]
   if ui.is_pressed(:enter) { state.open_recipe(name) }
-  if ui.is_pressed(:char('n')) { state.ask(:new_recipe(Map())) }
+  if ui.is_pressed(:char('n')) { state.ask(:new_recipe(Map(), Map())) }
   if ui.is_pressed(:char('d')) {
     if name == state.bench.open {
       state.notice = Refusal.recipe_open.message
@@ -40,7 +40,7 @@ pub fn show(edit state: App) {
 fn ingredients(state: App, weights: Mix) {
   for name, weight in weights {
     ui.row(() => {
-      look.material_name(name, state.bench.shelf[name].is_out)
+      look.material_name(name, look.material_mark(state.bench.shelf[name].is_out, none))
       ui.label(" {weight}", width: :fit)
     })
   }

@@ -1,8 +1,11 @@
 // Runs the interface with no terminal, for the tests of each screen.
+import json
 import extra/term_ui as ui
 import ./app { App }
 import ./bench { Bench }
+import ./bench_file
 import ./material { Material }
+import ./mix { Mix, Weight }
 import ./oxide { Oxide }
 import ./samples { mix_of }
 import ./view
@@ -52,6 +55,24 @@ pub fn Tester.figures(self, heading: Str) -> List<F64>? {
   }
 
   none
+}
+
+// Checks that the substitute has just these materials, each to within 0.05.
+pub fn Tester.expect_weights(self, expected: [(Text, Weight)]) {
+  expect @proposed().keys().sorted() == mix_of(expected).keys().sorted()
+  for (name, weight) in expected { expect (@proposed()[name] - weight).abs() <= 0.05 }
+}
+
+pub fn Tester.proposed(self) -> Mix {
+  :substitute(:found(found)) = @state.screen else panic("no substitute is shown")
+  found.weights
+}
+
+// What the next run would start with.
+pub fn Tester.restarted(self) -> Tester {
+  saved = json.decode_saved<Bench>(bench_file.encode(@state.bench)) catch e { panic("{e}") }
+  expect not saved.has_stray_steer()
+  Tester.new(saved)
 }
 
 pub fn after(keys: Str) -> Tester {

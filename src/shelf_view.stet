@@ -21,7 +21,7 @@ pub fn show(edit state: App) {
       row = ui.table_list("shelf", columns, names.size, state.shelf_row, (at, column) => {
         name = names[at]
         if column == 0 {
-          look.material_name(name, shelf[name].is_out)
+          look.material_name(name, look.material_mark(shelf[name].is_out, state.steers().get(name)))
         } else {
           ui.label(shelf[name].ideal_formula else "supplier's", style: look.muted)
         }
@@ -38,6 +38,7 @@ pub fn show(edit state: App) {
   if names.get(state.shelf_row) is some(name) {
     if ui.is_pressed(:enter) { state.ask(:weight(name)) }
     if ui.is_pressed(:char('o')) { state.toggle_out(name) }
+    if ui.is_pressed(:char('x')) { state.toggle_bar(name) }
     if ui.is_pressed(:char('d')) { state.ask(:delete_material(name)) }
     if ui.is_pressed(:char('e')) { state.form = AnalysisForm.filled(name, shelf[name].analysis) }
   }

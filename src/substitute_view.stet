@@ -9,6 +9,7 @@ import ./look
 import ./material { Shelf }
 import ./mix { Batch, Mix, Weight }
 import ./oxide { Oxide }
+import ./steering { Steers, is_barred }
 import ./substitute { Obstacle, Substitute }
 import ./weights_view { Line }
 
@@ -20,12 +21,26 @@ pub fn show(edit state: App, proposal: Proposal) {
 
   match proposal {
     :found(found) => comparison(edit state, found)
-    :blocked(obstacle) => ui.panel("No substitute", height: :fill, padding: (1, 1), () => {
-      ui.text(explanation(obstacle), style: look.bad)
-    })
+    :blocked(obstacle) => no_substitute(edit state, obstacle)
   }
 
   if ui.is_pressed(:escape) { state.screen = :recipe }
+}
+
+fn no_substitute(edit state: App, obstacle: Obstacle) {
+  claim keeps_originals(old state.bench, state.bench)
+
+  // Her steering may be what's in the way, so she has to be able to take it back here.
+  is_steered = not state.steers().is_empty()
+  ui.panel("No substitute", height: :fill, padding: (1, 1), () => {
+    ui.text(explanation(obstacle, state.steers()), style: look.bad)
+    if is_steered {
+      ui.separator()
+      ingredients(edit state, Map())
+    }
+  })
+
+  if is_steered { material_keys(edit state) }
 }
 
 fn comparison(edit state: App, found: Substitute) {
@@ -39,10 +54,9 @@ fn comparison(edit state: App, found: Substitute) {
   grams = grams_by_name(found.weights, state.bench.batch)
   show_remarks(drift_line(found, original, state.bench.shelf), unweighable_line(grams))
   batch_warning(found, grams, state.bench.shelf)
-  names = original.keys() + found.weights.keys().filter(name => not original.has(name))
   ui.row(height: :fill, () => {
     ui.panel("Old recipe and substitute", width: :fill, () => {
-      ingredients(edit state, names, original, found.weights)
+      ingredients(edit state, found.weights)
       ui.separator()
       ui.text(batch_summary(state, original, found.weights))
     })
@@ -55,13 +69,37 @@ fn comparison(edit state: App, found: Substitute) {
     style: look.muted,
   )
 
-  if ui.is_pressed(:char('k')) { state.ask(:new_recipe(found.weights)) }
+  if ui.is_pressed(:char('k')) { state.ask(:new_recipe(found.weights, state.steers())) }
   if ui.is_pressed(:char('s')) { state.ask(:replace(found.weights)) }
   if ui.is_pressed(:char('b')) { state.ask(:batch) }
-  if names.get(state.proposal_row) is some(name) and ui.is_pressed(:char('o')) {
+  material_keys(edit state)
+}
+
+// The recipe's ingredients, then the substitute's new materials, and then any others that are
+// barred.
+fn listed_materials(state: App) -> List<Text> {
+  var names = Set.of(state.weights().keys())
+  if state.screen is :substitute(:found(found)) { names.extend(found.weights.keys()) }
+  names.extend(state.bench.shelf.keys().filter(name => is_barred(state.steers(), name)))
+  names.keys()
+}
+
+fn material_keys(edit state: App) {
+  claim keeps_originals(old state.bench, state.bench)
+
+  name = listed_materials(state).get(state.proposal_row) else return
+  if ui.is_pressed(:char('o')) {
     state.toggle_out(name)
-    state.find_substitute()
+  } else if ui.is_pressed(:char('x')) {
+    state.toggle_bar(name)
+  } else {
+    return
   }
+
+  state.find_substitute()
+
+  // The selection follows the material, so that the same key takes the change back.
+  if listed_materials(state).find(name) is some(row) { state.proposal_row = row }
 }
 
 spec fn is_close(found: Substitute) -> Bool {
@@ -187,12 +225,13 @@ fn batch_warning(found: Substitute, grams: Mix, shelf: Shelf) {
   }
 }
 
-fn ingredients(edit state: App, names: [Text], original: Mix, proposed: Mix) {
+fn ingredients(edit state: App, proposed: Mix) {
+  original = state.weights()
   old_grams = grams_by_name(original, state.bench.batch)
   new_grams = grams_by_name(proposed, state.bench.batch)
-  lines = names.map(name => Line {
+  lines = listed_materials(state).map(name => Line {
     name,
-    is_out: state.bench.shelf[name].is_out,
+    mark: look.material_mark(state.bench.shelf[name].is_out, state.steers().get(name)),
     figures: [
       look.amount(original.get(name)),
       look.amount(proposed.get(name), look.strong),
@@ -205,8 +244,9 @@ fn ingredients(edit state: App, names: [Text], original: Mix, proposed: Mix) {
     weights_view.show("comparison", ["Old", "New", "Old g", "New g"], lines, state.proposal_row)
 }
 
+// It's empty if the mix weighs nothing.
 fn grams_by_name(weights: Mix, batch: Batch) -> Mix {
-  grams = mix.batch_weights(weights, batch) else panic("a mix with a formula weighs something")
+  grams = mix.batch_weights(weights, batch) else return Map()
   var by_name: Mix = Map()
   for at, name in weights.keys() { by_name[name] = Weight(grams[at]) }
   by_name
@@ -222,12 +262,13 @@ fn batch_summary(state: App, original: Mix, proposed: Mix) -> Text {
   "Each batch is {batch.text().without_trailing_zeros()} g.\nOld fires to {fired[0]} g, and new to {fired[1]} g."
 }
 
-fn explanation(obstacle: Obstacle) -> Text {
+fn explanation(obstacle: Obstacle, steers: Steers) -> Text {
   match obstacle {
     :no_flux_in_recipe => "This recipe has no flux, so it has no unity formula to match."
     :no_flux_on_shelf(fluxes) => {
       missing = fluxes.map(oxide => oxide.symbol).join(", ")
-      "No close match: nothing on the shelf has any flux. Missing: {missing}."
+      allowed = if steers.values().has(:barred) { " that isn't barred" } else { "" }
+      "No close match: nothing on the shelf{allowed} has any flux. Missing: {missing}."
     }
     :too_little_flux_to_weigh =>
       "The closest recipe has too little flux to weigh, under 0.01 parts."

@@ -28,6 +28,7 @@ const strokes: List<Text> = [
   "r",
   "s",
   "u",
+  "x",
   "y",
   "5",
   up,
@@ -92,8 +93,12 @@ test "whatever is pressed, the rules hold" (choices: List<u8>, size: (u8, u8), i
 
     // The substitute that's shown is never left over from another recipe or another shelf.
     if tester.state.screen is :substitute(:found(shown)) {
-      expect shown.weights == substitute.find(now.recipe().current(), now.shelf).weights
+      recipe = now.recipe()
+      expect shown.weights == substitute.find(recipe.current(), now.shelf, recipe.steers).weights
+      expect shown.weights.all((name, _) => recipe.steers.get(name) is not some(:barred))
     }
+
+    expect not now.has_stray_steer()
   }
 
   expect json.decode_saved<Bench>(bench_file.encode(tester.state.bench)) == tester.state.bench

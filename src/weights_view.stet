@@ -4,7 +4,7 @@ import extra/tui { Run, display_width }
 import ./look
 
 // `figures` has one for each of the list's titles.
-pub data Line { name: Text, is_out: Bool, figures: List<Run> }
+pub data Line { name: Text, mark: Run, figures: List<Run> }
 
 const name_title = "  Material"
 
@@ -36,11 +36,11 @@ fn header(titles: [Str], widths: [Int], room: Int) -> Text {
 
 // A name that has no room beside its figures goes above them.
 fn show_line(line: Line, widths: [Int], room: Int) {
-  is_beside = look.mark_width + display_width(line.name) <= room
+  is_beside = look.mark_width(line.mark.text) + display_width(line.name) <= room
   ui.column(() => {
-    if not is_beside { look.material_name(line.name, line.is_out) }
+    if not is_beside { look.material_name(line.name, line.mark) }
     ui.row(() => {
-      if is_beside { look.material_name(line.name, line.is_out) } else { ui.spacer() }
+      if is_beside { look.material_name(line.name, line.mark) } else { ui.spacer() }
       for at, figure in line.figures {
         ui.label(figure.text.pad_start(widths[at]), style: figure.style, width: :fit)
       }
