@@ -92,7 +92,11 @@ pub fn App.toggle_out(edit self, name: Str) {
 pub fn App.toggle_bar(edit self, name: Str) {
   claim keeps_originals(old @bench, @bench)
 
-  @bench.toggle_steer(name, :barred)
+  @bench.toggle_steer(name, :barred) catch refusal {
+    @notice = refusal.message
+    return
+  }
+
   @notice = if is_barred(@steers(), name) {
     "{name} is barred from this recipe's substitutes."
   } else {

@@ -14,6 +14,13 @@ pub fn Recipe.current(self) -> Mix { @adjusted else @original }
 // A recipe that's being typed in has no original yet. All of its weights are in `adjusted`.
 pub fn Recipe.is_new(self) -> Bool { @original.is_empty() }
 
+// A hold goes when its ingredient does.
+fn steers_for(weights: Mix, take steers: Steers) -> Steers {
+  var kept = steers
+  kept.retain((name, steer) => steer is :barred or weights.has(name))
+  kept
+}
+
 // `open` names the recipe that's on the screen.
 pub type Bench {
   pub readonly open: Text,
@@ -62,6 +69,7 @@ pub table Refusal | message: Str {
   recipe_open     | "That recipe is open. Open another one first."
   material_used   | "A recipe uses that material. You can mark it as out."
   no_original     | "There's no original to go back to."
+  not_listed      | "Only an ingredient of the recipe can be held."
 }
 
 pub fn describes(shelf: Shelf, weights: Mix) -> Bool {
@@ -73,9 +81,12 @@ fn describes_recipe(shelf: Shelf, recipe: Recipe) -> Bool {
     and (if recipe.adjusted is some(weights) { describes(shelf, weights) } else { true })
 }
 
-// Whether a recipe bars a material that isn't on the shelf.
+// Whether a recipe bars a material that isn't on the shelf, or holds one that it doesn't list.
 pub fn Bench.has_stray_steer(self) -> Bool {
-  @recipes.any((_, recipe) => recipe.steers.any((name, _) => not @shelf.has(name)))
+  @recipes.any((_, recipe) => recipe.steers.any((name, steer) => match steer {
+    :held => not recipe.current().has(name)
+    :barred => not @shelf.has(name)
+  }))
 }
 
 // A bench with the starter materials, and a classic recipe to try them on.
@@ -109,20 +120,25 @@ pub fn Bench.remove_ingredient(edit self, material: Str) {
 
 pub fn Bench.undo_adjustments(edit self) {
   if @recipe().is_new() { fail Refusal.no_original }
-  @recipes[@open].adjusted = none
+  edit recipe = @recipes[@open]
+  recipe.adjusted = none
+  recipe.steers = steers_for(recipe.original, recipe.steers)
 }
 
 fn Bench.adjust(edit self, take weights: Mix) {
   proved require describes(@shelf, weights)
 
   edit recipe = @recipes[@open]
+  recipe.steers = steers_for(weights, recipe.steers)
   recipe.adjusted = if weights == recipe.original { none } else { weights }
 }
 
-// Bars a material from the open recipe's substitutes, or allows it if it's barred already.
+// Holds or bars a material in the open recipe, in place of the other. If it's so already, that
+// ends.
 pub fn Bench.toggle_steer(edit self, material: Str, steer: Steer) {
   require @shelf.has(material)
 
+  if steer is :held and not @recipe().current().has(material) { fail Refusal.not_listed }
   edit steers = @recipes[@open].steers
   if steers.get(material) == steer {
     _ = steers.swap_remove(material)
@@ -139,23 +155,19 @@ pub fn Bench.replace_original(edit self, take weights: Mix) {
     name == old @open or (@recipes.get(name) is some(kept) and identical(kept, recipe))
   }
 
-  @recipes[@open] = Recipe { original: weights, steers: @recipe().steers }
+  steers = steers_for(weights, @recipe().steers)
+  @recipes[@open] = Recipe { original: weights, steers }
 }
 
 // Adds a recipe beside the others, and opens it.
-pub fn Bench.add_recipe(
-  edit self,
-  typed_name: Str,
-  take weights: Mix,
-  take steers: Steers = Map(),
-) {
+pub fn Bench.add_recipe(edit self, typed_name: Str, take weights: Mix, steers: Steers = Map()) {
   require describes(@shelf, weights)
 
   name = new_name(typed_name, @recipes.keys())
 
   // `new_name` has ruled this out, but the original's safety shouldn't rest on how it compares.
   if @recipes.has(name) { fail Refusal.name_taken }
-  @recipes[name] = Recipe { original: weights, steers }
+  @recipes[name] = Recipe { original: weights, steers: steers_for(weights, steers) }
   @open = name
 }
 

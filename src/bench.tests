@@ -76,3 +76,37 @@ test "a deleted material takes its bars from every recipe" {
   bench.delete_material("Talc")
   expect bench.recipes.all((_, recipe) => recipe.steers.keys() == ["Zircon"])
 }
+
+test "holding clears a bar, and barring clears a hold" {
+  var bench = Bench.starter()
+  for steer in [Steer.barred, :held, :barred] {
+    bench.toggle_steer("Kaolin", steer)
+    expect bench.recipe() == Recipe { original: leach(), steers: Map.of_pairs([("Kaolin", steer)]) }
+  }
+}
+
+test "a material that the recipe doesn't list can't be held, and keeps its bar" {
+  var bench = Bench.starter()
+  bench.remove_ingredient("Kaolin")
+  name = each("Kaolin", "Talc")
+  bench.toggle_steer(name, :barred)
+  expect bench.toggle_steer(name, :held) fails :not_listed
+  expect bench.recipe().steers.values() == [:barred]
+}
+
+test "a hold goes just when the recipe no longer lists its ingredient" {
+  var bench = Bench.starter()
+  bench.set_weight("Talc", 5)
+  for name in ["Talc", "Kaolin"] { bench.toggle_steer(name, :held) }
+  bench.set_weight("Talc", 0)
+  expect bench.recipe().steers.size == 2
+
+  match each(0..4) {
+    0 => bench.remove_ingredient("Talc")
+    1 => bench.undo_adjustments()
+    2 => bench.replace_original(leach())
+    else => bench.add_recipe("Second", leach(), bench.recipe().steers)
+  }
+
+  expect bench.recipe().steers.keys() == ["Kaolin"]
+}

@@ -11,7 +11,9 @@ pub type BenchFile { contents: Snapshot, pub readonly saved: Bench, attempt: Lis
 pub data StraySteer {}
 
 pub StraySteer is Shown {
-  fn text(self) -> LogLine { "a recipe bars a material that isn't under shelf" }
+  fn text(self) -> LogLine {
+    "a recipe bars a material that isn't under shelf, or holds one that it doesn't list"
+  }
 }
 
 // A missing file stands for the starter bench, and isn't made until something changes.

@@ -123,3 +123,9 @@ pub fn drift(symbol: Str, before: F64, now: F64) -> Str? {
   if not watched.has(symbol) or before == now { return none }
   if now / before < 0.5 { "lost" } else if now / before > 2.0 { "gained" } else { none }
 }
+
+// Whether this ingredient is within 0.01 parts of the share of the total that it had.
+pub fn keeps_share(name: Str, original: Mix, now: Mix) -> Bool {
+  share = F64(original[name].units) / F64(original.values().sum().units)
+  (F64((now.get(name) else 0).units) - share * F64(now.values().sum().units)).abs() <= 1.0
+}

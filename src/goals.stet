@@ -9,6 +9,12 @@ import random
 // Asks that the sum of `terms[i] * amounts[i]` be `target`. Each unit under or over it has a cost.
 pub data Goal { terms: List<F64>, target: F64, under_cost: F64 = 1.0, over_cost: F64 = 1.0 }
 
+pub fn Goal.cost(self, amounts: [F64]) -> F64 {
+  var miss = -@target
+  for at, amount in amounts { miss += @terms[at] * amount }
+  if miss < 0.0 { -miss * @under_cost } else { miss * @over_cost }
+}
+
 // Rounding errors kept the method from settling.
 pub data Unsettled {}
 

@@ -26,7 +26,10 @@ pub fn marked_name(mark: Str, name: Str, style: Style = plain) {
   })
 }
 
-pub table steer_mark(steer: Steer) -> Str { :barred => "⊘" }
+pub table steer_mark(steer: Steer) -> Str {
+  :held   => "="
+  :barred => "⊘"
+}
 
 // A material has marks as well as a color, for terminals that have no colors.
 pub fn material_mark(is_out: Bool, steer: Steer?) -> Run {

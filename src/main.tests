@@ -83,6 +83,7 @@ test "a damaged file is left alone" {
     good.replace(`"Silica": 30.00`, `"Silica": 30.00, "Silica": 5`),
     good.replace(`"Silica": 30.00`, `"Silica": 30.005`),
     good.replace(`"steers": {}`, `"steers": { "Flint": "barred" }`),
+    good.replace(`"steers": {}`, `"steers": { "Talc": "held" }`),
   )
   Fs.files["glaze.json"] = copy damaged.bytes
   Stdin.after(1s, "+q")

@@ -6,8 +6,9 @@ import ./formula { Formula, distance }
 import ./material { Material, Shelf, starter_shelf }
 import ./mix { Mix, Weight }
 import ./oxide { Oxide }
-import ./samples { frit, mix_of, random_sheet, random_weight }
+import ./samples { frit, mix_of, random_sheet, random_weight, supplied }
 import ./search
+import ./steering { Steers }
 import ./substitute { find }
 
 type Contest { original: Mix, rival: Mix, shelf: Shelf }
@@ -185,4 +186,56 @@ test "no change to one weight brings a poor match much closer" (seed: u32) {
       expect distance(found.target, found.formula) < distance(found.target, near) + 2.0
     }
   }
+}
+
+// About half of the recipe's ingredients, whether they're in stock or not.
+fn random_holds(edit rng: random.Rng, original: Mix) -> Steers {
+  Map.of(original.keys().filter(_ => rng.below(2) == 0), name => (copy name, steering.Steer.held))
+}
+
+fn expect_holds_kept(weights: Mix, contest: Contest, steers: Steers) {
+  for name, _ in steers {
+    if contest.shelf[name].is_out {
+      expect not weights.has(name)
+    } else {
+      expect by_hand.keeps_share(name, contest.original, weights)
+    }
+  }
+}
+
+test "an exact match that keeps the holds is found" (seed: u32) {
+  var rng = random.new(seed)
+  for _ in 0..4 {
+    contest = renamed(edit rng)
+    steers = random_holds(edit rng, contest.original)
+    found = find(contest.original, contest.shelf, steers)
+    expect found.off() == []
+    expect_holds_kept(found.weights, contest, steers)
+  }
+}
+
+test "holds are kept for weights from a hundredth to a million" (seed: u32) {
+  var rng = random.new(seed), contest = renamed(edit rng)
+  for name in contest.original.keys() {
+    contest.original[name] = Weight.units((1 + rng.below(100)) * 10.pow(rng.below(7)))
+  }
+
+  steers = random_holds(edit rng, contest.original)
+  found = find(contest.original, contest.shelf, steers)
+  expect found.off() == [] or found.target.total_of(Oxide.all) > 50_000.0
+  expect_holds_kept(found.weights, contest, steers)
+}
+
+test "holds are kept however poor the match, and no gum makes up the weight" (seed: u32) {
+  var rng = random.new(seed), contest = random_contest(edit rng)
+  for name in ["Gum", "Other gum"] { contest.shelf[name] = supplied([]) }
+  contest.original["Gum"] = 1
+  steers = random_holds(edit rng, contest.original)
+
+  // With these two free to make up the rest, some recipe keeps any holds.
+  contest.shelf["Lime"] = supplied([(:calcia, 100)])
+  contest.shelf["Sand"] = supplied([(:silica, 100)])
+  found = find(contest.original, contest.shelf, steers)
+  expect_holds_kept(found.weights, contest, steers)
+  expect not found.weights.has("Other gum")
 }

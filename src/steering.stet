@@ -1,10 +1,12 @@
 // What the potter asks of a recipe's substitutes, besides its chemistry.
 import ./material { Shelf, is_in_stock }
 
-pub type Steer = barred
+pub type Steer = held | barred
 
-// A recipe's bars, by material.
+// A recipe's holds and bars, by material. No material can have both.
 pub type Steers = Map<Text, Steer>
+
+pub fn is_held(steers: Steers, name: Str) -> Bool { steers.get(name) is some(:held) }
 
 pub fn is_barred(steers: Steers, name: Str) -> Bool { steers.get(name) is some(:barred) }
 

@@ -1,5 +1,7 @@
 // Finds the closest recipe that can be made from what's on the shelf.
 import ./formula { Formula, distance, flux_total, off_oxides }
+import ./goals
+import ./holds
 import ./material { Shelf }
 import ./mix { Mix, Weight, max_amount, to_float }
 import ./oxide { Oxide }
@@ -24,6 +26,8 @@ pub type Obstacle =
   | no_flux_in_recipe
   // This holds the recipe's fluxes.
   | no_flux_on_shelf(List<Oxide>)
+  // The holds on these ingredients leave no recipe with flux.
+  | overheld(List<Text>)
   | too_little_flux_to_weigh
   | unsettled
 
@@ -142,9 +146,11 @@ fn pinches(weights: Mix, original: Mix) -> List<Text> {
   weights.keys().filter(name => not original.has(name) and to_float(weights[name]) < limit)
 }
 
-// The materials in stock, starting with the recipe's own, in its order.
+// The materials that may be used, starting with the recipe's own, in its order. A new one that
+// leaves no oxide could only make up weight.
 fn candidates(original: Mix, shelf: Shelf, steers: Steers) -> List<Text> {
-  others = shelf.keys().filter(name => not original.has(name))
+  others = shelf.keys()
+    .filter(name => not original.has(name) and not shelf[name].analysis.leaves_nothing())
   (original.keys() + others).filter(name => is_usable(shelf, steers, name))
 }
 
@@ -159,8 +165,11 @@ fn attempt(original: Mix, shelf: Shelf, steers: Steers, names: [Text], reach: F6
     fail Obstacle.no_flux_on_shelf(fluxes)
   }
 
-  amounts = search.proportions(original, target, shelf, names, reach) catch _ {
-    fail Obstacle.unsettled
+  amounts = search.proportions(original, target, shelf, names, reach, steers) catch e {
+    fail match e {
+      search.Overheld(_) => Obstacle.overheld(holds.active(original, shelf, steers))
+      goals.Unsettled(_) => Obstacle.unsettled
+    }
   }
 
   portions = List.filled_by(names.size, at => {
@@ -174,7 +183,8 @@ fn attempt(original: Mix, shelf: Shelf, steers: Steers, names: [Text], reach: F6
   for shares in choices {
     invariant every earlier in tried { is_sound(earlier, original, shelf, steers) }
 
-    weights = named(names, shares)
+    weights = named(names, holds.restored(names, shares, original, steers) else continue)
+    if not holds.are_kept(weights, original, shelf, steers) { continue }
     found = Substitute { weights, target, formula: Formula.from_mix(weights, shelf) else continue }
     if found.off().is_empty() { return found }
     tried.push(found)

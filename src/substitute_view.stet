@@ -270,6 +270,7 @@ fn explanation(obstacle: Obstacle, steers: Steers) -> Text {
       allowed = if steers.values().has(:barred) { " that isn't barred" } else { "" }
       "No close match: nothing on the shelf{allowed} has any flux. Missing: {missing}."
     }
+    :overheld(names) => "No recipe with flux keeps these holds: {names.join(", ")}."
     :too_little_flux_to_weigh =>
       "The closest recipe has too little flux to weigh, under 0.01 parts."
     :unsettled => "The solver couldn't settle on an answer for these weights and analyses."

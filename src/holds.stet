@@ -1,0 +1,40 @@
+// Keeps each held ingredient at its share of the total, once the weights are in hundredths.
+import ./material { Shelf, is_in_stock }
+import ./mix { Mix, Weight }
+import ./steering { Steers, is_held }
+
+// The ingredients whose holds count now. The others wait until they're back in stock.
+pub fn active(original: Mix, shelf: Shelf, steers: Steers) -> List<Text> {
+  original.keys().filter(name => is_held(steers, name) and is_in_stock(shelf, name))
+}
+
+// Whether each of those is within a hundredth of the share that it had.
+pub fn are_kept(weights: Mix, original: Mix, shelf: Shelf, steers: Steers) -> Bool {
+  (old_total, new_total) = (i128(mix.total(original).units), i128(mix.total(weights).units))
+  active(original, shelf, steers).all(name => {
+    units = (weights.get(name) else 0).units
+    (units - 1) * old_total <= original[name].units * new_total <= (units + 1) * old_total
+  })
+}
+
+// Rounding can carry a held weight past the two hundredths that are next to its share. This brings
+// it back, and the heaviest of the other materials makes up the difference. It's none if that
+// can't.
+pub fn restored(names: [Text], shares: [Weight], original: Mix, steers: Steers) -> List<Weight>? {
+  (old_total, new_total) = (mix.total(original).units, shares.sum(share => share.units))
+  var units = shares.map(share => Int(share.units)), heaviest: Size? = none
+  for at, name in names {
+    if is_held(steers, name) {
+      low = try original[name].units.mul_div(new_total, old_total, :floor)
+      high = try original[name].units.mul_div(new_total, old_total, :ceiling)
+      units[at] = units[at].clamp(low, high)
+    } else if heaviest is not some(other) or shares[at] > shares[other] {
+      heaviest = at
+    }
+  }
+
+  shortfall = new_total - units.sum()
+  if shortfall != 0 { units[try heaviest] += shortfall }
+  weights = units.filter_map(amount => Weight.of(mix.Amount.units(amount)))
+  if weights.size == names.size { weights } else { none }
+}
