@@ -4,7 +4,7 @@ import ./analysis { Analysis }
 import ./analysis_form { AnalysisForm }
 import ./bench { Bench }
 import ./mix { Amount, Batch, Mix, Weight, max_amount }
-import ./steering { Steers, is_barred }
+import ./steering { Steer, Steers }
 import ./substitute { Obstacle, Substitute }
 import ./typing { as_decimal }
 
@@ -89,18 +89,19 @@ pub fn App.toggle_out(edit self, name: Str) {
   }
 }
 
-pub fn App.toggle_bar(edit self, name: Str) {
+pub fn App.toggle_steer(edit self, name: Str, steer: Steer) {
   claim keeps_originals(old @bench, @bench)
 
-  @bench.toggle_steer(name, :barred) catch refusal {
+  @bench.toggle_steer(name, steer) catch refusal {
     @notice = refusal.message
     return
   }
 
-  @notice = if is_barred(@steers(), name) {
-    "{name} is barred from this recipe's substitutes."
-  } else {
-    "{name} is allowed again."
+  @notice = match (steer, @steers().has(name)) {
+    (:held, true) => "{name} is held at its share."
+    (:held, false) => "{name} is released."
+    (:barred, true) => "{name} is barred from this recipe's substitutes."
+    (:barred, false) => "{name} is allowed again."
   }
 }
 

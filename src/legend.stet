@@ -14,6 +14,7 @@ table entries(screen: Screen) -> List<(Str, Str)> {
     ("o", "out/in"),
     ("f", "substitute"),
     ("b", "batch"),
+    ("h", "hold"),
     ("x", "bar"),
     ("u", "undo all"),
     ("s", "save"),
@@ -21,7 +22,7 @@ table entries(screen: Screen) -> List<(Str, Str)> {
     ("m", "materials"),
     ("r", "recipes"),
   ]
-  :substitute(_) => [("k", "keep as new"), ("s", "save over"), ("o", "out/in"), ("x", "bar"), ("b", "batch"), ("Esc", "back")]
+  :substitute(_) => [("k", "keep as new"), ("s", "save over"), ("o", "out/in"), ("h", "hold"), ("x", "bar"), ("b", "batch"), ("Esc", "back")]
   :shelf         => [("Enter", "add to recipe"), ("o", "out/in"), ("x", "bar"), ("e", "edit"), ("n", "new"), ("d", "delete"), ("Esc", "back")]
   :recipes       => [("Enter", "open"), ("n", "new"), ("d", "delete"), ("Esc", "back")]
 }

@@ -24,7 +24,7 @@ fn random_bench(edit rng: random.Rng) -> Bench {
     start.add_material(name, random_sheet(edit rng)) catch _ { panic("the name is free") }
     if number < 3 { weights[name] = Weight.units(random_units(edit rng)) }
     if number == 0 { start.toggle_out(name) }
-    if rng.below(3) == 0 { steers[name] = :barred }
+    if rng.below(2) == 0 { steers[name] = steering.Steer.all[rng.below(2)] }
   }
 
   weights["Whiting"] = 1

@@ -95,7 +95,8 @@ fn keys(edit state: App) {
   }
 
   if state.selected_ingredient() is some(name) {
-    if ui.is_pressed(:char('x')) { state.toggle_bar(name) }
+    if ui.is_pressed(:char('h')) { state.toggle_steer(name, :held) }
+    if ui.is_pressed(:char('x')) { state.toggle_steer(name, :barred) }
   }
 
   if ui.is_pressed(:char('f')) { state.find_substitute() }

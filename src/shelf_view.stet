@@ -38,7 +38,7 @@ pub fn show(edit state: App) {
   if names.get(state.shelf_row) is some(name) {
     if ui.is_pressed(:enter) { state.ask(:weight(name)) }
     if ui.is_pressed(:char('o')) { state.toggle_out(name) }
-    if ui.is_pressed(:char('x')) { state.toggle_bar(name) }
+    if ui.is_pressed(:char('x')) { state.toggle_steer(name, :barred) }
     if ui.is_pressed(:char('d')) { state.ask(:delete_material(name)) }
     if ui.is_pressed(:char('e')) { state.form = AnalysisForm.filled(name, shelf[name].analysis) }
   }

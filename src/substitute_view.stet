@@ -90,8 +90,10 @@ fn material_keys(edit state: App) {
   name = listed_materials(state).get(state.proposal_row) else return
   if ui.is_pressed(:char('o')) {
     state.toggle_out(name)
+  } else if ui.is_pressed(:char('h')) {
+    state.toggle_steer(name, :held)
   } else if ui.is_pressed(:char('x')) {
-    state.toggle_bar(name)
+    state.toggle_steer(name, :barred)
   } else {
     return
   }

@@ -1,6 +1,7 @@
 import json
 import ./bench { Bench }
 import ./bench_file
+import ./by_hand
 import ./screens { Tester, after, clear, down, escape, up }
 import ./substitute
 
@@ -21,6 +22,7 @@ const strokes: List<Text> = [
   "d",
   "e",
   "f",
+  "h",
   "k",
   "m",
   "n",
@@ -96,6 +98,11 @@ test "whatever is pressed, the rules hold" (choices: List<u8>, size: (u8, u8), i
       recipe = now.recipe()
       expect shown.weights == substitute.find(recipe.current(), now.shelf, recipe.steers).weights
       expect shown.weights.all((name, _) => recipe.steers.get(name) is not some(:barred))
+      expect recipe.steers.all((name, steer) => {
+        steer is :barred
+          or now.shelf[name].is_out
+          or by_hand.keeps_share(name, recipe.current(), shown.weights)
+      })
     }
 
     expect not now.has_stray_steer()
