@@ -15,6 +15,13 @@ pub fn Goal.cost(self, amounts: [F64]) -> F64 {
   if miss < 0.0 { -miss * @under_cost } else { miss * @over_cost }
 }
 
+pub fn Goal.depends_on(self, chosen: [Size]) -> Bool { chosen.any(at => @terms[at] != 0.0) }
+
+// The same goal, for just the amounts at these positions.
+pub fn Goal.only(self, chosen: [Size]) -> Goal {
+  Goal { ..self, terms: chosen.map(at => @terms[at]) }
+}
+
 // Rounding errors kept the method from settling.
 pub data Unsettled {}
 

@@ -1,22 +1,11 @@
 // Draws glazes of suppliers' materials, whose traces tempt the solver to add a pinch of this and
 // that.
 import random
-import ./analysis { Analysis, Percent }
 import ./by_hand
-import ./material { Material, starter_shelf }
+import ./material { starter_shelf }
 import ./mix { Mix, Weight }
-import ./oxide { Oxide }
-import ./samples { supplied }
+import ./samples { impure }
 import ./substitute { find }
-
-// The ideal material, with a twentieth of it given over to the usual impurities.
-fn impure(edit rng: random.Rng, ideal: Analysis) -> Material {
-  supplied(Oxide.all.map(oxide => {
-    is_usual = oxide is :soda | :potash | :magnesia | :calcia | :iron
-    impurity = if is_usual { rng.below(1000) } else { 0 }
-    (oxide, Percent.units((ideal.oxides.get(oxide) else 0).units * 19 / 20 + impurity))
-  }))
-}
 
 fn expect_no_needless_pinch(edit rng: random.Rng) {
   var shelf = starter_shelf(), original: Mix = Map()

@@ -58,3 +58,12 @@ pub fn random_sheet(edit rng: random.Rng) -> Analysis {
 pub fn random_weight(edit rng: random.Rng) -> Weight {
   Weight.units((1 + rng.below(99)) * 10.pow(rng.below(3)))
 }
+
+// The ideal material, with a twentieth of it given over to the usual impurities.
+pub fn impure(edit rng: random.Rng, ideal: Analysis) -> Material {
+  supplied(Oxide.all.map(oxide => {
+    is_usual = oxide is :soda | :potash | :magnesia | :calcia | :iron
+    impurity = if is_usual { rng.below(1000) } else { 0 }
+    (oxide, Percent.units((ideal.oxides.get(oxide) else 0).units * 19 / 20 + impurity))
+  }))
+}

@@ -11,6 +11,9 @@ import ./steering { Steers, is_held }
 // The solver counts in hundreds of grams for each mole of flux, which keeps its numbers near one.
 const grams_per_unit = 100.0
 
+// A miss this small may be the solver's rounding error.
+const negligible_moles = 1e-5
+
 // `moles` is what one unit leaves of each oxide, and `original` is the units in the old recipe.
 // If it's held, `held_share` is its part of that recipe's total.
 type Candidate { moles: List<F64>, original: F64, held_share: F64? }
@@ -28,6 +31,31 @@ pub fn proportions(
   reach: F64?,
   steers: Steers = Map(),
 ) -> List<F64> {
+  problem = Problem.new(original, target, shelf, names, reach, steers)
+  amounts = problem.solve()
+
+  // Amounts that keep the holds can be scaled at will, so the fluxes come to either one or nothing.
+  if not problem.holds.is_empty() and problem.unity.cost(amounts) > 0.5 { fail Overheld {} }
+  amounts
+}
+
+// The goals of `proportions`, from the first rank to the last.
+pub type Problem {
+  holds: List<Goal>,
+  unity: Goal,
+  limits: List<Goal>,
+  chemistry: List<Goal>,
+  materials: List<Goal>,
+}
+
+pub fn Problem.new(
+  original: Mix,
+  target: Formula,
+  shelf: Shelf,
+  names: [Text],
+  reach: F64?,
+  steers: Steers,
+) -> Problem {
   flux = flux_total(fired_moles(original, shelf))
   total = to_float(mix.total(original))
   candidates = names.map(name => Candidate {
@@ -36,21 +64,45 @@ pub fn proportions(
     held_share: if is_held(steers, name) { to_float(original[name]) / total } else { none },
   })
 
-  // With the fluxes held at one, the moles are the unity formula, and so every goal is linear.
-  unity = Goal { terms: candidates.map(candidate => flux_total(candidate.moles)), target: 1.0 }
-  limits = if reach is some(share) { within_tolerance(candidates, target, share) } else { [] }
-  held = same_shares(candidates)
-  amounts = goals.solve(names.size, [
-    held,
-    [unity],
-    limits,
-    same_formula(candidates, target),
-    same_materials(candidates),
-  ])
+  Problem {
+    holds: same_shares(candidates),
+    // With the fluxes held at one, the moles are the unity formula, and so every goal is linear.
+    unity: Goal { terms: candidates.map(candidate => flux_total(candidate.moles)), target: 1.0 },
+    limits: if reach is some(share) { within_tolerance(candidates, target, share) } else { [] },
+    chemistry: same_formula(candidates, target),
+    materials: same_materials(candidates),
+  }
+}
 
-  // Amounts that keep the holds can be scaled at will, so the fluxes come to either one or nothing.
-  if not held.is_empty() and unity.cost(amounts) > 0.5 { fail Overheld {} }
-  amounts
+fn Problem.solve(self) -> List<F64> {
+  goals.solve(@unity.terms.size, [@holds, [@unity], @limits, @chemistry, @materials])
+}
+
+// How far some unrounded proportions are from the old formula, and from the old recipe.
+pub data Prospect { distance: F64, change: F64 }
+
+// The best that the materials at these positions can do within the limits, or none if they can't
+// keep to them. Most can't, so the cheaper ways of finding that out come first.
+pub fn Problem.prospect(self, chosen: [Size]) -> Prospect? {
+  lacks_oxide = @limits.any(limit => limit.under_cost > 0.0 and not limit.depends_on(chosen))
+  if lacks_oxide { return none }
+
+  (holds, unity, limits) =
+    (narrowed(@holds, chosen), @unity.only(chosen), narrowed(@limits, chosen))
+  fit = goals.solve(chosen.size, [holds, [unity], limits])
+  if unity.cost(fit) + limits.sum(limit => limit.cost(fit)) > negligible_moles { return none }
+
+  (chemistry, materials) = (narrowed(@chemistry, chosen), narrowed(@materials, chosen))
+  amounts = Problem { holds, unity, limits, chemistry, materials }.solve()
+  Prospect {
+    distance: @chemistry.sum(goal => goal.only(chosen).cost(amounts)),
+    change: @materials.sum(goal => goal.only(chosen).cost(amounts)),
+  }
+}
+
+// Leaves out the goals that these materials can do nothing about.
+fn narrowed(rank: [Goal], chosen: [Size]) -> List<Goal> {
+  rank.filter_map(goal => if goal.depends_on(chosen) { some(goal.only(chosen)) } else { none })
 }
 
 // Using nothing at all meets these goals, so they're never missed.

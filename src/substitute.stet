@@ -19,7 +19,7 @@ pub type Substitute {
 // The match is close if there are none.
 pub fn Substitute.off(self) -> List<Oxide> { off_oxides(@target, @formula) }
 
-fn Substitute.distance(self) -> F64 { distance(@target, @formula) }
+pub fn Substitute.distance(self) -> F64 { distance(@target, @formula) }
 
 // Why there's no substitute to show, not even a poor one.
 pub type Obstacle =
@@ -34,7 +34,7 @@ pub type Obstacle =
 // Shares of each tolerance that the search may use. A match with room to spare is preferred, since
 // rounding the weights moves each oxide a little.
 const reaches = [0.8, 0.95, 0.99]
-const full_reach = 0.9999
+pub const full_reach = 0.9999
 
 // A new material that's less than this share of the recipe is a nuisance to weigh.
 const pinch = 0.005
@@ -63,32 +63,44 @@ pub fn find(original: Mix, shelf: Shelf, steers: Steers = Map()) -> Substitute f
 
   if as_it_is(original, shelf, steers) is some(same) { return same }
 
-  names = candidates(original, shelf, steers)
+  (best, reach) = best_attempt(original, shelf, steers, candidates(original, shelf, steers))
+  without_pinches(best, original, shelf, steers, reach)
+}
+
+// The closest recipe that has no new materials but these, however little it needs of them.
+pub fn find_with(added: [Text], original: Mix, shelf: Shelf, steers: Steers) -> Substitute
+    fails Obstacle {
+  claim if succeeds { is_sound(result, original, shelf, steers) }
+
+  names = (original.keys() + added).filter(name => is_usable(shelf, steers, name))
+  best_attempt(original, shelf, steers, names).0
+}
+
+// Also returns the reach that it took.
+fn best_attempt(original: Mix, shelf: Shelf, steers: Steers, names: [Text]) -> (Substitute, F64?)
+    fails Obstacle {
+  proved require every name in names { is_usable(shelf, steers, name) }
+  claim if succeeds { is_sound(result.0, original, shelf, steers) }
+
   nearest = attempt(original, shelf, steers, names, none)
-  if nearest.off().is_empty() {
-    return without_pinches(nearest, original, shelf, steers, none)
-  }
+  if nearest.off().is_empty() { return (nearest, none) }
 
   // The nearest overall may put its whole error in one oxide, where spreading it would be close.
   widest = attempt(original, shelf, steers, names, full_reach) catch :too_little_flux_to_weigh {
     copy nearest
   }
 
-  if not widest.off().is_empty() {
-    return without_pinches(nearest, original, shelf, steers, none)
-  }
+  if not widest.off().is_empty() { return (nearest, none) }
 
   for reach in reaches {
     spread = attempt(original, shelf, steers, names, reach) catch :too_little_flux_to_weigh {
       continue
     }
 
-    if spread.off().is_empty() {
-      return without_pinches(spread, original, shelf, steers, reach)
-    }
+    if spread.off().is_empty() { return (spread, reach) }
   }
 
-  without_pinches(widest, original, shelf, steers, full_reach)
+  (widest, full_reach)
 }
 
 // The recipe itself, if it needs nothing that's out or barred. No rounding can do better.
@@ -148,7 +160,7 @@ fn pinches(weights: Mix, original: Mix) -> List<Text> {
 
 // The materials that may be used, starting with the recipe's own, in its order. A new one that
 // leaves no oxide could only make up weight.
-fn candidates(original: Mix, shelf: Shelf, steers: Steers) -> List<Text> {
+pub fn candidates(original: Mix, shelf: Shelf, steers: Steers) -> List<Text> {
   others = shelf.keys()
     .filter(name => not original.has(name) and not shelf[name].analysis.leaves_nothing())
   (original.keys() + others).filter(name => is_usable(shelf, steers, name))
