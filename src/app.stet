@@ -4,6 +4,7 @@ import ./analysis { Analysis }
 import ./analysis_form { AnalysisForm }
 import ./bench { Bench }
 import ./mix { Amount, Batch, Mix, Weight, max_amount }
+import ./simplest
 import ./steering { Steer, Steers }
 import ./substitute { Obstacle, Substitute }
 import ./typing { as_decimal }
@@ -112,7 +113,10 @@ pub fn App.find_substitute(edit self) {
     substitute.is_sound(found, @weights(), @bench.shelf, @steers())
   }
 
-  proposal = Proposal.found(substitute.find(@weights(), @bench.shelf, @steers())) catch obstacle {
+  proposal = Proposal.found(match @bench.aim {
+    :closest => substitute.find(@weights(), @bench.shelf, @steers())
+    :simplest => simplest.find(@weights(), @bench.shelf, @steers())
+  }) catch obstacle {
     Proposal.blocked(obstacle)
   }
 

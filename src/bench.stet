@@ -1,10 +1,10 @@
-// All that the potter keeps: her shelf, her recipes and the size of her batch.
+// All that the potter keeps: her shelf, her recipes, her batch and her choice of substitute.
 import json { Json }
 import unicode
 import ./analysis { Analysis }
 import ./material { Material, Shelf, starter_shelf }
 import ./mix { Batch, Mix, Weight }
-import ./steering { Steer, Steers }
+import ./steering { Aim, Steer, Steers }
 
 // Her changes go in `adjusted`, so that she can always go back to the original.
 pub data Recipe { original: Mix, adjusted: Mix? = none, steers: Steers = Map() }
@@ -25,6 +25,7 @@ fn steers_for(weights: Mix, take steers: Steers) -> Steers {
 pub type Bench {
   pub readonly open: Text,
   pub batch: Batch,
+  pub aim: Aim = :closest,
   pub readonly recipes: Map<Text, Recipe>,
   pub readonly shelf: Shelf,
 }

@@ -175,3 +175,10 @@ test "a line that the screen can't hold scrolls, and leaves the verdict and the 
   tester.press("\t\t{down.repeat(40)}")
   expect tester.shows("lot 39 is lost.") and tester.shows("Fe2O3 is 0.143 low.")
 }
+
+test "a weight stays in view when every line has something to say" {
+  var tester = losing_everything(long_names(40))
+  tester.press("vh")
+  expect tester.shows("Fe2O3 is 0.143 low.") and tester.shows("two new materials or fewer")
+  expect tester.shows("✗= Gone 100.00") and not tester.screen.contains("…")
+}

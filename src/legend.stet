@@ -3,33 +3,53 @@
 import extra/term_ui as ui
 import extra/tui { Run, Style }
 import ./app { Screen }
+import ./steering { Aim }
 
-table entries(screen: Screen) -> List<(Str, Str)> {
-  :recipe        => [
-    ("+ -", "by 1"),
-    ("] [", "by 0.1"),
-    ("Enter", "type"),
-    ("a", "add"),
-    ("d", "drop"),
-    ("o", "out/in"),
-    ("f", "substitute"),
-    ("b", "batch"),
-    ("h", "hold"),
-    ("x", "bar"),
-    ("u", "undo all"),
-    ("s", "save"),
-    ("k", "keep as new"),
-    ("m", "materials"),
-    ("r", "recipes"),
-  ]
-  :substitute(_) => [("k", "keep as new"), ("s", "save over"), ("o", "out/in"), ("h", "hold"), ("x", "bar"), ("b", "batch"), ("Esc", "back")]
-  :shelf         => [("Enter", "add to recipe"), ("o", "out/in"), ("x", "bar"), ("e", "edit"), ("n", "new"), ("d", "delete"), ("Esc", "back")]
-  :recipes       => [("Enter", "open"), ("n", "new"), ("d", "delete"), ("Esc", "back")]
+fn entries(screen: Screen, aim: Aim) -> List<(Str, Str)> {
+  match screen {
+    :recipe => [
+      ("+ -", "by 1"),
+      ("] [", "by 0.1"),
+      ("Enter", "type"),
+      ("a", "add"),
+      ("d", "drop"),
+      ("o", "out/in"),
+      ("f", "substitute"),
+      ("b", "batch"),
+      ("h", "hold"),
+      ("x", "bar"),
+      ("u", "undo all"),
+      ("s", "save"),
+      ("k", "keep as new"),
+      ("m", "materials"),
+      ("r", "recipes"),
+    ]
+    :substitute(_) => [
+      ("k", "keep"),
+      ("s", "save"),
+      ("o", "out/in"),
+      ("h", "hold"),
+      ("x", "bar"),
+      ("v", aim.other().name),
+      ("b", "batch"),
+      ("Esc", "back"),
+    ]
+    :shelf => [
+      ("Enter", "add to recipe"),
+      ("o", "out/in"),
+      ("x", "bar"),
+      ("e", "edit"),
+      ("n", "new"),
+      ("d", "delete"),
+      ("Esc", "back"),
+    ]
+    :recipes => [("Enter", "open"), ("n", "new"), ("d", "delete"), ("Esc", "back")]
+  }
 }
 
-pub fn show(screen: Screen) {
+pub fn show(screen: Screen, aim: Aim) {
   var runs = List<Run>()
-  for (key, action) in entries(screen) + [("q", "quit")] {
+  for (key, action) in entries(screen, aim) + [("q", "quit")] {
     runs.push(Run { text: unbroken(key), style: Style { color: :cyan, bold: true } })
     runs.push(Run { text: unbroken(" {action}") + "  " })
   }

@@ -57,7 +57,7 @@ fn promising_choices(
   own = everything.filter(at => original.has(names[at]))
   var choices = List<Choice>()
   for added in subsets(everything.filter(at => not original.has(names[at])), count) {
-    prospect = problem.prospect(own + added) else continue
+    prospect = problem.prospect((copy own) + added) else continue
     choices.push(Choice { names: added.map(at => copy names[at]), prospect })
   }
 

@@ -2,7 +2,6 @@ import random
 import ./by_hand
 import ./material { Material, starter_shelf }
 import ./mix { Weight }
-import ./oxide { Oxide }
 import ./samples { impure, leach, mix_of, shelf_without, supplied }
 
 test "a recipe that needs nothing that's out is its own simplest" {

@@ -1,6 +1,13 @@
 // What the potter asks of a recipe's substitutes, besides its chemistry.
 import ./material { Shelf, is_in_stock }
 
+// Which substitute she's shown.
+pub type Aim = closest | simplest
+
+pub fn Aim.other(self) -> Aim {
+  if self is :closest { :simplest } else { :closest }
+}
+
 pub type Steer = held | barred
 
 // A recipe's holds and bars, by material. No material can have both.

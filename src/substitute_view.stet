@@ -9,7 +9,8 @@ import ./look
 import ./material { Shelf }
 import ./mix { Batch, Mix, Weight }
 import ./oxide { Oxide }
-import ./steering { Steers, is_barred }
+import ./simplest
+import ./steering { Aim, Steers, is_barred }
 import ./substitute { Obstacle, Substitute }
 import ./weights_view { Line }
 
@@ -22,6 +23,11 @@ pub fn show(edit state: App, proposal: Proposal) {
   match proposal {
     :found(found) => comparison(edit state, found)
     :blocked(obstacle) => no_substitute(edit state, obstacle)
+  }
+
+  if ui.is_pressed(:char('v')) {
+    state.bench.aim = state.bench.aim.other()
+    state.find_substitute()
   }
 
   if ui.is_pressed(:escape) { state.screen = :recipe }
@@ -54,8 +60,13 @@ fn comparison(edit state: App, found: Substitute) {
   grams = grams_by_name(found.weights, state.bench.batch)
   show_remarks(drift_line(found, original, state.bench.shelf), unweighable_line(grams))
   batch_warning(found, grams, state.bench.shelf)
+  shown = shown_as(state.bench.aim, found, original)
+  if shown != state.bench.aim {
+    ui.text("This is the closest, since no close match has two new materials or fewer.")
+  }
+
   ui.row(height: :fill, () => {
-    ui.panel("Old recipe and substitute", width: :fill, () => {
+    ui.panel("Old recipe and {shown.name} substitute", width: :fill, () => {
       ingredients(edit state, found.weights)
       ui.separator()
       ui.text(batch_summary(state, original, found.weights))
@@ -106,6 +117,15 @@ fn material_keys(edit state: App) {
 
 spec fn is_close(found: Substitute) -> Bool {
   every oxide in Oxide.all { is_close_in(oxide, found.target, found.formula) }
+}
+
+fn shown_as(wanted: Aim, found: Substitute, original: Mix) -> Aim {
+  claim (result is :simplest)
+    == (wanted is :simplest
+      and is_close(found)
+      and found.weights.keys().count(name => not original.has(name)) <= 2)
+
+  if simplest.qualifies(found, original) { wanted } else { :closest }
 }
 
 fn headline(found: Substitute) -> Text {

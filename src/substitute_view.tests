@@ -190,6 +190,7 @@ const older_bench: [u8] = embed "golden/older_bench.json"
 
 test "an older file keeps its analyses, until README.md's figures are typed in" {
   var tester = Tester.new(json.decode_saved<Bench>(older_bench))
+  expect tester.state.bench.aim is :closest and tester.state.steers().is_empty()
   tester.press("o")
   expect tester.shows("Nepheline syenite - 21.37") and tester.shows("Silica 30.00 48.10")
 

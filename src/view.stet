@@ -50,7 +50,7 @@ pub fn show(edit state: App) {
   if state.save_problem is some(problem) { ui.text("Not saved: {problem}", style: look.bad) }
   if not state.notice.is_empty() { ui.text(state.notice, style: look.changed) }
   if ui.is_pressed(:char('q')) { ui.quit() }
-  legend.show(state.screen)
+  legend.show(state.screen, state.bench.aim)
   analysis_view.show(edit state)
 
   // This comes last, so that a question about the form is on top of it and gets the keys.

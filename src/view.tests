@@ -3,6 +3,7 @@ import ./bench { Bench }
 import ./bench_file
 import ./by_hand
 import ./screens { Tester, after, clear, down, escape, up }
+import ./simplest
 import ./substitute
 
 test "a narrow terminal is told so" {
@@ -30,6 +31,7 @@ const strokes: List<Text> = [
   "r",
   "s",
   "u",
+  "v",
   "x",
   "y",
   "5",
@@ -96,7 +98,11 @@ test "whatever is pressed, the rules hold" (choices: List<u8>, size: (u8, u8), i
     // The substitute that's shown is never left over from another recipe or another shelf.
     if tester.state.screen is :substitute(:found(shown)) {
       recipe = now.recipe()
-      expect shown.weights == substitute.find(recipe.current(), now.shelf, recipe.steers).weights
+      expect shown.weights == match now.aim {
+        :closest => substitute.find(recipe.current(), now.shelf, recipe.steers).weights
+        :simplest => simplest.find(recipe.current(), now.shelf, recipe.steers).weights
+      }
+
       expect shown.weights.all((name, _) => recipe.steers.get(name) is not some(:barred))
       expect recipe.steers.all((name, steer) => {
         steer is :barred
