@@ -68,6 +68,24 @@ fn large_bench() -> Text {
   "\{\"open\": \"R0\", \"batch\": 1000000, \"recipes\": \{{recipes.join(", ")}}, \"shelf\": \{{shelf.join(", ")}}}"
 }
 
+// Three materials that are out, and 100 in stock that each stand in for one of the first `kinds`.
+// With two kinds 2,500 pairs make a close match, and with three none does.
+fn crowded_bench(kinds: Int) -> Text {
+  mains = ["K2O", "CaO", "Al2O3"]
+  shelf = List.filled_by(103, n => {
+    kind = if n < 3 { n } else { n % kinds }
+    oxides = List.filled_by(3, at => {
+      "\"{mains[at]}\": {if at == kind { 40 } else { 0 }}.{100 + n * (37 + 12 * at) % 400}"
+    })
+
+    analysis = "\{\"oxides\": \{{oxides.join(", ")}, \"SiO2\": 55}, \"loss\": 4}"
+    "\"M{n}\": \{\"analysis\": {analysis}, \"is_out\": {n < kinds}}"
+  })
+
+  recipes = `{"Crowded": {"original": {"M0": 30, "M1": 40, "M2": 30}}}`
+  "\{\"open\": \"Crowded\", \"batch\": 1000, \"recipes\": {recipes}, \"shelf\": \{{shelf.join(", ")}}}"
+}
+
 fn main() {
   play("mine.json", [("", "40.00"), ("+", "41.00"), ("o", "No close match"), ("kSoda\r", "· Soda")])
   play("mine.json", [("", "Nepheline syenite"), ("r\x1b[A\r", "41.00"), ("u", "400.00")])
@@ -81,6 +99,23 @@ fn main() {
     ("\x1b", "0.735"),
   ])
   play("fired.json", [("", "0.265"), ("", "0.735")])
+
+  // A bar, a hold and the choice of the simplest are all there the next time.
+  play("steered.json", [("", "Leach 4321"), ("\x1b[B\x1b[Bx\x1b[Bhfv", "simplest substitute")])
+  play("steered.json", [
+    ("", "⊘ Whiting"),
+    ("", "= Kaolin"),
+    ("f", "simplest substitute"),
+    ("", "25.59"),
+  ])
+
+  for (kinds, outcome) in [(2, "simplest substitute"), (3, "two new materials or fewer")] {
+    io.save("crowded.json", crowded_bench(kinds))
+    play("crowded.json", [("", "· Crowded"), ("f", "Close match"), ("v", outcome)])
+  }
+
+  io.save("large.json", large_bench())
+  play("large.json", [("", "· R0"), ("x\x1b[Bhf", "Close match"), ("v", "simplest substitute")])
 
   io.save("large.json", large_bench())
   play("large.json", [("", "· R0"), ("-", "adjusted"), ("o", "Close match"), ("sy", "Replaced R0")])
