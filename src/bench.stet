@@ -138,6 +138,10 @@ fn Bench.adjust(edit self, take weights: Mix) {
 // ends.
 pub fn Bench.toggle_steer(edit self, material: Str, steer: Steer) {
   require @shelf.has(material)
+  claim identical(@shelf, old @shelf) and identical(@recipe().current(), old @recipe().current())
+  claim every name, recipe in old @recipes {
+    name == old @open or (@recipes.get(name) is some(kept) and identical(kept, recipe))
+  }
 
   if steer is :held and not @recipe().current().has(material) { fail Refusal.not_listed }
   edit steers = @recipes[@open].steers

@@ -8,8 +8,21 @@ pub fn active(original: Mix, shelf: Shelf, steers: Steers) -> List<Text> {
   original.keys().filter(name => is_held(steers, name) and is_in_stock(shelf, name))
 }
 
-// Whether each of those is within a hundredth of the share that it had.
+// Whether each held ingredient that's in stock is within 0.01 parts of the share that it had.
+pub spec fn keeps_shares(weights: Mix, original: Mix, shelf: Shelf, steers: Steers) -> Bool {
+  (before, now) = (original.values().sum().units, weights.values().sum().units)
+  every name, weight in original {
+    if steers.get(name) is some(:held)
+        and shelf.get(name) is some(material)
+        and not material.is_out {
+      ((weights.get(name) else 0).units * before - weight.units * now).abs() <= before
+    }
+  }
+}
+
 pub fn are_kept(weights: Mix, original: Mix, shelf: Shelf, steers: Steers) -> Bool {
+  claim result == keeps_shares(weights, original, shelf, steers)
+
   (old_total, new_total) = (i128(mix.total(original).units), i128(mix.total(weights).units))
   active(original, shelf, steers).all(name => {
     units = (weights.get(name) else 0).units

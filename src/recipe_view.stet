@@ -31,6 +31,7 @@ pub fn show(edit state: App) {
   }
 
   keys(edit state)
+  steering_keys(edit state)
 }
 
 fn ingredients(edit state: App) {
@@ -94,11 +95,6 @@ fn keys(edit state: App) {
     if state.bench.shelf[name].is_out { state.find_substitute() }
   }
 
-  if state.selected_ingredient() is some(name) {
-    if ui.is_pressed(:char('h')) { state.toggle_steer(name, :held) }
-    if ui.is_pressed(:char('x')) { state.toggle_steer(name, :barred) }
-  }
-
   if ui.is_pressed(:char('f')) { state.find_substitute() }
   if ui.is_pressed(:char('b')) { state.ask(:batch) }
   if ui.is_pressed(:char('a')) or ui.is_pressed(:char('m')) { state.screen = :shelf }
@@ -110,4 +106,12 @@ fn keys(edit state: App) {
     if ui.is_pressed(:char('u')) { state.undo_adjustments() }
     if ui.is_pressed(:char('s')) { state.save_over_original() }
   }
+}
+
+fn steering_keys(edit state: App) {
+  claim keeps_originals(old state.bench, state.bench)
+
+  name = state.selected_ingredient() else return
+  if ui.is_pressed(:char('h')) { state.toggle_steer(name, :held) }
+  if ui.is_pressed(:char('x')) { state.toggle_steer(name, :barred) }
 }

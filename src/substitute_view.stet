@@ -51,6 +51,10 @@ fn no_substitute(edit state: App, obstacle: Obstacle) {
 
 fn comparison(edit state: App, found: Substitute) {
   claim verdict(found) called
+  claim before ui.panel(title) {
+    title != "Old recipe and simplest substitute" or is_close(found)
+  }
+
   claim if drift_line(found, old state.weights(), old state.bench.shelf) is some(line) {
     show_remarks(drifted: some(line)) called
   }
