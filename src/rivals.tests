@@ -8,6 +8,7 @@ import ./mix { Mix, Weight }
 import ./oxide { Oxide }
 import ./samples { frit, mix_of, random_sheet, random_weight, supplied }
 import ./search
+import ./simplest
 import ./steering { Steers }
 import ./substitute { find }
 
@@ -238,4 +239,20 @@ test "holds are kept however poor the match, and no gum makes up the weight" (se
   found = find(contest.original, contest.shelf, steers)
   expect_holds_kept(found.weights, contest, steers)
   expect not found.weights.has("Other gum")
+}
+
+fn expect_no_simpler_rival(contest: Contest, steers: Steers) {
+  found = simplest.find(contest.original, contest.shelf, steers)
+  expect found.off() == []
+  expect_holds_kept(found.weights, contest, steers)
+
+  needed = contest.rival.count((name, _) => not contest.original.has(name))
+  expect needed > 2 or found.weights.count((name, _) => not contest.original.has(name)) <= needed
+}
+
+test "no close rival is simpler, for any kind of recipe" (seed: u32) {
+  var rng = random.new(seed)
+  contest = renamed(edit rng)
+  expect_no_simpler_rival(contest, random_holds(edit rng, contest.original))
+  expect_no_simpler_rival(nudged(edit rng, 0.998), Map())
 }
