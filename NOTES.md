@@ -79,7 +79,7 @@
 - Holds and bars are saved with the recipe, and change none of its weights. `k` copies them, `u` and
   `s` leave them, and a recipe that's started empty has none. A hold goes when the adjusted recipe no
   longer lists its ingredient, and a bar goes when its material is deleted. Older files have none.
-- A material is new if the adjusted recipe doesn't list it, even at a weight of 0. The simplest is a
+- A material is new unless the adjusted recipe lists it, if only at a weight of 0. The simplest is a
   close match with the fewest new materials, up to two, and the closest of those. If there's none, a
   line says so, and the closest is shown.
 - The choice of closest or simplest is saved, goes for every recipe, and begins as the closest.
@@ -87,7 +87,8 @@
 - No list cuts a name or a figure short. A name with no room beside its weights goes above them.
 - A material is in stock or out, with no amount, and that goes for every recipe. The less common
   starter materials begin as out.
-- Keeping adjustments as a new recipe leaves them on the old one too, until they're undone.
+- `k` keeps a recipe as a new one whether it's adjusted or not. Any adjustments stay on the old one
+  too, until they're undone.
 - A new recipe gets its original at `s`, which doesn't ask first. Until then the screen says so, and
   `u` is refused.
 - The open recipe can't be deleted, nor can a material that a recipe uses. Names can't be changed,

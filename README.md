@@ -23,11 +23,26 @@ then `o`, to run out of whiting:
 That's a close match. Run out of the feldspar instead, and it says
 `No close match: Na2O is 0.198 high, K2O is 0.198 low.`
 
-Only the fired chemistry decides that verdict. A substitute with less clay may settle in the bucket.
+Only the fired chemistry decides that verdict. A substitute with less clay may settle in the bucket,
+so hold the clay if you need it.
 
 Even a close match can lose or gain a trace that matters, so a line below the verdict says so, as in
 `PbO is gained, Cr2O3 is lost, Gum is lost.` It watches for under half or over twice the PbO, BaO,
 SnO2, MnO, CuO, NiO, CoO and Cr2O3, and for a lost ingredient that leaves nothing after firing.
+Another line names any material that comes to 0.00 g of your batch, as too little to weigh.
+
+## Steering the substitute
+
+- **Hold** an ingredient with `h`, and it keeps its share of the total while the rest is solved around
+  it, even if that costs the match. It's marked `=`. While it's out, marked `✗`, the hold waits.
+- **Bar** a material with `x`, and this recipe's substitutes do without it. It's marked `⊘`, and stays
+  in stock for your other recipes.
+- **The simplest** substitute is the close match with the fewest materials that your recipe doesn't
+  list: none, one or two. `v` switches between that and the closest. With 100 materials in stock it
+  takes up to about a second. It may have to try every pair, so with 1,000 it can take a minute.
+
+Holds and bars are saved with the recipe, and `v` goes for every recipe. Older files open as they
+are, but once this version has saved one, older versions of the program can't read it.
 
 ## Keys
 
@@ -38,6 +53,9 @@ SnO2, MnO, CuO, NiO, CoO and Cr2O3, and for a lost ingredient that leaves nothin
 | `a`, `d` | Add an ingredient, or drop one |
 | `o` | Mark it as out and see a substitute, or mark it back in |
 | `f` | See the substitute again |
+| `h` | Hold or release it. This works on a substitute too |
+| `x` | Bar or allow it. This works on a substitute too, and on the list of materials |
+| `v` | On a substitute, switch between the closest and the simplest |
 | `b` | Set the grams of dry glaze in the batch |
 | `u` | Undo all adjustments, back to the original |
 | `k`, `s` | Keep what's shown as a new recipe, or save it over the original. Both work on a substitute too |
@@ -57,9 +75,12 @@ and SiO2 61.12. That changes the formula of each recipe that uses it.
 ## What's proved
 
 - **Substitutes.** One calls for a positive weight of each of its materials, and all of them are in
-  stock when it's found. It's judged by the formula of its rounded weights, the ones that you're
-  given. If a recipe has flux, and all of its ingredients are in stock and weigh something, it comes
-  back as it is.
+  stock and not barred when it's found. It's judged by the formula of its rounded weights, the ones
+  that you're given. If a recipe has flux, and all of its ingredients are in stock, aren't barred and
+  weigh something, it's its own closest substitute.
+- **Holding or barring** changes neither the recipe's adjusted weights, the shelf nor another recipe.
+- **The simplest.** When you've asked for it, a substitute is called that exactly when it's a close
+  match with two new materials or fewer. That none has fewer is only tested.
 - **The verdict.** Its line says "Close match" exactly when every oxide is within the tolerance that
   NOTES.md lists. Otherwise it says "No close match", and names each oxide that's off. The proof stops
   where that line is handed to the terminal library.
@@ -88,6 +109,10 @@ These are about calls that return. It isn't proved that the program never panics
 - That a substitute is found, that it's the closest, and that it's close whenever one can be. The
   tests draw glazes, slips with little flux, additions down to 0.01 and suppliers' analyses. NOTES.md
   gives two limits on this.
+- That no close match has fewer new materials than the simplest, and that none with as few is closer,
+  against trying every choice of them. The same two limits apply.
+- That a match is found around your holds, that gum never makes up weight, when holds and bars are
+  copied or dropped, how they're marked, and the line about what's too little to weigh.
 - The molar masses and each starter material, against their atoms, and how much a batch loses in
   the firing. Each starter is also compared, loosely, with a typical analysis of what's sold.
 - That the line below the verdict names the lost gums and nothing that it shouldn't, and that it can
@@ -106,6 +131,9 @@ These are about calls that return. It isn't proved that the program never panics
 
 ## What's checked as it runs
 
-The file is checked each time it's read: weights, the totals of analyses, and that every ingredient
-has one. What you type is checked in the same way. [NOTES.md](NOTES.md) has the open questions and the
-finer rules.
+Each substitute that's solved for is checked, once it's rounded, for keeping every held ingredient
+that's in stock within 0.01 parts of its share. It's proved that none is offered that doesn't.
+
+The file is checked each time it's read: weights, the totals of analyses, that every ingredient and
+barred material has one, and that only ingredients are held. What you type is checked in the same
+way. [NOTES.md](NOTES.md) has the open questions and the finer rules.
