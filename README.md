@@ -39,7 +39,7 @@ Another line names any material that comes to 0.00 g of your batch, as too littl
   in stock for your other recipes.
 - **The simplest** substitute is the close match with the fewest materials that your recipe doesn't
   list: none, one or two. `v` switches between that and the closest. With 100 materials in stock it
-  takes up to about a second. It may have to try every pair, so with 1,000 it can take a minute.
+  takes up to about a second. It may have to try every pair, so 1,000 can take over a minute.
 
 Holds and bars are saved with the recipe, and `v` goes for every recipe. Older files open as they
 are, but once this version has saved one, older versions of the program can't read it.
@@ -79,8 +79,8 @@ and SiO2 61.12. That changes the formula of each recipe that uses it.
   that you're given. If a recipe has flux, and all of its ingredients are in stock, aren't barred and
   weigh something, it's its own closest substitute.
 - **Holding or barring** changes neither the recipe's adjusted weights, the shelf nor another recipe.
-- **The simplest.** When you've asked for it, a substitute is called that exactly when it's a close
-  match with two new materials or fewer. That none has fewer is only tested.
+- **The simplest.** A substitute is only headed as the simplest if it's a close match. That none has
+  fewer new materials is only tested.
 - **The verdict.** Its line says "Close match" exactly when every oxide is within the tolerance that
   NOTES.md lists. Otherwise it says "No close match", and names each oxide that's off. The proof stops
   where that line is handed to the terminal library.
