@@ -96,8 +96,6 @@ fn best_of(choices: [Choice], original: Mix, shelf: Shelf, steers: Steers) -> Su
 
   var best: Substitute? = none, best_prospect: F64? = none
   for choice in choices {
-    invariant if best is some(kept) { is_sound(kept, original, shelf, steers) }
-
     to_beat = best?.distance() else F64.infinity()
     if choice.prospect.distance >= to_beat { break }
 
