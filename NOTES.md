@@ -1,8 +1,9 @@
 # Notes
 
 ## Open questions
-- **Should the simplest leave my other weights alone when they're already close?** It's the closest
-  of those with equally few new materials, so it may move them, or drop an ingredient that isn't held.
+- **What if my batch isn't a whole number of steps, such as 1002 g in steps of 5?** No weights could
+  keep both rules 6 and 13. So `b` refuses such a batch, and `g` refuses such a step until the batch is
+  changed. Rounding the batch for me would save some keys, but rule 6 would have to give way.
 
 ## Rules that must always hold
 1. A substitute never calls for a negative amount, or for anything that I'm out of.
@@ -20,6 +21,8 @@
 11. A held ingredient that's in stock keeps its share in every substitute that I'm shown.
 12. What's shown as the simplest is a close match, and no close match that keeps my holds and bars
     has fewer new materials.
+13. Every batch weight that I'm shown is one that my scale can show.
+14. Changing the step never changes a recipe.
 
 ## Other rules
 - The fluxes are Li2O, Na2O, K2O, MgO, CaO, SrO, BaO, ZnO and PbO. B2O3 and the colorants aren't.
@@ -42,9 +45,15 @@
   the verdict names it as off. It also names as lost each ingredient that leaves no oxide after
   firing, if the old recipe has some and the substitute has none. With nothing to name there's no
   line.
-- The next line names each material of a substitute that comes to 0.00 g of the batch as too little
+- The next line names each material of a substitute whose new grams come to no steps as too little
   to weigh. That doesn't change the verdict. At 80 by 24 nothing in these two lines is cut short.
   Past eight rows they scroll together, and Tab moves to them.
+- The recipe has that line too, for each ingredient that has a weight but comes to no steps.
+- The scale's step is 0.01, 0.1, 0.5, 1, 2 or 5 g. It's saved, goes for every recipe, and begins as
+  0.01, in older files too. The parts, the formulas and the choice of substitute don't depend on it.
+- A batch weight is less than one step from its exact share, and has as many decimals as the step.
+  Each is rounded down, and the steps left over go to those that lost most, or to the earlier of two.
+  What a batch fires to isn't weighed out, so it's from the parts, in tenths of a gram at any step.
 - A recipe with no flux has no formula and no substitute, and the screen says so.
 - An analysis has to total 97 to 103 with its LOI, and is used as typed. If its oxides alone total 99
   to 101 and the LOI takes it past 101, the oxides are read as shares of the fired material.
@@ -67,7 +76,7 @@
 - If rounding to the usual total would spoil the match, a substitute gets another: one that suits its
   rounded fluxes, or one that's 10 to 10,000 times as large. A match that can't be close may lose
   less than one tolerance to rounding.
-- The verdict is on a substitute's weights. If rounding its batch to hundredths of a gram puts any
+- The verdict is on a substitute's weights. If rounding its batch to the scale's step puts any
   other oxide off, a line below the verdict names it.
 - A held ingredient has the same share of a substitute's total as of the adjusted recipe's, even if
   that costs a close match. It's solved for exactly, and rounding moves it by under 0.01 parts. Only
@@ -81,7 +90,7 @@
   longer lists its ingredient, and a bar goes when its material is deleted. Older files have none.
 - A material is new unless the adjusted recipe lists it, if only at a weight of 0. The simplest is a
   close match with the fewest new materials, up to two, and the closest of those. If there's none, a
-  line says so, and the closest is shown.
+  line says so, and the closest is shown. It may move or drop any ingredient that isn't held.
 - The choice of closest or simplest is saved, goes for every recipe, and begins as the closest.
 - Weights and batches go up to a million, in hundredths. Raising and lowering stop at the ends.
 - No list cuts a name or a figure short. A name with no room beside its weights goes above them.
