@@ -1,5 +1,7 @@
 // Materials in their proportions, and the grams of each that make up a batch.
+import decimal
 import ./material { Shelf }
+import ./scale { Step, can_show }
 
 pub type Amount = Decimal(2)
 
@@ -17,20 +19,25 @@ pub type Mix = Map<Text, Weight>
 pub fn total(mix: Mix) -> Amount { mix.values().sum() }
 
 // The grams to weigh out of each material, in the mix's order. It's none if the mix weighs nothing.
-pub fn batch_weights(mix: Mix, batch: Batch) -> List<Amount>? {
+pub fn batch_weights(mix: Mix, batch: Batch, step: Step) -> List<Amount>? {
+  require can_show(step, batch)
   spec whole = mix.values().sum(weight => weight.units)
   claim (result is not none) == (whole > 0)
   claim if result is some(grams) { grams.size == mix.size }
   claim if result is some(grams) { grams.sum(amount => amount.units) == batch.units }
 
-  // Each is within a hundredth of a gram of its exact share.
+  // Each is less than one step from its exact share.
   claim if result is some(grams) {
     every at, weight in mix.values() {
-      (grams[at].units - 1) * whole < batch.units * weight.units < (grams[at].units + 1) * whole
+      (grams[at].units - step.units) * whole
+        < batch.units * weight.units
+        < (grams[at].units + step.units) * whole
     }
   }
 
-  batch.split_by_weights(mix.values().map(weight => weight.units))
+  parts = mix.values().map(weight => weight.units)
+  counts = try decimal.split_by_weights(batch.units / step.units, parts)
+  counts.map(count => Amount.units(count * step.units))
 }
 
 // The part of the mix that's left after firing, from 0 to 1. It's none if the mix weighs nothing.

@@ -38,7 +38,7 @@ fn ingredients(edit state: App) {
   recipe = state.bench.recipe()
   weights = recipe.current()
   names = weights.keys()
-  grams = mix.batch_weights(weights, state.bench.batch)
+  grams = mix.batch_weights(weights, state.bench.batch, 0.01)
   lines = List.filled_by(names.size, at => {
     name = names[at]
     is_changed = recipe.original.get(name) != weights[name]

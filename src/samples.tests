@@ -4,6 +4,9 @@ import ./analysis { Analysis, Percent }
 import ./material { Material, Shelf, starter_shelf }
 import ./mix { Mix, Weight }
 import ./oxide { Oxide }
+import ./scale { Step }
+
+pub const steps: List<Step> = [0.01, 0.1, 0.5, 1, 2, 5]
 
 // Picks one of the starter materials by its position.
 pub type Pick = Int where 0 <= it < 26

@@ -272,7 +272,7 @@ fn ingredients(edit state: App, proposed: Mix) {
 
 // It's empty if the mix weighs nothing.
 fn grams_by_name(weights: Mix, batch: Batch) -> Mix {
-  grams = mix.batch_weights(weights, batch) else return Map()
+  grams = mix.batch_weights(weights, batch, 0.01) else return Map()
   var by_name: Mix = Map()
   for at, name in weights.keys() { by_name[name] = Weight(grams[at]) }
   by_name
