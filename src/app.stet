@@ -167,8 +167,10 @@ pub fn App.answer(edit self) {
       @screen = :recipe
     }
     :batch => {
-      @bench.batch =
-        read_batch(@typed) else return @refuse("Type a number from 0.01 to {amount_limit()}.")
+      batch = read_batch(@typed) else return @refuse("Type a number from 0.01 to {amount_limit()}.")
+      @bench.set_weighing(batch, @bench.step) catch uneven {
+        return @refuse("{uneven} Type another batch, or change the step first.")
+      }
     }
     :new_recipe(weights, steers) => {
       // allow(slow-guard): a recipe is short, and this runs once for each answer.

@@ -1,9 +1,11 @@
-// All that the potter keeps: her shelf, her recipes, her batch and her choice of substitute.
+// All that the potter keeps: her shelf, her recipes, her batch, her scale's step and her choice of
+// substitute.
 import json { Json }
 import unicode
 import ./analysis { Analysis }
 import ./material { Material, Shelf, starter_shelf }
-import ./mix { Batch, Mix, Weight }
+import ./mix { Batch, Mix, Weight, in_grams }
+import ./scale { Step, can_show }
 import ./steering { Aim, Steer, Steers }
 
 // Her changes go in `adjusted`, so that she can always go back to the original.
@@ -24,7 +26,8 @@ fn steers_for(weights: Mix, take steers: Steers) -> Steers {
 // `open` names the recipe that's on the screen.
 pub type Bench {
   pub readonly open: Text,
-  pub batch: Batch,
+  pub readonly batch: Batch,
+  pub readonly step: Step = 0.01,
   pub aim: Aim = :closest,
   pub readonly recipes: Map<Text, Recipe>,
   pub readonly shelf: Shelf,
@@ -33,6 +36,10 @@ pub type Bench {
   // Every ingredient has an analysis.
   claim every _, recipe in @recipes { describes_recipe(@shelf, recipe) },
     "a recipe names a material that isn't under shelf"
+  // The batch stays a whole number of steps.
+  claim every method {
+    if can_show(old @step, old @batch) { can_show(@step, @batch) }
+  }
   // An original recipe survives everything but being replaced or deleted.
   claim every method except [replace_original, delete_recipe] {
     every name, recipe in old @recipes {
@@ -73,6 +80,15 @@ pub table Refusal | message: Str {
   not_listed      | "Only an ingredient of the recipe can be held."
 }
 
+// A batch that isn't a whole number of steps. No weights that her scale can show add up to it.
+pub data UnevenBatch { batch: Batch, step: Step }
+
+pub UnevenBatch is Shown {
+  fn text(self) -> Text {
+    "A batch of {in_grams(@batch)} can't be weighed in steps of {in_grams(@step)}."
+  }
+}
+
 pub fn describes(shelf: Shelf, weights: Mix) -> Bool {
   every name, _ in weights { shelf.has(name) }
 }
@@ -103,6 +119,11 @@ pub fn Bench.starter() -> Bench {
 }
 
 pub fn Bench.recipe(self) -> read Recipe { @recipes[@open] }
+
+pub fn Bench.set_weighing(edit self, batch: Batch, step: Step) {
+  if not can_show(step, batch) { fail UnevenBatch { batch, step } }
+  (@batch, @step) = (batch, step)
+}
 
 // Sets an ingredient's weight in the open recipe, and adds it if it's new there.
 pub fn Bench.set_weight(edit self, material: Str, weight: Weight) {

@@ -2,7 +2,8 @@
 import file_changes { Snapshot }
 import io
 import json
-import ./bench { Bench }
+import ./bench { Bench, UnevenBatch }
+import ./scale { can_show }
 
 // `contents` is what this run last read or wrote, and `saved` is the bench that it stands for.
 // `attempt` is what a save that failed was writing.
@@ -32,6 +33,10 @@ pub fn BenchFile.load(path: Path) -> BenchFile {
   }
 
   if saved.has_stray_steer() { fail StraySteer {} }
+  if not can_show(saved.step, saved.batch) {
+    fail UnevenBatch { batch: saved.batch, step: saved.step }
+  }
+
   BenchFile { contents, saved }
 }
 

@@ -4,13 +4,15 @@ import ./bench { Bench }
 import ./by_hand { agrees }
 import ./mix { Batch, Mix }
 import ./oxide { Oxide }
-import ./samples { random_sheet, random_weight }
+import ./samples { random_sheet, random_weight, steps }
 import ./screens { Tester }
 
 // Leach's glaze, adjusted with three suppliers' materials, on a screen that has room for it all.
 fn adjusted_glaze(seed: u32) -> Tester {
   var rng = random.new(seed), start = Bench.starter()
-  start.batch = Batch.units(1 + rng.below(500_000))
+  step = steps[rng.below(steps.size)]
+  batch = Batch.units((1 + rng.below(500_000)).round_up(step.units))
+  start.set_weighing(batch, step) catch _ { panic("it's a whole number of steps") }
   for name in ["First", "Second", "Third"] {
     start.add_material(name, random_sheet(edit rng)) catch _ { panic("the name is free") }
     start.set_weight(name, random_weight(edit rng))
@@ -43,11 +45,12 @@ fn expect_formulas(tester: Tester, earlier: Mix, now: Mix) {
 }
 
 // Checks a material's weight and grams, and returns the grams in hundredths.
-fn checked_grams(name: Str, weight: F64, grams: F64, weights: Mix, batch: Batch) -> F64 {
+fn checked_grams(name: Str, weight: F64, grams: F64, weights: Mix, on: Bench) -> F64 {
   expect weight == F64(weights[name].units) / 100.0
-  exact = F64(batch.units) * F64(weights[name].units) / F64(weights.values().sum().units)
+  exact = F64(on.batch.units) * F64(weights[name].units) / F64(weights.values().sum().units)
   hundredths = (grams * 100.0).round()
-  expect (hundredths - exact).abs() < 1.0
+  expect (hundredths - exact).abs() < F64(on.step.units)
+  expect hundredths.to_int() is some(units) and units % on.step.units == 0
   hundredths
 }
 
@@ -64,7 +67,7 @@ test "the recipe's figures are right, and its grams add up to the batch" (seed: 
 
   grams = weights.keys().map(name => {
     some([weight, amount]) = tester.figures(name) else panic("{name} has no row")
-    checked_grams(name, weight, amount, weights, shown.batch)
+    checked_grams(name, weight, amount, weights, shown)
   })
 
   expect grams.sum() == F64(shown.batch.units)
@@ -86,10 +89,17 @@ test "a substitute's figures and verdict are right, and its grams add up to the 
     expect not shown.shelf[name].is_out
     row = tester.figures(name) else panic("{name} has no row")
     (weight, amount) = if original.has(name) { (row[1], row[3]) } else { (row[0], row[1]) }
-    checked_grams(name, weight, amount, found.weights, shown.batch)
+    checked_grams(name, weight, amount, found.weights, shown)
   })
 
   expect grams.sum() == F64(shown.batch.units)
+
+  old_grams = original.keys().map(name => {
+    row = tester.figures(name) else panic("{name} has no row")
+    checked_grams(name, row[0], row[if found.weights.has(name) { 2 } else { 1 }], original, shown)
+  })
+
+  expect old_grams.sum() == F64(shown.batch.units)
 
   var is_close = true
   for oxide in Oxide.all {

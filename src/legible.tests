@@ -30,7 +30,10 @@ fn random_bench(edit rng: random.Rng) -> Bench {
   weights["Whiting"] = 1
   start.add_recipe(random_name(edit rng, 6), weights, steers) catch _ { panic("the name is free") }
   start.set_weight("Whiting", Weight.units(random_units(edit rng)))
-  start.batch = Batch.units(random_units(edit rng))
+  start.set_weighing(Batch.units(random_units(edit rng)), 0.01) catch _ {
+    panic("any batch will do")
+  }
+
   start
 }
 

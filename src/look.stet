@@ -2,6 +2,7 @@
 import extra/term_ui as ui
 import extra/tui { Run, Style }
 import ./mix { Amount }
+import ./scale { Step }
 import ./steering { Steer }
 
 pub const plain = Style {}
@@ -13,6 +14,10 @@ pub const bad = Style { color: :red, bold: true }
 
 pub fn amount(value: Amount?, style: Style = plain) -> Run {
   Run { text: value?.text() else "-", style }
+}
+
+pub fn grams(value: Amount?, step: Step, style: Style = plain) -> Run {
+  Run { text: value.map(weighed => scale.reading(step, weighed)) else "-", style }
 }
 
 // The columns before a name, in which it may be marked.

@@ -84,6 +84,9 @@ test "a damaged file is left alone" {
     good.replace(`"Silica": 30.00`, `"Silica": 30.005`),
     good.replace(`"steers": {}`, `"steers": { "Flint": "barred" }`),
     good.replace(`"steers": {}`, `"steers": { "Talc": "held" }`),
+    good.replace(`"step": 0.01`, `"step": 0`),
+    good.replace(`"step": 0.01`, `"step": 10`),
+    good.replace(`"step": 0.01`, `"step": 5`).replace(`"batch": 1000`, `"batch": 1002`),
   )
   Fs.files["glaze.json"] = copy damaged.bytes
   Stdin.after(1s, "+q")

@@ -53,3 +53,5 @@ pub fn fired_fraction(mix: Mix, shelf: Shelf) -> F64? {
 }
 
 pub fn to_float(amount: Amount) -> F64 { F64(amount.units) / 100.0 }
+
+pub fn in_grams(amount: Amount) -> Text { "{amount.text().without_trailing_zeros()} g" }

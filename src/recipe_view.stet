@@ -16,6 +16,7 @@ pub fn show(edit state: App) {
       ingredients(edit state)
       ui.separator()
       ui.text(batch_summary(state))
+      ui.text("Weigh in steps of {mix.in_grams(state.bench.step)}.")
     })
 
     formula_panel(state)
@@ -38,7 +39,7 @@ fn ingredients(edit state: App) {
   recipe = state.bench.recipe()
   weights = recipe.current()
   names = weights.keys()
-  grams = mix.batch_weights(weights, state.bench.batch, 0.01)
+  grams = mix.batch_weights(weights, state.bench.batch, state.bench.step)
   lines = List.filled_by(names.size, at => {
     name = names[at]
     is_changed = recipe.original.get(name) != weights[name]
@@ -49,7 +50,7 @@ fn ingredients(edit state: App) {
         Run { text: "" }
       },
       look.amount(weights[name], if is_changed { look.changed } else { look.plain }),
-      look.amount(if grams is some(amounts) { amounts[at] } else { none }),
+      look.grams(if grams is some(amounts) { amounts[at] } else { none }, state.bench.step),
     ]
     mark = look.material_mark(state.bench.shelf[name].is_out, recipe.steers.get(name))
     Line { name, mark, figures }
@@ -65,8 +66,8 @@ fn batch_summary(state: App) -> Text {
     else return "There's nothing to weigh yet.\nPress a to add a material."
   lost = (100.0 * (1.0 - fired)).to_fixed(1)
   grams = (fired * mix.to_float(state.bench.batch)).to_fixed(1)
-  batch = state.bench.batch.text().without_trailing_zeros()
-  "Total {mix.total(weights)}, of which {lost}% burns away.\nA batch of {batch} g fires to {grams} g."
+  batch = mix.in_grams(state.bench.batch)
+  "Total {mix.total(weights)}, of which {lost}% burns away.\nA batch of {batch} fires to {grams} g."
 }
 
 fn formula_panel(state: App) {

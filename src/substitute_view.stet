@@ -2,12 +2,13 @@
 import extra/term_ui as ui
 import extra/tui { Run }
 import ./app { App, Proposal, keeps_originals }
+import ./bench { Bench }
 import ./drift { Drift }
 import ./formula { Formula, is_close_in, is_gained_in, is_lost_in, off_oxides, soda_and_potash }
 import ./formula_view
 import ./look
 import ./material { Shelf }
-import ./mix { Batch, Mix, Weight }
+import ./mix { Mix, Weight, in_grams }
 import ./oxide { Oxide }
 import ./simplest
 import ./steering { Aim, Steers, is_barred }
@@ -44,6 +45,8 @@ fn no_substitute(edit state: App, obstacle: Obstacle) {
       ui.separator()
       ingredients(edit state, Map())
     }
+
+    ui.text("Weigh in steps of {in_grams(state.bench.step)}.")
   })
 
   if is_steered { material_keys(edit state) }
@@ -61,7 +64,7 @@ fn comparison(edit state: App, found: Substitute) {
 
   original = state.weights()
   verdict(found)
-  grams = grams_by_name(found.weights, state.bench.batch)
+  grams = grams_by_name(found.weights, state.bench)
   show_remarks(drift_line(found, original, state.bench.shelf), unweighable_line(grams))
   batch_warning(found, grams, state.bench.shelf)
   shown = shown_as(state.bench.aim, found, original)
@@ -217,7 +220,7 @@ fn sentence(phrases: [Text]) -> Text? {
   if phrases.is_empty() { none } else { "{phrases.join(", ")}." }
 }
 
-// Names the materials that come to 0.00 g.
+// Names the materials that come to no steps.
 fn unweighable_line(grams: Mix) -> Text? {
   names = grams.keys().filter(name => grams[name] == 0)
   if names.is_empty() { return none }
@@ -253,16 +256,16 @@ fn batch_warning(found: Substitute, grams: Mix, shelf: Shelf) {
 
 fn ingredients(edit state: App, proposed: Mix) {
   original = state.weights()
-  old_grams = grams_by_name(original, state.bench.batch)
-  new_grams = grams_by_name(proposed, state.bench.batch)
+  old_grams = grams_by_name(original, state.bench)
+  new_grams = grams_by_name(proposed, state.bench)
   lines = listed_materials(state).map(name => Line {
     name,
     mark: look.material_mark(state.bench.shelf[name].is_out, state.steers().get(name)),
     figures: [
       look.amount(original.get(name)),
       look.amount(proposed.get(name), look.strong),
-      look.amount(old_grams.get(name)),
-      look.amount(new_grams.get(name), look.strong),
+      look.grams(old_grams.get(name), state.bench.step),
+      look.grams(new_grams.get(name), state.bench.step, look.strong),
     ],
   })
 
@@ -271,8 +274,8 @@ fn ingredients(edit state: App, proposed: Mix) {
 }
 
 // It's empty if the mix weighs nothing.
-fn grams_by_name(weights: Mix, batch: Batch) -> Mix {
-  grams = mix.batch_weights(weights, batch, 0.01) else return Map()
+fn grams_by_name(weights: Mix, on: Bench) -> Mix {
+  grams = mix.batch_weights(weights, on.batch, on.step) else return Map()
   var by_name: Mix = Map()
   for at, name in weights.keys() { by_name[name] = Weight(grams[at]) }
   by_name
@@ -285,7 +288,7 @@ fn batch_summary(state: App, original: Mix, proposed: Mix) -> Text {
     (fraction * mix.to_float(batch)).to_fixed(1)
   })
 
-  "Each batch is {batch.text().without_trailing_zeros()} g.\nOld fires to {fired[0]} g, and new to {fired[1]} g."
+  "Each batch is {in_grams(batch)}, in steps of {in_grams(state.bench.step)}.\nOld fires to {fired[0]} g, and new to {fired[1]} g."
 }
 
 fn explanation(obstacle: Obstacle, steers: Steers) -> Text {

@@ -153,7 +153,7 @@ test "two frits can be told apart in a recipe that's written in grams" {
   start.add_material("Ferro Frit 3134", sheet)
   start.add_material("Ferro Frit 3124", sheet)
   start.replace_original(mix_of([("Ferro Frit 3134", 3000), ("Kaolin", 2000)]))
-  start.batch = 5000
+  start.set_weighing(5000, 0.01)
   var tester = Tester.new(start)
   tester.press("o")
   expect tester.shows("✗ Ferro Frit 3134") and tester.shows("Ferro Frit 3124")
@@ -191,6 +191,7 @@ const older_bench: [u8] = embed "golden/older_bench.json"
 test "an older file keeps its analyses, until README.md's figures are typed in" {
   var tester = Tester.new(json.decode_saved<Bench>(older_bench))
   expect tester.state.bench.aim is :closest and tester.state.steers().is_empty()
+  expect tester.state.bench.step == 0.01
   tester.press("o")
   expect tester.shows("Nepheline syenite - 21.37") and tester.shows("Silica 30.00 48.10")
 
