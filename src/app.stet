@@ -4,6 +4,7 @@ import ./analysis { Analysis }
 import ./analysis_form { AnalysisForm }
 import ./bench { Bench }
 import ./mix { Amount, Batch, Mix, Weight, max_amount }
+import ./scale { Step }
 import ./simplest
 import ./steering { Steer, Steers }
 import ./substitute { Obstacle, Substitute }
@@ -16,6 +17,7 @@ pub type Proposal = found(Substitute) | blocked(Obstacle)
 pub type Question =
   | weight(Text)
   | batch
+  | step
   | new_recipe(Mix, Steers)
   | replace(Mix)
   | delete_recipe(Text)
@@ -172,6 +174,12 @@ pub fn App.answer(edit self) {
         return @refuse("{uneven} Type another batch, or change the step first.")
       }
     }
+    :step => {
+      step = read_step(@typed) else return @refuse("Type 0.01, 0.1, 0.5, 1, 2 or 5.")
+      @bench.set_weighing(@bench.batch, step) catch uneven {
+        return @refuse("{uneven} Type another step, or change the batch first.")
+      }
+    }
     :new_recipe(weights, steers) => {
       // allow(slow-guard): a recipe is short, and this runs once for each answer.
       @bench.add_recipe(@typed, weights, steers) catch refusal { return @refuse(refusal.message) }
@@ -234,3 +242,5 @@ fn amount_limit() -> Text {
 fn read_weight(typed: Str) -> Weight? { Weight.of(try Amount.read(as_decimal(typed))) }
 
 fn read_batch(typed: Str) -> Batch? { Batch.of(try Amount.read(as_decimal(typed))) }
+
+fn read_step(typed: Str) -> Step? { Step.of(try Amount.read(as_decimal(typed))) }

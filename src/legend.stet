@@ -16,11 +16,12 @@ fn entries(screen: Screen, aim: Aim) -> List<(Str, Str)> {
       ("o", "out/in"),
       ("f", "substitute"),
       ("b", "batch"),
+      ("g", "step"),
       ("h", "hold"),
       ("x", "bar"),
-      ("u", "undo all"),
+      ("u", "revert"),
       ("s", "save"),
-      ("k", "keep as new"),
+      ("k", "keep"),
       ("m", "materials"),
       ("r", "recipes"),
     ]
@@ -32,6 +33,7 @@ fn entries(screen: Screen, aim: Aim) -> List<(Str, Str)> {
       ("x", "bar"),
       ("v", aim.other().name),
       ("b", "batch"),
+      ("g", "step"),
       ("Esc", "back"),
     ]
     :shelf => [

@@ -10,7 +10,7 @@ pub fn show(edit state: App, question: Question) {
   ui.dialog("question", title(question), width: :fixed(56), () => {
     ui.text(wording(state, question))
     match question {
-      :weight(_) | :batch | :new_recipe(_, _) => {
+      :weight(_) | :batch | :step | :new_recipe(_, _) => {
         if ui.text_input("answer", edit state.typed) { state.answer() }
         if not state.complaint.is_empty() { ui.text(state.complaint, style: look.bad) }
         ui.label("Enter accept  Esc cancel", style: look.muted)
@@ -30,6 +30,7 @@ pub fn show(edit state: App, question: Question) {
 table title(question: Question) -> Str {
   :weight(_)          => "Weight"
   :batch              => "Batch"
+  :step               => "Step"
   :new_recipe(_, _)   => "New recipe"
   :replace(_)         => "Replace the original?"
   :delete_recipe(_)   => "Delete the recipe?"
@@ -41,6 +42,7 @@ fn wording(state: App, question: Question) -> Text {
   match question {
     :weight(name) => "How many parts of {name}?"
     :batch => "How many grams of dry glaze are you mixing?"
+    :step => "What step does your scale read in, in grams?"
     :new_recipe(_, _) => "What shall it be called?"
     :replace(_) => "The original weights of {state.bench.open} will be gone for good."
     :delete_recipe(name) | :delete_material(name) => "{name} will be gone for good."

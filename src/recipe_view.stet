@@ -98,6 +98,7 @@ fn keys(edit state: App) {
 
   if ui.is_pressed(:char('f')) { state.find_substitute() }
   if ui.is_pressed(:char('b')) { state.ask(:batch) }
+  if ui.is_pressed(:char('g')) { state.ask(:step) }
   if ui.is_pressed(:char('a')) or ui.is_pressed(:char('m')) { state.screen = :shelf }
 
   if ui.is_pressed(:char('r')) { state.list_recipes() }

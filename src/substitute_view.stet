@@ -31,6 +31,7 @@ pub fn show(edit state: App, proposal: Proposal) {
     state.find_substitute()
   }
 
+  if ui.is_pressed(:char('g')) { state.ask(:step) }
   if ui.is_pressed(:escape) { state.screen = :recipe }
 }
 
@@ -75,7 +76,6 @@ fn comparison(edit state: App, found: Substitute) {
   ui.row(height: :fill, () => {
     ui.panel("Old recipe and {shown.name} substitute", width: :fill, () => {
       ingredients(edit state, found.weights)
-      ui.separator()
       ui.text(batch_summary(state, original, found.weights))
     })
 

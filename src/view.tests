@@ -23,6 +23,7 @@ const strokes: List<Text> = [
   "d",
   "e",
   "f",
+  "g",
   "h",
   "k",
   "m",
@@ -41,6 +42,9 @@ const strokes: List<Text> = [
   "0\r",
   "1000000\r",
   "0.01\r",
+  "g5\r",
+  "g.5\r",
+  "b12.5\r",
   "Gum\t100\r",
   "Spar\t100{"\t".repeat(22)}30\r",
   "me{"\t".repeat(22)}{clear}30\r",
@@ -112,6 +116,7 @@ test "whatever is pressed, the rules hold" (choices: List<u8>, size: (u8, u8), i
     }
 
     expect not now.has_stray_steer()
+    expect now.batch.units % now.step.units == 0
   }
 
   expect json.decode_saved<Bench>(bench_file.encode(tester.state.bench)) == tester.state.bench
