@@ -40,6 +40,17 @@ pub fn batch_weights(mix: Mix, batch: Batch, step: Step) -> List<Amount>? {
   counts.map(count => Amount.units(count * step.units))
 }
 
+// The materials that have a weight, but come to no steps.
+pub fn too_little_to_weigh(mix: Mix, batch: Batch, step: Step) -> List<Text> {
+  grams = batch_weights(mix, batch, step) else return []
+  var names = List<Text>()
+  for at, name in mix.keys() {
+    if mix[name] > 0 and grams[at] == 0 { names.push(name) }
+  }
+
+  names
+}
+
 // The part of the mix that's left after firing, from 0 to 1. It's none if the mix weighs nothing.
 pub fn fired_fraction(mix: Mix, shelf: Shelf) -> F64? {
   if total(mix) == 0 { return none }

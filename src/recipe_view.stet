@@ -6,6 +6,7 @@ import ./formula { Formula }
 import ./formula_view
 import ./look
 import ./mix
+import ./remarks
 import ./weights_view { Line }
 
 pub fn show(edit state: App) {
@@ -21,6 +22,10 @@ pub fn show(edit state: App) {
 
     formula_panel(state)
   })
+
+  if remarks.unweighable_line(state.weights(), state.bench) is some(line) {
+    remarks.show(line, "ingredients")
+  }
 
   out = state.weights().keys().filter(name => state.bench.shelf[name].is_out)
   if not out.is_empty() {

@@ -1,6 +1,5 @@
 // The old recipe and its substitute together, under a verdict on how close they are.
 import extra/term_ui as ui
-import extra/tui { Run }
 import ./app { App, Proposal, keeps_originals }
 import ./bench { Bench }
 import ./drift { Drift }
@@ -10,13 +9,11 @@ import ./look
 import ./material { Shelf }
 import ./mix { Mix, Weight, in_grams }
 import ./oxide { Oxide }
+import ./remarks
 import ./simplest
 import ./steering { Aim, Steers, is_barred }
 import ./substitute { Obstacle, Substitute }
 import ./weights_view { Line }
-
-// Of 24 rows, this many leave room for the longest verdict.
-const max_remark_rows = 8
 
 pub fn show(edit state: App, proposal: Proposal) {
   claim keeps_originals(old state.bench, state.bench)
@@ -65,9 +62,9 @@ fn comparison(edit state: App, found: Substitute) {
 
   original = state.weights()
   verdict(found)
-  grams = grams_by_name(found.weights, state.bench)
-  show_remarks(drift_line(found, original, state.bench.shelf), unweighable_line(grams))
-  batch_warning(found, grams, state.bench.shelf)
+  unweighable = remarks.unweighable_line(found.weights, state.bench)
+  show_remarks(drift_line(found, original, state.bench.shelf), unweighable)
+  batch_warning(found, grams_by_name(found.weights, state.bench), state.bench.shelf)
   shown = shown_as(state.bench.aim, found, original)
   if shown != state.bench.aim {
     ui.text("This is the closest, since no close match has two new materials or fewer.")
@@ -220,30 +217,13 @@ fn sentence(phrases: [Text]) -> Text? {
   if phrases.is_empty() { none } else { "{phrases.join(", ")}." }
 }
 
-// Names the materials that come to no steps.
-fn unweighable_line(grams: Mix) -> Text? {
-  names = grams.keys().filter(name => grams[name] == 0)
-  if names.is_empty() { return none }
-  "{names.join(", ")} {if names.size == 1 { "is" } else { "are" }} too little to weigh."
-}
-
-// A recipe can have any number of additives, with names of any length. Lines that would crowd out
-// the verdict and the weights scroll instead.
 fn show_remarks(drifted: Text?, unweighable: Text?) {
   lines = [drifted, unweighable].filter_map(line => line).join("\n")
-  if lines.is_empty() { return }
-
-  ui.with_size(height: :fit, (columns, _) => {
-    if tui.wrap([Run { text: lines }], columns).size <= max_remark_rows {
-      return ui.text(lines, style: look.changed)
-    }
-
-    ui.scroll("remarks", height: :fixed(max_remark_rows), () => ui.text(lines, style: look.changed))
-    ui.autofocus("comparison")
-  })
+  if not lines.is_empty() { remarks.show(lines, "comparison") }
 }
 
-// The verdict is on the weights. The grams are rounded again, which matters in a small test batch.
+// The verdict is on the weights. The grams are rounded again, which matters in a small test batch
+// or with a coarse step.
 fn batch_warning(found: Substitute, grams: Mix, shelf: Shelf) {
   weighed = Formula.from_mix(grams, shelf)
     else return ui.text("In so small a batch, the flux rounds to nothing.", style: look.bad)
