@@ -160,6 +160,14 @@ pub fn App.answer(edit self) {
   claim keeps_originals(old @bench, @bench)
     or old @question is some(:replace(_) | :delete_recipe(_))
 
+  // Setting the step changes no recipe, nor the shelf, the batch or the substitute that's shown.
+  claim if old @question is some(:step) {
+    identical(@bench.recipes, old @bench.recipes)
+      and identical(@bench.shelf, old @bench.shelf)
+      and @bench.batch == old @bench.batch
+      and identical(@screen, old @screen)
+  }
+
   question = @question else return
   match question {
     :weight(name) => {

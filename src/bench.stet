@@ -121,6 +121,10 @@ pub fn Bench.starter() -> Bench {
 pub fn Bench.recipe(self) -> read Recipe { @recipes[@open] }
 
 pub fn Bench.set_weighing(edit self, batch: Batch, step: Step) {
+  claim fails == (batch.units % step.units != 0)
+  claim if fails { identical(self, old self) } else { @batch == batch and @step == step }
+  claim identical(self, Bench { ..old self, batch: @batch, step: @step })
+
   if not can_show(step, batch) { fail UnevenBatch { batch, step } }
   (@batch, @step) = (batch, step)
 }

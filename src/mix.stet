@@ -26,6 +26,11 @@ pub fn batch_weights(mix: Mix, batch: Batch, step: Step) -> List<Amount>? {
   claim if result is some(grams) { grams.size == mix.size }
   claim if result is some(grams) { grams.sum(amount => amount.units) == batch.units }
 
+  // Her scale can show each of them.
+  claim if result is some(grams) {
+    every amount in grams { amount >= 0 and amount.units % step.units == 0 }
+  }
+
   // Each is less than one step from its exact share.
   claim if result is some(grams) {
     every at, weight in mix.values() {
@@ -42,9 +47,18 @@ pub fn batch_weights(mix: Mix, batch: Batch, step: Step) -> List<Amount>? {
 
 // The materials that have a weight, but come to no steps.
 pub fn too_little_to_weigh(mix: Mix, batch: Batch, step: Step) -> List<Text> {
+  require can_show(step, batch)
+  claim if batch_weights(mix, batch, step) is some(grams) {
+    every at, name in mix.keys() { result.has(name) == (mix[name] > 0 and grams[at] == 0) }
+  }
+
   grams = batch_weights(mix, batch, step) else return []
   var names = List<Text>()
   for at, name in mix.keys() {
+    invariant every index, other in mix.keys() {
+      names.has(other) == (index < at and mix[other] > 0 and grams[index] == 0)
+    }
+
     if mix[name] > 0 and grams[at] == 0 { names.push(name) }
   }
 
