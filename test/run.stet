@@ -109,6 +109,9 @@ fn main() {
     ("", "25.59"),
   ])
 
+  play("scale.json", [("", "steps of 0.01 g"), ("b2000\rg1\r", "steps of 1 g")])
+  play("scale.json", [("", "steps of 1 g"), ("\x1b[B\x1b[Bo", " 877 ")])
+
   for (kinds, outcome) in [(2, "simplest substitute"), (3, "two new materials or fewer")] {
     io.save("crowded.json", crowded_bench(kinds))
     play("crowded.json", [("", "· Crowded"), ("f", "Close match"), ("v", outcome)])
@@ -119,4 +122,13 @@ fn main() {
 
   io.save("large.json", large_bench())
   play("large.json", [("", "· R0"), ("-", "adjusted"), ("o", "Close match"), ("sy", "Replaced R0")])
+
+  io.save("large.json", large_bench())
+  play("large.json", [
+    ("", "· R0"),
+    ("g5\r", " 10000 "),
+    ("b5\r", "to weigh."),
+    ("o", "Each batch is 5 g"),
+    ("g.5\r", "steps of 0.5 g"),
+  ])
 }
