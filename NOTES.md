@@ -49,6 +49,7 @@
   to weigh. That doesn't change the verdict. At 80 by 24 nothing in these two lines is cut short.
   Past eight rows they scroll together, and Tab moves to them.
 - The recipe has that line too, for each ingredient that has a weight but comes to no steps.
+- `g` works when there's no substitute too, since that screen may list the old grams.
 - The scale's step is 0.01, 0.1, 0.5, 1, 2 or 5 g. It's saved, goes for every recipe, and begins as
   0.01, in older files too. The parts, the formulas and the choice of substitute don't depend on it.
 - A batch weight is less than one step from its exact share, and has as many decimals as the step.

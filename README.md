@@ -29,7 +29,16 @@ so hold the clay if you need it.
 Even a close match can lose or gain a trace that matters, so a line below the verdict says so, as in
 `PbO is gained, Cr2O3 is lost, Gum is lost.` It watches for under half or over twice the PbO, BaO,
 SnO2, MnO, CuO, NiO, CoO and Cr2O3, and for a lost ingredient that leaves nothing after firing.
-Another line names any material that comes to 0.00 g of your batch, as too little to weigh.
+
+## Your scale
+
+Press `g` to say what your scale reads to: 0.01, 0.1, 0.5, 1, 2 or 5 g. Every batch weight is then a
+whole number of those steps, and they still add up to the batch. So the batch has to be a whole
+number of steps too, and a batch or a step that would break that is refused. The step is saved, goes
+for every recipe, and changes no parts or formulas.
+
+On the recipe and on the substitute, a line names any material that has a weight but comes to no
+steps, as too little to weigh. The substitute also says if rounding its grams puts an oxide off.
 
 ## Steering the substitute
 
@@ -57,7 +66,8 @@ are, but once this version has saved one, older versions of the program can't re
 | `x` | Bar or allow it. This works on a substitute too, and on the list of materials |
 | `v` | On a substitute, switch between the closest and the simplest |
 | `b` | Set the grams of dry glaze in the batch |
-| `u` | Undo all adjustments, back to the original |
+| `g` | Set the step that your scale reads to. This works on a substitute too |
+| `u` | Revert to the original, undoing all adjustments |
 | `k`, `s` | Keep what's shown as a new recipe, or save it over the original. Both work on a substitute too |
 | `m` | List materials. There, `o` marks one out or in, `e` edits its analysis, and `n` enters a new one |
 | `r` | List recipes, to open, start or delete one. Once a new one is typed in, `s` makes that its original |
@@ -97,7 +107,11 @@ and SiO2 61.12. That changes the formula of each recipe that uses it.
 - **Your originals.** On any screen, a recipe's original weights are replaced or deleted only when
   `y` is pressed. Replacing or deleting one leaves every other recipe alone. A new recipe has no
   original until you press `s`, and of that it's only proved that undoing leaves it as it is.
-- **Batch weights** add up to the batch, and each is within 0.01 g of its exact share.
+- **Batch weights** add up to the batch. Each is a whole number of steps, and less than one step from
+  its exact share. The ingredients that are found too little to weigh are exactly those that have a
+  weight but come to no steps. The proof stops before the grams and the names are printed.
+- **The step.** Answering `g` changes no recipe, nor the shelf, the batch or the substitute's parts.
+  A batch that's a whole number of steps stays so, whatever is changed.
 - **Your file** is written in one way only, by the standard library's call that replaces a whole
   file if it's unchanged. That's never called unless the file was loaded, and is told to expect just
   what this run has read, or has itself tried to write.
@@ -112,7 +126,9 @@ These are about calls that return. It isn't proved that the program never panics
 - That no close match has fewer new materials than the simplest, and that none with as few is closer,
   against trying every choice of them. The same two limits apply.
 - That a match is found around your holds, that gum never makes up weight, when holds and bars are
-  copied or dropped, how they're marked, and the line about what's too little to weigh.
+  copied or dropped, and how they're marked.
+- That both screens print the grams in your step, with its decimals, and the line about what's too
+  little to weigh. Which steps `g` takes, and that the substitute that's found is the same at each.
 - The molar masses and each starter material, against their atoms, and how much a batch loses in
   the firing. Each starter is also compared, loosely, with a typical analysis of what's sold.
 - That the line below the verdict names the lost gums and nothing that it shouldn't, and that it can
@@ -135,5 +151,7 @@ Each substitute that's solved for is checked, once it's rounded, for keeping eve
 that's in stock within 0.01 parts of its share. It's proved that none is offered that doesn't.
 
 The file is checked each time it's read: weights, the totals of analyses, that every ingredient and
-barred material has one, and that only ingredients are held. What you type is checked in the same
-way. [NOTES.md](NOTES.md) has the open questions and the finer rules.
+barred material has one, that only ingredients are held, and that the step is one of the six and goes
+into the batch. What you type is checked in the same way.
+
+[NOTES.md](NOTES.md) has the open questions and the finer rules.
