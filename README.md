@@ -84,41 +84,44 @@ and SiO2 61.12. That changes the formula of each recipe that uses it.
 
 ## What's proved
 
-- **Substitutes.** One calls for a positive weight of each of its materials, and all of them are in
-  stock and not barred when it's found. It's judged by the formula of its rounded weights, the ones
-  that you're given. If a recipe has flux, and all of its ingredients are in stock, aren't barred and
-  weigh something, it's its own closest substitute.
-- **Holding or barring** changes neither the recipe's adjusted weights, the shelf nor another recipe.
+- **Substitutes.** A substitute calls for a positive weight of each of its materials, and all of them
+  are in stock and not barred when it's found. If a recipe has flux, and all of its ingredients are in
+  stock, aren't barred and weigh something, it's its own closest substitute.
+- **Holding or barring** doesn't change the recipe's adjusted weights, the shelf or another recipe.
 - **The simplest.** A substitute is only headed as the simplest if it's a close match. That none has
   fewer new materials is only tested.
-- **The verdict.** Its line says "Close match" exactly when every oxide is within the tolerance that
-  NOTES.md lists. Otherwise it says "No close match", and names each oxide that's off. The proof stops
-  where that line is handed to the terminal library.
+- **The verdict** says "Close match" exactly when every oxide is within the tolerance that NOTES.md
+  lists. Otherwise it says "No close match", and names each oxide that's off.
 - **Lost and gained traces.** Each of the eight watched oxides that a substitute loses or gains is
-  named as off by the verdict, or as lost or gained in the line below it. The proof stops where that
-  line is handed over to be drawn. The lost gums that are found for it are exactly the ingredients
-  that leave no oxide, and that the old recipe has and the substitute hasn't.
-- **Sheets for the fired material.** On any screen, one is put on the shelf only when `y` is pressed,
-  whether the material is new or edited.
-- **The formula.** Its nine fluxes total one, to twelve places. Each oxide's moles come from what the
-  analyses say is left after firing, and are divided by the fluxes' total. An oxide is in it exactly
-  when some is left, and there's no formula exactly when no flux is. The proof takes the molar masses
-  and the analyses as given, and stops before the figures are printed.
-- **Your originals.** On any screen, a recipe's original weights are replaced or deleted only when
-  `y` is pressed. Replacing or deleting one leaves every other recipe alone. A new recipe has no
-  original until you press `s`, and of that it's only proved that undoing leaves it as it is.
+  named, by the verdict or in the line below it. Each lost ingredient that leaves nothing after
+  firing, such as a gum, is found. That the line names it is only tested.
+- **Sheets for the fired material** are only put on the shelf when you press `y`, whether the material
+  is new or edited. A sheet counts as one if its oxides total 99 to 101, and the LOI takes it past 101.
+- **The formula** counts just what the analyses say is left after firing, down to the least trace, and
+  its nine fluxes total one, to twelve places. A recipe has a formula exactly when some flux is left.
+  The proof takes the molar masses and the analyses as given.
+- **Your originals.** A recipe's original weights are only replaced or deleted when you press `y`,
+  and that leaves every other recipe alone. A recipe that you start empty has no original until you
+  press `s`. Until then `u` can't wipe it, but `d` drops an ingredient without asking.
 - **Batch weights** add up to the batch. Each is a whole number of steps, and less than one step from
-  its exact share. The ingredients that are found too little to weigh are exactly those that have a
-  weight but come to no steps. The proof stops before the grams and the names are printed.
+  its exact share. An ingredient counts as too little to weigh exactly when it has a weight but comes
+  to no steps.
 - **The step.** Answering `g` changes no recipe, nor the shelf, the batch or the substitute's parts.
-  A batch that's a whole number of steps stays so, whatever is changed.
-- **Your file** is written in one way only, by the standard library's call that replaces a whole
-  file if it's unchanged. That's never called unless the file was loaded, and is told to expect just
-  what this run has read, or has itself tried to write.
+  The batch stays a whole number of steps, whatever you change.
+- **Your file** is only ever replaced whole, and never if it couldn't be read. Each save first checks
+  that nobody else has changed it. The proof trusts Stet's library to check and replace it.
 
-These are about calls that return. It isn't proved that the program never panics.
+The formula, the verdict and the lost and gained traces go by the parts, in hundredths, and not by
+the grams that you weigh. One step can be a lot of a colorant: in steps of 5 g, a share of 2.7 g can
+become 5 g. The substitute's screen warns if that puts an oxide off, and the recipe's doesn't.
+
+The proofs stop short of the screen, so it's only tested that each line can be read, and that the
+right figure is beside each name. Nor is it proved that the program never crashes.
 
 ## What's only tested
+
+The tests miss some cases. [REVIEWS.md](REVIEWS.md) has recipes whose substitute isn't the closest, or
+calls for a needless pinch.
 
 - That a substitute is found, that it's the closest, and that it's close whenever one can be. The
   tests draw glazes, slips with little flux, additions down to 0.01 and suppliers' analyses. NOTES.md
