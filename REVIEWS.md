@@ -72,3 +72,61 @@ These break no rule, but could hurt a user. I tried each.
 - **Should a new material keep its row once it's marked out, as a barred one does?** Mark Leach 4321's
   Whiting as out, select Wollastonite in the substitute, and press `o` twice. The second press doesn't
   put it back. It marks Bone ash as out for every recipe, and says so.
+
+## 2027-01-07, at e9e10de
+
+The code is the same as above, so those bugs stand. I looked where that review didn't.
+
+I checked about 30,000 substitutes against a solver of my own, with frits, suppliers' analyses, gums
+and holds. This time I looked at ties, at matches that can't be close, and at how close the simplest
+is. Of 12,000 random benches, none was refused a substitute that it could have had. With 1,000
+materials, the simplest took under 5 seconds.
+
+In the built program I tried terminals down to 1 by 1, resizing under a question, Ctrl-Z, four signals
+and a closed terminal just after a key, stray keys, odd numbers, and a recipe with every ingredient
+dropped. I also tried odd paths, pipes, a file with a byte-order mark, one moved away and back, and an
+older file. Nothing crashed, and no work was lost.
+
+### Bugs, worst first
+
+Each was seen in the built program, with the starter shelf and no holds or bars.
+
+1. **The closest substitute swaps out an ingredient that's in stock, and gains nothing by it.**
+   - Input: take Potash feldspar 35, Nepheline syenite 5, Silica 30, Wollastonite 20 and Kaolin 10.
+     Mark Nepheline syenite as out.
+   - Right: Potash feldspar 36.57, Silica 28.98, Wollastonite 20, Kaolin 10 and Soda feldspar 4.45,
+     which `v` shows. It matches exactly before rounding, and NOTES.md says that ties go to the recipe
+     that changes least. It's closer after rounding too, with a sum of misses of 0.005 against 0.012.
+   - Did: it drops all the Wollastonite and opens the Whiting: Potash feldspar 34.00, Silica 36.56,
+     Kaolin 9.29, Soda feldspar 4.13 and Whiting 16.02. In a grid of 4,152 cases with two feldspars
+     and one of them out, 156 did this.
+2. **The simplest isn't the closest of its kind.** This may be the last review's bug 2 again. But it
+   needs no hold, and `v` is no way around it.
+   - Input: take Nepheline syenite 30, Kaolin 40, Whiting 20 and Silica 10. Mark Whiting as out, and
+     press `v`.
+   - Right: a sum of at most 1.67, since NOTES.md says that the simplest is the closest of those with
+     as few new materials. Nepheline syenite 32.52, Kaolin 42.32 and Wollastonite 25.16 gives that. Its
+     worst oxide uses 0.97 of its tolerance, so the limit of the last thousandth doesn't apply.
+   - Did: both views give 31.53, 42.94 and 25.53 of the same materials, with a sum of 2.87.
+3. **The title cuts a long recipe name short at 80 by 24.** This one is small.
+   - Input: keep Leach 4321 as "Leach 4321 with wollastonite, cone 10 reduction, January test 2", and
+     press `+`.
+   - Right: the whole name, and "(adjusted)". The step's ticket says that nothing is cut short.
+   - Did: it ends "January …", so test 1 and test 2 look alike, and "(adjusted)" is gone.
+
+### For the owner to decide
+
+These break no rule, but could hurt a user. I tried each.
+
+- **Should a gum that leaves a little ash count as a gum?** Enter CMC as Na2O 1 with an LOI of 99. In
+  Leach 4321, hold Potash feldspar and mark Whiting as out. The close match makes up weight with 7.36
+  of CMC, which the recipe never had, and no line warns. With Na2O 11 and an LOI of 89, a recipe's 1 of
+  CMC becomes 3.84. And when the first CMC is in a recipe and runs out, no line says that it's lost.
+- **Should an older file's Nepheline syenite be warned about on the screen?** Only README.md says that
+  it's wrong. In such a file, take Soda feldspar 30, Potash feldspar 10, Silica 30, Whiting 20 and
+  Kaolin 10, and mark Soda feldspar as out. It says "Close match", with Silica 48.05. By today's
+  analysis that mixes to an SiO2 of 4.41 in place of 3.74, which is nearly seven tolerances off.
+- **Should a gain that's too small to see count as a tie?** Take Soda feldspar 30, Potash feldspar 10,
+  Silica 35, Whiting 20 and Kaolin 5, and mark Kaolin as out. The closest trades nearly all of both
+  feldspars for Nepheline syenite 32.66, with a sum of 3.528. Keeping them gives 3.535, with the same
+  oxide off. No match is close, so `v` doesn't help.
