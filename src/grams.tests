@@ -1,5 +1,10 @@
 // The warning that rounding a batch to the scale's step spoils the glaze.
+import random
 import ./bench { Bench }
+import ./by_hand
+import ./mix { Batch, Mix, Weight }
+import ./oxide { Oxide }
+import ./samples { random_sheet, random_weight, steps }
 import ./screens { Tester, after, down, up }
 
 const cobalt_off = "In a batch of this size, rounding the grams puts CoO off."
@@ -33,4 +38,55 @@ test "the recipe says so when a small batch's grams put its oxides off" {
   tester.press("b25\r")
   expect tester.grams() == [10.0, 10.0, 5.0, 0.0] and tester.shows("Kaolin is too little to weigh.")
   expect tester.shows("In a batch of this size, rounding the grams puts Al2O3, SiO2 off.")
+}
+
+// Leach's glaze with some additions, in a batch of few enough steps for the rounding to matter.
+fn coarsely_weighed(edit rng: random.Rng) -> Bench {
+  var start = Bench.starter()
+  step = steps[rng.below(steps.size)]
+  count = 1 + rng.below(10.pow(rng.below(5)))
+  start.set_weighing(Batch.units(count * step.units), step) catch _ { panic("it's whole steps") }
+  start.add_material("Frit", random_sheet(edit rng)) catch _ { panic("the name is free") }
+  for name in ["Frit", "Cobalt carbonate", "Red iron oxide", "Silica"] {
+    if rng.below(2) == 0 { start.set_weight(name, random_weight(edit rng)) }
+  }
+
+  if rng.below(2) == 0 {
+    start.toggle_out(["Whiting", "Potash feldspar"][rng.below(2)])
+  }
+
+  start
+}
+
+// Mixes the grams that the screen gives for these materials, and checks what it says of the result.
+fn Tester.expect_warned(self, names: [Text]) {
+  shelf = @state.bench.shelf
+  grams: Mix = Map.of(names, name => {
+    figure = @figures(name)?.last() else panic("{name} has no row")
+    (copy name, Weight.units((figure * 100.0).round().to_int() else panic("it's a weight")))
+  })
+
+  mixed = by_hand.unity(grams, shelf)
+  expect @shows("In so small a batch, the flux rounds to nothing.") == (mixed is none)
+  weighed = mixed else return
+
+  aim = by_hand.unity(@state.weights(), shelf) else panic("it has flux")
+  listed = @screen.cut_text("rounding the grams puts ").1?.cut_text("off.").0 else ""
+  named = listed.replace(",", " ").words().map(word => Text(word))
+  for at, oxide in Oxide.all {
+    (miss, allowed) = ((weighed[at] - aim[at]).abs(), by_hand.allowed_miss(oxide.symbol))
+
+    // The atomic weights differ in their last digits, so this one is too near to call.
+    if (miss - allowed).abs() <= 1e-4 * (weighed[at] + aim[at]) { continue }
+    is_in_verdict = @shows("! {oxide.symbol} ")
+    expect named.has(oxide.symbol) == (miss > allowed and not is_in_verdict)
+  }
+}
+
+test "each screen names just the oxides that its grams put off" (seed: u32) {
+  var rng = random.new(seed), tester = Tester.new(coarsely_weighed(edit rng), (120, 50))
+  tester.expect_warned(tester.state.weights().keys())
+
+  tester.press("f")
+  tester.expect_warned(tester.proposed().keys())
 }
