@@ -1,9 +1,7 @@
 # Notes
 
 ## Open questions
-- **What if my batch isn't a whole number of steps, such as 1002 g in steps of 5?** No weights could
-  keep both rules 6 and 13. So `b` refuses such a batch, and `g` refuses such a step until the batch is
-  changed. Rounding the batch for me would save some keys, but rule 6 would have to give way.
+None.
 
 ## Rules that must always hold
 1. A substitute never calls for a negative amount, or for anything that I'm out of.
@@ -23,6 +21,7 @@
     has fewer new materials.
 13. Every batch weight that I'm shown is one that my scale can show.
 14. Changing the step never changes a recipe.
+15. On either screen, I'm told of every oxide that rounding the grams puts off.
 
 ## Other rules
 - The fluxes are Li2O, Na2O, K2O, MgO, CaO, SrO, BaO, ZnO and PbO. B2O3 and the colorants aren't.
@@ -77,8 +76,10 @@
 - If rounding to the usual total would spoil the match, a substitute gets another: one that suits its
   rounded fluxes, or one that's 10 to 10,000 times as large. A match that can't be close may lose
   less than one tolerance to rounding.
-- The verdict is on a substitute's weights. If rounding its batch to the scale's step puts any
-  other oxide off, a line below the verdict names it.
+- The verdict is on a substitute's weights. If rounding its new grams to the scale's step puts any
+  other oxide off from the old formula, a line below the verdict names it, or says that the flux
+  rounds to nothing. The recipe has the same line for its own grams and formula, below any about too
+  little to weigh. That's the only place where the old grams are judged.
 - A held ingredient has the same share of a substitute's total as of the adjusted recipe's, even if
   that costs a close match. It's solved for exactly, and rounding moves it by under 0.01 parts. Only
   what the adjusted recipe lists can be held. While it's out it's left out, and the hold waits.

@@ -38,7 +38,8 @@ number of steps too, and a batch or a step that would break that is refused. The
 for every recipe, and changes no parts or formulas.
 
 On the recipe and on the substitute, a line names any material that has a weight but comes to no
-steps, as too little to weigh. The substitute also says if rounding its grams puts an oxide off.
+steps, as too little to weigh. Another names each oxide that rounding the grams puts off, or says
+that the flux rounds to nothing.
 
 ## Steering the substitute
 
@@ -95,6 +96,8 @@ and SiO2 61.12. That changes the formula of each recipe that uses it.
 - **Lost and gained traces.** Each of the eight watched oxides that a substitute loses or gains is
   named, by the verdict or in the line below it. Each lost ingredient that leaves nothing after
   firing, such as a gum, is found. That the line names it is only tested.
+- **The warning about the grams** names each oxide of the weighed formula that's beyond its tolerance,
+  unless the verdict has. That both screens show it, for the grams that they print, is only tested.
 - **Sheets for the fired material** are only put on the shelf when you press `y`, whether the material
   is new or edited. A sheet counts as one if its oxides total 99 to 101, and the LOI takes it past 101.
 - **The formula** counts just what the analyses say is left after firing, down to the least trace, and
@@ -113,7 +116,7 @@ and SiO2 61.12. That changes the formula of each recipe that uses it.
 
 The formula, the verdict and the lost and gained traces go by the parts, in hundredths, and not by
 the grams that you weigh. One step can be a lot of a colorant: in steps of 5 g, a share of 2.7 g can
-become 5 g. The substitute's screen warns if that puts an oxide off, and the recipe's doesn't.
+become 5 g. Both screens warn if that puts an oxide off.
 
 The proofs stop short of the screen, so it's only tested that each line can be read, and that the
 right figure is beside each name. Nor is it proved that the program never crashes.
@@ -139,7 +142,7 @@ calls for a needless pinch.
 - What the question about a fired sheet says, that `n` and Esc keep the form, and that other analyses
   save without it.
 - The figures on the screen, against a second version of the arithmetic. That includes by how much
-  an oxide is off, and the warning when a small batch's grams spoil a match.
+  an oxide is off, and that each screen warns of just the oxides that its printed grams put off.
 - That no list cuts a name or a figure short at 80 columns, and that needless pinches are left out.
 - The keys, including that a substitute on the screen is never left over from another shelf, that
   `y` only answers the question that's shown, and that no other key loses more than one weight of a

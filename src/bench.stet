@@ -120,6 +120,14 @@ pub fn Bench.starter() -> Bench {
 
 pub fn Bench.recipe(self) -> read Recipe { @recipes[@open] }
 
+// The grams to weigh out of each material for her batch. It's empty if the mix weighs nothing.
+pub fn Bench.grams_of(self, weights: Mix) -> Mix {
+  grams = mix.batch_weights(weights, @batch, @step) else return Map()
+  var by_name: Mix = Map()
+  for at, name in weights.keys() { by_name[name] = Weight(grams[at]) }
+  by_name
+}
+
 pub fn Bench.set_weighing(edit self, batch: Batch, step: Step) {
   claim fails == (batch.units % step.units != 0)
   claim if fails { identical(self, old self) } else { @batch == batch and @step == step }

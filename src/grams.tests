@@ -4,8 +4,8 @@ import ./bench { Bench }
 import ./by_hand
 import ./mix { Batch, Mix, Weight }
 import ./oxide { Oxide }
-import ./samples { random_sheet, random_weight, steps }
-import ./screens { Tester, after, down, up }
+import ./samples { frit, mix_of, random_sheet, random_weight, steps, supplied }
+import ./screens { Tester, after, down, escape, up }
 
 const cobalt_off = "In a batch of this size, rounding the grams puts CoO off."
 
@@ -38,6 +38,32 @@ test "the recipe says so when a small batch's grams put its oxides off" {
   tester.press("b25\r")
   expect tester.grams() == [10.0, 10.0, 5.0, 0.0] and tester.shows("Kaolin is too little to weigh.")
   expect tester.shows("In a batch of this size, rounding the grams puts Al2O3, SiO2 off.")
+}
+
+test "a recipe with no flux has no formula for its grams to spoil" {
+  expect not after("b5\rg5\rd{down}d").shows("batch, the flux")
+}
+
+// The batch is all lime, since the frit of every oxide and these additives come to no steps.
+fn all_but_lime_rounded_away(additives: Size) -> Tester {
+  var start = Bench.starter(), weights = mix_of([("Whiting", 10), ("Frit", 9)])
+  start.add_material("Frit", frit(Oxide.all.map(_ => 1.0)).analysis) catch _ { panic("it's new") }
+  for number in 0..additives {
+    name = "Carboxymethyl cellulose (Laguna) lot {number}"
+    start.add_material(name, supplied([]).analysis) catch _ { panic("it's new") }
+    weights[name] = 0.01
+  }
+
+  start.replace_original(weights)
+  start.set_weighing(5, 5) catch _ { panic("it's one step") }
+  Tester.new(start)
+}
+
+test "at 80 by 24, the longest warning is shown in full, and so is a weight" {
+  var tester = all_but_lime_rounded_away(each(0, 12, 40))
+  tester.press(each("", "o{escape}h"))
+  expect tester.shows("rounding the grams puts Li2O, Na2O") and tester.shows("CoO, Cr2O3 off.")
+  expect tester.shows("Whiting 10.00 5") and not tester.screen.contains("…")
 }
 
 // Leach's glaze with some additions, in a batch of few enough steps for the rounding to matter.

@@ -23,10 +23,7 @@ pub fn show(edit state: App) {
     formula_panel(state)
   })
 
-  if remarks.unweighable_line(state.weights(), state.bench) is some(line) {
-    remarks.show(line, "ingredients")
-  }
-
+  warnings(state)
   out = state.weights().keys().filter(name => state.bench.shelf[name].is_out)
   if not out.is_empty() {
     ui.label("Out: {out.join(", ")}. Press f for a substitute.", style: look.bad)
@@ -80,6 +77,18 @@ fn formula_panel(state: App) {
   shelf = state.bench.shelf
   earlier = if recipe.adjusted is none { none } else { Formula.from_mix(recipe.original, shelf) }
   formula_view.show(Formula.from_mix(recipe.current(), shelf), earlier, ("Was", "Now"))
+}
+
+fn warnings(state: App) {
+  weights = state.weights()
+  if remarks.unweighable_line(weights, state.bench) is some(line) {
+    remarks.show(line, "ingredients")
+  }
+
+  shown = Formula.from_mix(weights, state.bench.shelf) else return
+  if remarks.rounding_line(weights, shown, [], state.bench) is some(line) {
+    ui.text(line, style: look.bad)
+  }
 }
 
 fn keys(edit state: App) {

@@ -64,7 +64,10 @@ fn comparison(edit state: App, found: Substitute) {
   verdict(found)
   unweighable = remarks.unweighable_line(found.weights, state.bench)
   show_remarks(drift_line(found, original, state.bench.shelf), unweighable)
-  batch_warning(found, grams_by_name(found.weights, state.bench), state.bench.shelf)
+  if remarks.rounding_line(found.weights, found.target, found.off(), state.bench) is some(line) {
+    ui.text(line, style: look.bad)
+  }
+
   shown = shown_as(state.bench.aim, found, original)
   if shown != state.bench.aim {
     ui.text("This is the closest, since no close match has two new materials or fewer.")
@@ -222,22 +225,10 @@ fn show_remarks(drifted: Text?, unweighable: Text?) {
   if not lines.is_empty() { remarks.show(lines, "comparison") }
 }
 
-// The verdict is on the weights. The grams are rounded again, which matters in a small test batch
-// or with a coarse step.
-fn batch_warning(found: Substitute, grams: Mix, shelf: Shelf) {
-  weighed = Formula.from_mix(grams, shelf)
-    else return ui.text("In so small a batch, the flux rounds to nothing.", style: look.bad)
-  spoiled = off_oxides(found.target, weighed).filter(oxide => not found.off().has(oxide))
-  if not spoiled.is_empty() {
-    symbols = spoiled.map(oxide => oxide.symbol).join(", ")
-    ui.text("In a batch of this size, rounding the grams puts {symbols} off.", style: look.bad)
-  }
-}
-
 fn ingredients(edit state: App, proposed: Mix) {
   original = state.weights()
-  old_grams = grams_by_name(original, state.bench)
-  new_grams = grams_by_name(proposed, state.bench)
+  old_grams = state.bench.grams_of(original)
+  new_grams = state.bench.grams_of(proposed)
   lines = listed_materials(state).map(name => Line {
     name,
     mark: look.material_mark(state.bench.shelf[name].is_out, state.steers().get(name)),
@@ -251,14 +242,6 @@ fn ingredients(edit state: App, proposed: Mix) {
 
   state.proposal_row =
     weights_view.show("comparison", ["Old", "New", "Old g", "New g"], lines, state.proposal_row)
-}
-
-// It's empty if the mix weighs nothing.
-fn grams_by_name(weights: Mix, on: Bench) -> Mix {
-  grams = mix.batch_weights(weights, on.batch, on.step) else return Map()
-  var by_name: Mix = Map()
-  for at, name in weights.keys() { by_name[name] = Weight(grams[at]) }
-  by_name
 }
 
 fn batch_summary(state: App, original: Mix, proposed: Mix) -> Text {
