@@ -4,7 +4,7 @@ import random
 import ./by_hand
 import ./material { starter_shelf }
 import ./mix { Mix, Weight }
-import ./samples { impure }
+import ./samples { holding, impure, leach, mix_of, shelf_without }
 import ./substitute { find }
 
 fn expect_no_needless_pinch(edit rng: random.Rng) {
@@ -36,4 +36,21 @@ fn expect_no_needless_pinch(edit rng: random.Rng) {
 test "a substitute has no new pinch that could just be struck out" (seed: u32) {
   var rng = random.new(seed)
   for _ in 0..10 { expect_no_needless_pinch(edit rng) }
+}
+
+test "no cobalt or iron makes up the weight in a glaze that has no colorant" {
+  var original = leach()
+  original["Wollastonite"] = 10
+  held: List<Text> = ["Potash feldspar", "Silica", "Kaolin"]
+  found = find(original, shelf_without(["Wollastonite"]), holding(held))
+  expect found.off() == [] and mix.total(found.weights) == 110
+  expect held.map(name => found.weights[name]) == [40, 30, 10]
+  expect not found.weights.has("Cobalt carbonate") and not found.weights.has("Red iron oxide")
+}
+
+test "a pinch goes even if the match then needs more of its tolerances" {
+  original =
+    mix_of([("Silica", 5), ("Kaolin", 40), ("Nepheline syenite", 20), ("Soda feldspar", 35)])
+  found = find(original, shelf_without(["Silica"]))
+  expect found.off() == [] and not found.weights.has("Zircon") and found.distance() < 2.05
 }

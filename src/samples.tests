@@ -5,6 +5,7 @@ import ./material { Material, Shelf, starter_shelf }
 import ./mix { Mix, Weight }
 import ./oxide { Oxide }
 import ./scale { Step }
+import ./steering { Steer, Steers }
 
 pub const steps: List<Step> = [0.01, 0.1, 0.5, 1, 2, 5]
 
@@ -27,6 +28,8 @@ pub fn shelf_without(out: [Str]) -> Shelf {
   for name in out { shelf[name].is_out = true }
   shelf
 }
+
+pub fn holding(names: [Text]) -> Steers { Map.of(names, name => (copy name, Steer.held)) }
 
 // A supplier's material, whose loss is whatever the oxides leave of 100.
 pub fn supplied(oxides: [(Oxide, Percent)]) -> Material {
