@@ -1,10 +1,10 @@
-// Draws glazes of suppliers' materials, whose traces tempt the solver to add a pinch of this and
-// that.
+// A pinch of this and that tempts the solver, to match a supplier's traces or to make up weight.
 import random
 import ./by_hand
+import ./formula { Formula, distance, off_oxides }
 import ./material { starter_shelf }
 import ./mix { Mix, Weight }
-import ./samples { holding, impure, leach, mix_of, shelf_without }
+import ./samples { Studio, everyday_studio, holding, impure, leach, mix_of, shelf_without }
 import ./substitute { find }
 
 fn expect_no_needless_pinch(edit rng: random.Rng) {
@@ -53,4 +53,27 @@ test "a pinch goes even if the match then needs more of its tolerances" {
     mix_of([("Silica", 5), ("Kaolin", 40), ("Nepheline syenite", 20), ("Soda feldspar", 35)])
   found = find(original, shelf_without(["Silica"]))
   expect found.off() == [] and not found.weights.has("Zircon") and found.distance() < 2.05
+}
+
+// Gives each new pinch to each of the other materials, as she might by hand. That has to put
+// another oxide off, or take the match further away.
+fn expect_pinches_needed(studio: Studio) {
+  Studio { original, shelf, steers } = studio
+  found = find(original, shelf, steers)
+  for pinch, weight in found.weights {
+    if original.has(pinch) or weight * 200 >= mix.total(found.weights) { continue }
+    for heir in found.weights.keys().filter(name => name != pinch and not steers.has(name)) {
+      var without = copy found.weights
+      without[heir] = Weight(without[heir] + weight)
+      without[pinch] = 0
+      rival = Formula.from_mix(without, shelf) else continue
+      expect off_oxides(found.target, rival).any(oxide => not found.off().has(oxide))
+        or distance(found.target, rival) > found.distance()
+    }
+  }
+}
+
+test "no new pinch could be given to another material at no cost, whatever is held" (seed: u32) {
+  var rng = random.new(seed)
+  for _ in 0..30 { expect_pinches_needed(everyday_studio(edit rng)) }
 }

@@ -1,6 +1,7 @@
 // Mixes for the tests of other modules.
 import random
 import ./analysis { Analysis, Percent }
+import ./by_hand
 import ./material { Material, Shelf, starter_shelf }
 import ./mix { Mix, Weight }
 import ./oxide { Oxide }
@@ -72,4 +73,24 @@ pub fn impure(edit rng: random.Rng, ideal: Analysis) -> Material {
     impurity = if is_usual { rng.below(1000) } else { 0 }
     (oxide, Percent.units((ideal.oxides.get(oxide) else 0).units * 19 / 20 + impurity))
   }))
+}
+
+pub data Studio { original: Mix, shelf: Shelf, steers: Steers }
+
+// A glaze in round numbers from the starter shelf, with one ingredient out and some held. Many have
+// a close match that needs all of some tolerance.
+pub fn everyday_studio(edit rng: random.Rng) -> Studio {
+  var shelf = starter_shelf(), original: Mix = Map()
+  names = shelf.keys()
+  while original.size < 3 or by_hand.unity(original, shelf) is none or rng.below(2) == 0 {
+    original[names[rng.below(8)]] = Weight.units(500 * (1 + rng.below(8)))
+  }
+
+  // This is a colorant, an opacifier or the like.
+  if rng.below(3) == 0 {
+    original[names[10 + rng.below(7)]] = Weight.units(25 * (1 + rng.below(12)))
+  }
+
+  shelf[original.keys()[rng.below(original.size)]].is_out = true
+  Studio { steers: holding(original.keys().filter(_ => rng.below(4) == 0)), original, shelf }
 }

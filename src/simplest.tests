@@ -2,7 +2,7 @@ import random
 import ./by_hand
 import ./material { Material, starter_shelf }
 import ./mix { Weight }
-import ./samples { impure, leach, mix_of, shelf_without, supplied }
+import ./samples { Studio, impure, leach, mix_of, shelf_without, supplied }
 
 test "a recipe that needs nothing that's out is its own simplest" {
   small = mix_of([("Whiting", 2), ("Silica", 3)])
@@ -19,8 +19,6 @@ test "of exact matches with equally few, the one that changes least is taken" {
   expect find(original, shelf, Map()).weights.keys()
     == ["Potash feldspar", "Silica", "Kaolin", "Chalk"]
 }
-
-type Studio { original: Mix, shelf: Shelf, steers: Steers }
 
 // A glaze of suppliers' materials, of which some are out, held or barred, and some other materials.
 fn random_studio(edit rng: random.Rng) -> Studio {
