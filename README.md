@@ -123,8 +123,7 @@ right figure is beside each name. Nor is it proved that the program never crashe
 
 ## What's only tested
 
-The tests miss some cases. [REVIEWS.md](REVIEWS.md) has recipes whose substitute isn't the closest, or
-calls for a needless pinch.
+The tests miss some cases. [REVIEWS.md](REVIEWS.md) has recipes whose substitute isn't the closest.
 
 - That a substitute is found, that it's the closest, and that it's close whenever one can be. The
   tests draw glazes, slips with little flux, additions down to 0.01 and suppliers' analyses. NOTES.md

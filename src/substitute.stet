@@ -7,7 +7,7 @@ import ./mix { Mix, Weight, max_amount, to_float }
 import ./oxide { Oxide }
 import ./rounding { Portion }
 import ./search
-import ./steering { Steers, is_usable }
+import ./steering { Steers, is_held, is_usable }
 
 // `target` is the old recipe's formula, and `formula` is what `weights` give.
 pub type Substitute {
@@ -65,8 +65,8 @@ pub fn find(original: Mix, shelf: Shelf, steers: Steers = Map()) -> Substitute f
 
   if as_it_is(original, shelf, steers) is some(same) { return same }
 
-  (best, reach) = best_attempt(original, shelf, steers, candidates(original, shelf, steers))
-  without_pinches(best, original, shelf, steers, reach)
+  best = best_attempt(original, shelf, steers, candidates(original, shelf, steers))
+  without_pinches(best, original, shelf, steers)
 }
 
 // The closest recipe that has no new materials but these, however little it needs of them.
@@ -75,34 +75,33 @@ pub fn find_with(added: [Text], original: Mix, shelf: Shelf, steers: Steers) -> 
   claim if succeeds { is_sound(result, original, shelf, steers) }
 
   names = (original.keys() + added).filter(name => is_usable(shelf, steers, name))
-  best_attempt(original, shelf, steers, names).0
+  best_attempt(original, shelf, steers, names)
 }
 
-// Also returns the reach that it took.
-fn best_attempt(original: Mix, shelf: Shelf, steers: Steers, names: [Text]) -> (Substitute, F64?)
+fn best_attempt(original: Mix, shelf: Shelf, steers: Steers, names: [Text]) -> Substitute
     fails Obstacle {
   proved require every name in names { is_usable(shelf, steers, name) }
-  claim if succeeds { is_sound(result.0, original, shelf, steers) }
+  claim if succeeds { is_sound(result, original, shelf, steers) }
 
   nearest = attempt(original, shelf, steers, names, none)
-  if nearest.off().is_empty() { return (nearest, none) }
+  if nearest.off().is_empty() { return nearest }
 
   // The nearest overall may put its whole error in one oxide, where spreading it would be close.
   widest = attempt(original, shelf, steers, names, full_reach) catch :too_little_flux_to_weigh {
     copy nearest
   }
 
-  if not widest.off().is_empty() { return (nearest, none) }
+  if not widest.off().is_empty() { return nearest }
 
   for reach in reaches {
     spread = attempt(original, shelf, steers, names, reach) catch :too_little_flux_to_weigh {
       continue
     }
 
-    if spread.off().is_empty() { return (spread, reach) }
+    if spread.off().is_empty() { return spread }
   }
 
-  (widest, full_reach)
+  widest
 }
 
 // The recipe itself, if it needs nothing that's out or barred. No rounding can do better.
@@ -116,43 +115,63 @@ fn as_it_is(original: Mix, shelf: Shelf, steers: Steers) -> Substitute? {
   Substitute { weights, target, formula: try Formula.from_mix(weights, shelf) }
 }
 
-// A supplier's analysis lists traces, which the solver would match with a pinch of each of several
-// materials. Each is left out if no more oxides are off without it, and if all that's been left out
-// costs less than one tolerance.
-fn without_pinches(
+// The solver would match a supplier's traces, or make up weight around a hold, with a pinch of each
+// of several materials. Leaving one out moves the other weights, so all are then looked at again.
+fn without_pinches(best: Substitute, original: Mix, shelf: Shelf, steers: Steers) -> Substitute {
+  proved require is_sound(best, original, shelf, steers)
+  claim is_sound(result, original, shelf, steers)
+
+  var kept = best
+  loop {
+    kept = without_a_pinch(kept, best, original, shelf, steers) else return kept
+  }
+}
+
+// It's none if every pinch of `kept` is needed.
+fn without_a_pinch(
+  kept: Substitute,
   best: Substitute,
   original: Mix,
   shelf: Shelf,
   steers: Steers,
-  reach: F64?,
-) -> Substitute {
-  proved require is_sound(best, original, shelf, steers)
-  claim is_sound(result, original, shelf, steers)
+) -> Substitute? {
+  claim if result is some(found) { is_sound(found, original, shelf, steers) }
 
-  var kept = best, suspects = pinches(best.weights, original), next: Size = 0
-  while next < suspects.size {
-    name = suspects[next]
-    next += 1
-    names = candidates(original, shelf, steers)
-      .filter(other => other != name and (original.has(other) or kept.weights.has(other)))
+  allowed = candidates(original, shelf, steers)
+  for name in pinches(kept.weights, original) {
+    others =
+      allowed.filter(other => other != name and (original.has(other) or kept.weights.has(other)))
 
     // If there's no recipe without it, it stays.
-    simpler = attempt(original, shelf, steers, names, reach) catch _ { continue }
+    solved = best_attempt(original, shelf, steers, others) catch _ { continue }
+    if can_replace(solved, best, original) { return solved }
 
-    // Nor is it worth giving up the usual total for.
-    usual = new_total(original)
-    if mix.total(best.weights) == usual and mix.total(simpler.weights) != usual { continue }
+    // Solving afresh can round badly or put another oxide off, where just giving the pinch to
+    // another material wouldn't.
+    var handed = List<Substitute>()
+    for heir in others.filter(other => kept.weights.has(other) and not is_held(steers, other)) {
+      invariant every earlier in handed { is_sound(earlier, original, shelf, steers) }
 
-    cost = simpler.distance() - best.distance()
-    if cost < 1.0 and simpler.off().all(oxide => best.off().has(oxide)) {
-      kept = simpler
-
-      // The other weights have moved, so one of them may have shrunk to a pinch.
-      for shrunk in pinches(kept.weights, original) { suspects.push_unique(shrunk) }
+      var weights = copy kept.weights
+      weights[heir] = Weight.of(weights[heir] + weights[name]) else continue
+      shares = others.map(other => Weight(weights.get(other) else 0))
+      found = judged(others, shares, original, shelf, steers) else continue
+      if can_replace(found, best, original) { handed.push(found) }
     }
+
+    if handed.min_by(found => found.distance()) is some(nearest) { return nearest }
   }
 
-  kept
+  none
+}
+
+// Leaving out pinches may cost less than one tolerance in all. It isn't worth putting another oxide
+// off for, or giving up the usual total.
+fn can_replace(simpler: Substitute, best: Substitute, original: Mix) -> Bool {
+  usual = new_total(original)
+  simpler.distance() - best.distance() < 1.0
+    and simpler.off().all(oxide => best.off().has(oxide))
+    and (mix.total(simpler.weights) == usual or mix.total(best.weights) != usual)
 }
 
 fn pinches(weights: Mix, original: Mix) -> List<Text> {
@@ -197,9 +216,8 @@ fn attempt(original: Mix, shelf: Shelf, steers: Steers, names: [Text], reach: F6
   for shares in choices {
     invariant every earlier in tried { is_sound(earlier, original, shelf, steers) }
 
-    weights = named(names, holds.restored(names, shares, original, steers) else continue)
-    if not holds.are_kept(weights, original, shelf, steers) { continue }
-    found = Substitute { weights, target, formula: Formula.from_mix(weights, shelf) else continue }
+    restored = holds.restored(names, shares, original, steers) else continue
+    found = judged(names, restored, original, shelf, steers) else continue
     if found.off().is_empty() { return found }
     tried.push(found)
   }
@@ -207,6 +225,23 @@ fn attempt(original: Mix, shelf: Shelf, steers: Steers, names: [Text], reach: F6
   // No way of rounding is close, so take the handiest one that loses less than a tolerance.
   best = tried.min_by(found => found.distance()) else fail Obstacle.too_little_flux_to_weigh
   tried.first_where(found => found.distance() - best.distance() < 1.0) else best
+}
+
+// It's none unless these weights keep the holds, and both recipes have flux.
+fn judged(
+  names: [Text],
+  shares: [Weight],
+  original: Mix,
+  shelf: Shelf,
+  steers: Steers,
+) -> Substitute? {
+  proved require every name in names { is_usable(shelf, steers, name) }
+  claim if result is some(found) { is_sound(found, original, shelf, steers) }
+
+  weights = named(names, shares)
+  if not holds.are_kept(weights, original, shelf, steers) { return none }
+  target = try Formula.from_mix(original, shelf)
+  Substitute { weights, target, formula: try Formula.from_mix(weights, shelf) }
 }
 
 fn named(names: [Text], shares: [Weight]) -> Mix {
