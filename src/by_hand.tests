@@ -72,16 +72,26 @@ fn grams_left(sheet: Analysis, oxide: Oxide) -> F64 {
 
 const fluxes: List<Str> = ["Li2O", "Na2O", "K2O", "MgO", "CaO", "SrO", "BaO", "ZnO", "PbO"]
 
+// This is in proportion to the moles of the oxide that the mix leaves.
+fn moles_left(weights: Mix, shelf: Shelf, oxide: Oxide) -> F64 {
+  grams = weights.map((name, weight) => F64(weight.units) * grams_left(shelf[name].analysis, oxide))
+  grams.sum() / oxide_mass(oxide.symbol)
+}
+
+pub fn flux_left(weights: Mix, shelf: Shelf) -> F64 {
+  Oxide.all
+    .filter(oxide => fluxes.has(oxide.symbol))
+    .sum(oxide => moles_left(weights, shelf, oxide))
+}
+
 // The unity formula, in the order of `Oxide.all`. It's none if there's no flux.
 pub fn unity(weights: Mix, shelf: Shelf) -> List<F64>? {
-  moles = Oxide.all.map(oxide => {
-    grams =
-      weights.map((name, weight) => F64(weight.units) * grams_left(shelf[name].analysis, oxide))
-    grams.sum() / oxide_mass(oxide.symbol)
-  })
-
-  flux = Oxide.all.filter(oxide => fluxes.has(oxide.symbol)).sum(oxide => moles[Int(oxide)])
-  if flux == 0.0 { none } else { moles.map(amount => amount / flux) }
+  flux = flux_left(weights, shelf)
+  if flux == 0.0 {
+    none
+  } else {
+    Oxide.all.map(oxide => moles_left(weights, shelf, oxide) / flux)
+  }
 }
 
 // The part of the mix that isn't lost on ignition.

@@ -43,5 +43,5 @@ pub spec fn is_lost_additive(name: Str, original: Mix, proposed: Mix, shelf: She
   (original.get(name) else 0) > 0
     and not proposed.has(name)
     and shelf.get(name) is some(material)
-    and every oxide in Oxide.all { material.analysis.parts_left(oxide) == 0 }
+    and material.analysis.loss >= 80
 }

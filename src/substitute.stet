@@ -44,6 +44,7 @@ pub spec fn is_sound(found: Substitute, original: Mix, shelf: Shelf, steers: Ste
     weight > 0 and shelf.get(name) is some(material) and not material.is_out
   })
     and (every name, _ in found.weights { steers.get(name) is not some(:barred) })
+    and (every name, _ in found.weights { original.has(name) or shelf[name].analysis.loss < 80 })
     and holds.keeps_shares(found.weights, original, shelf, steers)
     and Formula.from_mix(original, shelf) is some(target)
     and identical(found.target, target)
@@ -52,9 +53,9 @@ pub spec fn is_sound(found: Substitute, original: Mix, shelf: Shelf, steers: Ste
 }
 
 pub fn find(original: Mix, shelf: Shelf, steers: Steers = Map()) -> Substitute fails Obstacle {
-  // It calls for something of each material, and only for those in stock and not barred. It keeps
-  // the holds. Its two formulas are those of the old recipe and of the rounded weights that she'll
-  // be given.
+  // It calls for something of each material, and only for those in stock and not barred. No new one
+  // is a gum. It keeps the holds. Its two formulas are those of the old recipe and of the rounded
+  // weights that she'll be given.
   claim if succeeds { is_sound(result, original, shelf, steers) }
 
   // A recipe that she can make as it is comes back as it is.
