@@ -22,6 +22,7 @@ None.
 13. Every batch weight that I'm shown is one that my scale can show.
 14. Changing the step never changes a recipe.
 15. On either screen, I'm told of every oxide that rounding the grams puts off.
+16. A gum never makes up weight.
 
 ## Other rules
 - The fluxes are Li2O, Na2O, K2O, MgO, CaO, SrO, BaO, ZnO and PbO. B2O3 and the colorants aren't.
@@ -41,9 +42,8 @@ None.
 - The watched oxides are PbO, BaO, SnO2, MnO, CuO, NiO, CoO and Cr2O3. One is lost if the substitute's
   unrounded unity formula has less than half of the old moles, and gained if it has more than twice.
 - Close match or not, a line below the verdict names each watched oxide that's lost or gained, unless
-  the verdict names it as off. It also names as lost each ingredient that leaves no oxide after
-  firing, if the old recipe has some and the substitute has none. With nothing to name there's no
-  line.
+  the verdict names it as off. It also names as lost each gum, if the old recipe has some and the
+  substitute has none. With nothing to name there's no line.
 - The next line names each material of a substitute whose new grams come to no steps as too little
   to weigh. That doesn't change the verdict. At 80 by 24 nothing in these two lines is cut short.
   Past eight rows they scroll together, and Tab moves to them.
@@ -83,7 +83,10 @@ None.
 - A held ingredient has the same share of a substitute's total as of the adjusted recipe's, even if
   that costs a close match. It's solved for exactly, and rounding moves it by under 0.01 parts. Only
   what the adjusted recipe lists can be held. While it's out it's left out, and the hold waits.
-- What leaves no oxide never makes up weight. Unless it's held, it keeps its proportion to the fluxes.
+- A gum is any material with an LOI of 80 or more. It's never a new material, and unless it's held it
+  keeps its proportion to the fluxes. Its ash counts in the formula, but a match that needs more or
+  less gum isn't one that my shelf can make. So if just a gum's ash is left of the recipe's fluxes,
+  there's no substitute, and the screen says that nothing but gum has any flux.
 - If the holds leave no recipe with flux, there's no substitute, and the screen names those in stock.
 - A barred material is out for that recipe's substitutes alone, and keeps a row on their screen, even
   when there's no substitute. Holding clears a bar, and barring clears a hold.

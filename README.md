@@ -28,7 +28,11 @@ so hold the clay if you need it.
 
 Even a close match can lose or gain a trace that matters, so a line below the verdict says so, as in
 `PbO is gained, Cr2O3 is lost, Gum is lost.` It watches for under half or over twice the PbO, BaO,
-SnO2, MnO, CuO, NiO, CoO and Cr2O3, and for a lost ingredient that leaves nothing after firing.
+SnO2, MnO, CuO, NiO, CoO and Cr2O3, and for a lost gum.
+
+A gum is any material with an LOI of 80 or more. Its ash counts in the formula, but it's never used
+to make up weight: a substitute brings in no new gum, and keeps yours in proportion to the fluxes
+unless you hold it.
 
 ## Your scale
 
@@ -86,16 +90,16 @@ and SiO2 61.12. That changes the formula of each recipe that uses it.
 ## What's proved
 
 - **Substitutes.** A substitute calls for a positive weight of each of its materials, and all of them
-  are in stock and not barred when it's found. If a recipe has flux, and all of its ingredients are in
-  stock, aren't barred and weigh something, it's its own closest substitute.
+  are in stock and not barred when it's found. None that's new is a gum. If a recipe has flux, and all
+  of its ingredients are in stock, aren't barred and weigh something, it's its own closest substitute.
 - **Holding or barring** doesn't change the recipe's adjusted weights, the shelf or another recipe.
 - **The simplest.** A substitute is only headed as the simplest if it's a close match. That none has
   fewer new materials is only tested.
 - **The verdict** says "Close match" exactly when every oxide is within the tolerance that NOTES.md
   lists. Otherwise it says "No close match", and names each oxide that's off.
 - **Lost and gained traces.** Each of the eight watched oxides that a substitute loses or gains is
-  named, by the verdict or in the line below it. Each lost ingredient that leaves nothing after
-  firing, such as a gum, is found. That the line names it is only tested.
+  named, by the verdict or in the line below it. Each lost gum is found. That the line names it is
+  only tested.
 - **The warning about the grams** names each oxide of the weighed formula that's beyond its tolerance,
   unless the verdict has. That both screens show it, for the grams that they print, is only tested.
 - **Sheets for the fired material** are only put on the shelf when you press `y`, whether the material
@@ -130,8 +134,8 @@ The tests miss some cases. [REVIEWS.md](REVIEWS.md) has recipes whose substitute
   gives two limits on this.
 - That no close match has fewer new materials than the simplest, and that none with as few is closer,
   against trying every choice of them. The same two limits apply.
-- That a match is found around your holds, that gum never makes up weight, when holds and bars are
-  copied or dropped, and how they're marked.
+- That a match is found around your holds, that a gum keeps its proportion to the fluxes, when holds
+  and bars are copied or dropped, and how they're marked.
 - That both screens print the grams in your step, with its decimals, and the line about what's too
   little to weigh. Which steps `g` takes, and that the substitute that's found is the same at each.
 - The molar masses and each starter material, against their atoms, and how much a batch loses in

@@ -77,8 +77,8 @@ pub fn Analysis.fired_parts(self) -> List<Parts> {
   Oxide.all.map(oxide => Parts((@oxides.get(oxide) else 0).units * described.units))
 }
 
-// Whether no oxide is left after firing, as with a gum.
-pub fn Analysis.leaves_nothing(self) -> Bool { @fired_parts().all(parts => parts == 0) }
+// A gum all but burns away. It's in a recipe for what it does in the bucket, and not for its ash.
+pub fn Analysis.is_gum(self) -> Bool { @loss >= 80 }
 
 // The moles of each oxide that one gram of the raw material leaves in the glaze, in the order of
 // `Oxide.all`.

@@ -28,18 +28,18 @@ pub fn of_oxide(oxide: Oxide, target: Formula, found: Formula) -> Drift? {
   if now < before / 2.0 { :lost } else if now > before * 2.0 { :gained } else { none }
 }
 
-// The ingredients that `proposed` does without, and that no formula shows since they leave nothing.
-pub fn lost_additives(original: Mix, proposed: Mix, shelf: Shelf) -> List<Text> {
+// The gums that `proposed` does without. Their ash may be too little for a formula to show it.
+pub fn lost_gums(original: Mix, proposed: Mix, shelf: Shelf) -> List<Text> {
   claim every name: Text {
-    result.has(name) == is_lost_additive(name, original, proposed, shelf)
+    result.has(name) == is_lost_gum(name, original, proposed, shelf)
   }
 
   original.keys().filter(name => {
-    original[name] > 0 and not proposed.has(name) and shelf[name].analysis.leaves_nothing()
+    original[name] > 0 and not proposed.has(name) and shelf[name].analysis.is_gum()
   })
 }
 
-pub spec fn is_lost_additive(name: Str, original: Mix, proposed: Mix, shelf: Shelf) -> Bool {
+pub spec fn is_lost_gum(name: Str, original: Mix, proposed: Mix, shelf: Shelf) -> Bool {
   (original.get(name) else 0) > 0
     and not proposed.has(name)
     and shelf.get(name) is some(material)

@@ -131,10 +131,12 @@ fn said_without(silica: Percent, loss: Percent) -> Text {
   said(substitute_for(start))
 }
 
-test "an ingredient is named only if it leaves no oxide at all" {
+test "an ingredient is named only if its LOI is 80 or more" {
   expect said_without(0, 97) == "{close} Extra is lost."
   expect said_without(100, 100) == "{close} Extra is lost."
-  expect said_without(0.001, 99.999) == close
+  expect said_without(0.001, 99.999) == "{close} Extra is lost."
+  expect said_without(100, 80) == "{close} Extra is lost."
+  expect said_without(20.001, 79.999) == close
 }
 
 const watched: List<Oxide> = [:baria, :lead, :tin, :manganese, :copper, :nickel, :cobalt, :chromia]

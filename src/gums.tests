@@ -2,10 +2,11 @@
 import random
 import ./analysis { Percent }
 import ./by_hand
+import ./holds
 import ./material { Material }
 import ./mix { Weight, to_float }
 import ./oxide { Oxide }
-import ./samples { Studio, everyday_studio, supplied }
+import ./samples { Studio, everyday_studio, holding, mix_of, shelf_without, supplied }
 import ./screens { Tester, after, down, escape, typed_form, up }
 import ./simplest
 import ./substitute
@@ -35,6 +36,38 @@ test "the limit is an LOI of 80" {
   var tester = entering("Salts", :magnesia, magnesia, loss)
   tester.press("\r0.2\ro")
   expect tester.shows("✗ Salts") and tester.shows("Salts is lost.") == is_gum
+}
+
+test "a gum's ash counts in the formula, but can't stand in for the fluxes" {
+  var tester = entering("CMC", :soda, "11", "89")
+  tester.press("\r1\r")
+  expect tester.shows("Na2O 0.000 0.006")
+
+  for name, material in copy tester.state.bench.shelf {
+    if material.has_flux() and not material.is_out and name != "CMC" {
+      tester.state.bench.toggle_out(name)
+    }
+  }
+
+  tester.press("f{each("", "{down}h", "{down.repeat(4)}o")}")
+  expect tester.shows("No close match: nothing on the shelf has any flux")
+  expect tester.shows("flux, apart from gum.") == not tester.state.bench.shelf["CMC"].is_out
+}
+
+test "a slip whose only flux is its gum's ash has a substitute" {
+  var shelf = shelf_without(["Kaolin"])
+  shelf["CMC"] = supplied([(:soda, 11)])
+  shelf["China clay"] = Material { ..shelf["Kaolin"], is_out: false }
+  expect substitute.find(mix_of([("Kaolin", 98), ("CMC", 2)]), shelf).weights
+    == mix_of([("China clay", 98), ("CMC", 2)])
+}
+
+test "a gum doesn't make up for a held weight that rounding has moved" {
+  var shelf = shelf_without([])
+  shelf["CMC"] = supplied([(:soda, 11)])
+  original = mix_of([("Kaolin", 90), ("CMC", 6), ("Whiting", 4)])
+  expect holds.restored(original.keys(), [90.02, 6, 3.98], original, shelf, holding(["Kaolin"]))
+    == [90, 6, 4]
 }
 
 // Its LOI is 80 to 100, and its ash is an oxide that a glaze could use.

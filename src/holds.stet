@@ -30,10 +30,21 @@ pub fn are_kept(weights: Mix, original: Mix, shelf: Shelf, steers: Steers) -> Bo
   })
 }
 
+// Whether this material's weight may be moved to make up a total.
+pub fn is_free(name: Str, shelf: Shelf, steers: Steers) -> Bool {
+  not is_held(steers, name) and not shelf[name].analysis.is_gum()
+}
+
 // Rounding can carry a held weight past the two hundredths that are next to its share. This brings
-// it back, and the heaviest of the other materials makes up the difference. It's none if that
+// it back, and the heaviest of the free materials makes up the difference. It's none if that
 // can't.
-pub fn restored(names: [Text], shares: [Weight], original: Mix, steers: Steers) -> List<Weight>? {
+pub fn restored(
+  names: [Text],
+  shares: [Weight],
+  original: Mix,
+  shelf: Shelf,
+  steers: Steers,
+) -> List<Weight>? {
   (old_total, new_total) = (mix.total(original).units, shares.sum(share => share.units))
   var units = shares.map(share => Int(share.units)), heaviest: Size? = none
   for at, name in names {
@@ -41,7 +52,8 @@ pub fn restored(names: [Text], shares: [Weight], original: Mix, steers: Steers) 
       low = try original[name].units.mul_div(new_total, old_total, :floor)
       high = try original[name].units.mul_div(new_total, old_total, :ceiling)
       units[at] = units[at].clamp(low, high)
-    } else if heaviest is not some(other) or shares[at] > shares[other] {
+    } else if is_free(name, shelf, steers)
+        and (heaviest is not some(other) or shares[at] > shares[other]) {
       heaviest = at
     }
   }

@@ -95,6 +95,7 @@ test "a held weight that rounding has moved is noticed, and put back" {
   for (kaolin, is_kept) in [(998, false), (999, true), (1001, true), (1002, false)] {
     weights = mix_of([("Talc", Weight.units(10_000 - kaolin)), ("Kaolin", Weight.units(kaolin))])
     expect are_kept(weights, leach(), shelf_without([]), steers) == is_kept
-    expect restored(weights.keys(), weights.values(), leach(), steers) == [90, 10]
+    expect restored(weights.keys(), weights.values(), leach(), shelf_without([]), steers)
+      == [90, 10]
   }
 }

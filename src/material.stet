@@ -1,8 +1,11 @@
 // The materials that a potter keeps, and those that she starts with.
 import ./analysis { Analysis }
+import ./formula { flux_total }
 
 // `ideal_formula` is what the analysis was worked out from. It's none for a supplier's analysis.
 pub data Material { analysis: Analysis, ideal_formula: Text? = none, is_out: Bool = false }
+
+pub fn Material.has_flux(self) -> Bool { flux_total(@analysis.moles_per_gram()) > 0.0 }
 
 // Every material that she has described, by name, including those that have run out.
 pub type Shelf = Map<Text, Material>

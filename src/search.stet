@@ -16,9 +16,9 @@ const negligible_moles = 1e-5
 
 // `moles` is what one unit leaves of each oxide, and `original` is the units in the old recipe.
 // If it's held, `held_share` is its part of that recipe's total.
-type Candidate { moles: List<F64>, original: F64, held_share: F64? }
+type Candidate { moles: List<F64>, original: F64, held_share: F64?, is_gum: Bool }
 
-// No recipe that keeps the holds has any flux.
+// No recipe that keeps the holds, and its gums in proportion, has any flux.
 pub data Overheld {}
 
 // Returns how much of each named material comes closest to `target`, which is the formula of
@@ -62,6 +62,7 @@ pub fn Problem.new(
     moles: shelf[name].analysis.moles_per_gram().map(moles => moles * grams_per_unit),
     original: to_float(original.get(name) else 0) / flux / grams_per_unit,
     held_share: if is_held(steers, name) { to_float(original[name]) / total } else { none },
+    is_gum: shelf[name].analysis.is_gum(),
   })
 
   Problem {
@@ -107,14 +108,12 @@ fn narrowed(rank: [Goal], chosen: [Size]) -> List<Goal> {
 
 // Using nothing at all meets these goals, so they're never missed.
 fn same_shares(candidates: [Candidate]) -> List<Goal> {
-  if candidates.all(candidate => candidate.held_share is none) { return [] }
-
   var rules = List<Goal>()
   for at, candidate in candidates {
     var terms = if candidate.held_share is some(share) {
       List.filled(candidates.size, -share)
-    } else if candidate.moles.all(moles => moles == 0.0) {
-      // A gum would make up any weight at no cost to the formula, so it's tied to the fluxes.
+    } else if candidate.is_gum {
+      // A gum would make up weight at little cost to the formula, so it's tied to the fluxes.
       candidates.map(other => -candidate.original * flux_total(other.moles))
     } else {
       continue

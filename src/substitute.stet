@@ -7,7 +7,7 @@ import ./mix { Mix, Weight, max_amount, to_float }
 import ./oxide { Oxide }
 import ./rounding { Portion }
 import ./search
-import ./steering { Steers, is_held, is_usable }
+import ./steering { Steers, is_usable }
 
 // `target` is the old recipe's formula, and `formula` is what `weights` give.
 pub type Substitute {
@@ -75,13 +75,13 @@ pub fn find_with(added: [Text], original: Mix, shelf: Shelf, steers: Steers) -> 
     fails Obstacle {
   claim if succeeds { is_sound(result, original, shelf, steers) }
 
-  names = (original.keys() + added).filter(name => is_usable(shelf, steers, name))
+  names = (original.keys() + added).filter(name => is_allowed(name, original, shelf, steers))
   best_attempt(original, shelf, steers, names)
 }
 
 fn best_attempt(original: Mix, shelf: Shelf, steers: Steers, names: [Text]) -> Substitute
     fails Obstacle {
-  proved require every name in names { is_usable(shelf, steers, name) }
+  proved require every name in names { is_allowed(name, original, shelf, steers) }
   claim if succeeds { is_sound(result, original, shelf, steers) }
 
   nearest = attempt(original, shelf, steers, names, none)
@@ -150,7 +150,9 @@ fn without_a_pinch(
     // Solving afresh can round badly or put another oxide off, where just giving the pinch to
     // another material wouldn't.
     var handed = List<Substitute>()
-    for heir in others.filter(other => kept.weights.has(other) and not is_held(steers, other)) {
+    for heir in others.filter(
+      other => kept.weights.has(other) and holds.is_free(other, shelf, steers)
+    ) {
       invariant every earlier in handed { is_sound(earlier, original, shelf, steers) }
 
       var weights = copy kept.weights
@@ -180,27 +182,32 @@ fn pinches(weights: Mix, original: Mix) -> List<Text> {
   weights.keys().filter(name => not original.has(name) and to_float(weights[name]) < limit)
 }
 
-// The materials that may be used, starting with the recipe's own, in its order. A new one that
-// leaves no oxide could only make up weight.
+// The materials that may be used, starting with the recipe's own, in its order.
 pub fn candidates(original: Mix, shelf: Shelf, steers: Steers) -> List<Text> {
-  others = shelf.keys()
-    .filter(name => not original.has(name) and not shelf[name].analysis.leaves_nothing())
-  (original.keys() + others).filter(name => is_usable(shelf, steers, name))
+  others = shelf.keys().filter(name => not original.has(name))
+  (original.keys() + others).filter(name => is_allowed(name, original, shelf, steers))
+}
+
+// A new gum could only make up weight.
+fn is_allowed(name: Str, original: Mix, shelf: Shelf, steers: Steers) -> Bool {
+  is_usable(shelf, steers, name) and (original.has(name) or not shelf[name].analysis.is_gum())
 }
 
 fn attempt(original: Mix, shelf: Shelf, steers: Steers, names: [Text], reach: F64?) -> Substitute
     fails Obstacle {
-  proved require every name in names { is_usable(shelf, steers, name) }
+  proved require every name in names { is_allowed(name, original, shelf, steers) }
   claim if succeeds { is_sound(result, original, shelf, steers) }
 
   target = Formula.from_mix(original, shelf) else fail Obstacle.no_flux_in_recipe
-  if names.all(name => flux_total(shelf[name].analysis.moles_per_gram()) == 0.0) {
-    fluxes = Oxide.all.filter(oxide => oxide.is_flux() and target.moles_of(oxide) > 0.0)
-    fail Obstacle.no_flux_on_shelf(fluxes)
-  }
+  fluxes = Oxide.all.filter(oxide => oxide.is_flux() and target.moles_of(oxide) > 0.0)
+  sources = names.filter(name => shelf[name].has_flux())
+  if sources.is_empty() { fail Obstacle.no_flux_on_shelf(fluxes) }
 
   amounts = search.proportions(original, target, shelf, names, reach, steers) catch e {
     fail match e {
+      // A gum can't be raised for the flux in its ash.
+      search.Overheld(_) if sources.all(name => shelf[name].analysis.is_gum()) =>
+        Obstacle.no_flux_on_shelf(fluxes)
       search.Overheld(_) => Obstacle.overheld(holds.active(original, shelf, steers))
       goals.Unsettled(_) => Obstacle.unsettled
     }
@@ -217,7 +224,7 @@ fn attempt(original: Mix, shelf: Shelf, steers: Steers, names: [Text], reach: F6
   for shares in choices {
     invariant every earlier in tried { is_sound(earlier, original, shelf, steers) }
 
-    restored = holds.restored(names, shares, original, steers) else continue
+    restored = holds.restored(names, shares, original, shelf, steers) else continue
     found = judged(names, restored, original, shelf, steers) else continue
     if found.off().is_empty() { return found }
     tried.push(found)
@@ -236,7 +243,7 @@ fn judged(
   shelf: Shelf,
   steers: Steers,
 ) -> Substitute? {
-  proved require every name in names { is_usable(shelf, steers, name) }
+  proved require every name in names { is_allowed(name, original, shelf, steers) }
   claim if result is some(found) { is_sound(found, original, shelf, steers) }
 
   weights = named(names, shares)

@@ -250,7 +250,10 @@ fn expect_match_from_crowded_shelf(seed: u32) {
     shelf["New {number}"] = random_material(edit rng)
     if number % 8 == 0 {
       shelf["Old {number}"] = material.Material { ..shelf["New {number}"], is_out: true }
-      original["Old {number}"] = Weight.units(1 + rng.below(3000))
+
+      // A gum is never a new material, so the recipe has the one that's in stock.
+      age = if shelf["New {number}"].analysis.loss >= 80 { "New" } else { "Old" }
+      original["{age} {number}"] = Weight.units(1 + rng.below(3000))
     }
   }
 
