@@ -2,7 +2,7 @@
 // no numbers and no arithmetic with the code, and mustn't come to.
 import ./analysis { Analysis, Percent }
 import ./material { Shelf }
-import ./mix { Mix }
+import ./mix { Mix, Weight }
 import ./oxide { Oxide }
 
 const atomic_weights = Map.of_pairs([
@@ -124,6 +124,16 @@ pub fn distance(a: [F64], b: [F64]) -> F64 {
   alkali = misses[Int(Oxide.soda)] + misses[Int(Oxide.potash)]
   Oxide.all.sum(oxide => misses[Int(oxide)].abs() / allowed_miss(oxide.symbol))
     + alkali.abs() / 0.02
+}
+
+// What rounding may add to a sum of misses: that of a hundredth more of each material in turn.
+pub fn rounding_cost(weights: Mix, shelf: Shelf) -> F64 {
+  weights.keys().sum(name => {
+    var nudged = copy weights
+    nudged[name] = Weight(nudged[name] + 0.01)
+    (some(before), some(after)) = (unity(weights, shelf), unity(nudged, shelf)) else panic("it has flux")
+    distance(before, after)
+  })
 }
 
 const watched: List<Str> = ["PbO", "BaO", "SnO2", "MnO", "CuO", "NiO", "CoO", "Cr2O3"]

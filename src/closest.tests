@@ -1,6 +1,11 @@
 // Of the close matches that a view allows, she gets the one with the least sum of misses.
-import ./mix { Mix }
-import ./samples { holding, leach, mix_of, shelf_without, supplied }
+import random
+import ./by_hand
+import ./formula { Formula, distance }
+import ./mix { Mix, Weight }
+import ./oxide { Oxide }
+import ./samples { Studio, everyday_studio, holding, leach, mix_of, shelf_without, supplied }
+import ./search { Problem }
 import ./simplest
 import ./substitute { Substitute }
 
@@ -51,4 +56,62 @@ test "the least sum is found around held feldspar, with no help from a gum" {
   var shelf = shelf_without(["Whiting"])
   shelf["CMC"] = supplied([(:soda, 1)])
   expect_close(substitute.find(leach(), shelf, holding(["Potash feldspar"])), 1.85)
+}
+
+// The least sum that these materials give before rounding, with a hundredth of each tolerance
+// unused.
+fn least_sum(names: [Text], target: Formula, studio: Studio) -> F64 {
+  problem = Problem.new(studio.original, target, studio.shelf, names, 0.99, studio.steers)
+  problem.prospect(List.filled_by(names.size, at => Size(at)))?.distance else F64.infinity()
+}
+
+// The same as she'd look for it, with no solver: by moving weight from one material to another.
+fn least_sum_nearby(found: Substitute, studio: Studio) -> F64 {
+  var least = F64.infinity()
+  free = found.weights.keys().filter(name => not studio.steers.has(name))
+  for from in free {
+    for to in free {
+      for units in [10, 30, 100] {
+        var rival = copy found.weights
+        rival[from] = Weight.of(rival[from] - Weight.units(units)) else continue
+        rival[to] = Weight(rival[to] + Weight.units(units))
+        near = Formula.from_mix(rival, studio.shelf) else continue
+        has_room = Oxide.all.all(oxide => {
+          (near.moles_of(oxide) - found.target.moles_of(oxide)).abs() <= 0.99 * oxide.tolerance
+        })
+
+        if has_room { least = min(least, distance(found.target, near)) }
+      }
+    }
+  }
+
+  least
+}
+
+fn expect_least_sums(studio: Studio) {
+  Studio { original, shelf, steers } = studio
+  closest = substitute.find(original, shelf, steers)
+  least = least_sum(substitute.candidates(original, shelf, steers), closest.target, studio)
+  if not closest.off().is_empty() {
+    expect least == F64.infinity()
+    return
+  }
+
+  // The pinches that are left out may cost up to one tolerance.
+  simple = simplest.find(original, shelf, steers)
+  allowance = by_hand.rounding_cost(closest.weights, shelf) + 1.0
+  expect closest.distance() < least + allowance
+  expect closest.distance() < simple.distance() + allowance
+
+  // Among the materials that it does use, only rounding may cost anything.
+  for found in [closest, simple] {
+    unrounded = found.distance() - by_hand.rounding_cost(found.weights, shelf)
+    expect unrounded < least_sum(found.weights.keys(), found.target, studio)
+    expect unrounded < least_sum_nearby(found, studio)
+  }
+}
+
+test "only rounding and pinches keep a close match from the least sum, in either view" (seed: u32) {
+  var rng = random.new(seed)
+  for _ in 0..5 { expect_least_sums(everyday_studio(edit rng)) }
 }
