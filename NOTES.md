@@ -23,6 +23,8 @@ None.
 14. Changing the step never changes a recipe.
 15. On either screen, I'm told of every oxide that rounding the grams puts off.
 16. A gum never makes up weight.
+17. The closest is never further from my recipe than the simplest, beyond rounding and the pinches
+    that are left out.
 
 ## Other rules
 - The fluxes are Li2O, Na2O, K2O, MgO, CaO, SrO, BaO, ZnO and PbO. B2O3 and the colorants aren't.
@@ -65,6 +67,11 @@ None.
 - The closest recipe has the least sum of misses, each counted in its oxide's tolerances, with
   Na2O + K2O as one more. But a close match is preferred to a nearer one that has an oxide off, and
   ties go to the recipe that changes least.
+- Of the close matches that a view allows, I get the one with the least sum, though it may use all of
+  a tolerance. Only rounding and the pinches that are left out may cost anything.
+- If rounding would put such a match just off, some weights move by a few hundredths so that it fits.
+  Failing that, it may leave the last hundredth of each tolerance unused, if that keeps the usual total
+  and costs under a quarter of a tolerance.
 - Weights in hundredths put two limits on rules 3 and 12. A match can be missed if it needs the last
   thousandth of a tolerance, or if the recipe has so little flux that its formula totals over 50,000
   moles.
@@ -73,7 +80,7 @@ None.
 - A substitute matches the recipe as adjusted. It has the same total, but at least 100 and at most
   a million, and its batch has the same dry weight, so the two may fire to different weights.
 - A recipe that needs nothing that's out or barred is its own substitute, whatever its total.
-- If rounding to the usual total would spoil the match, a substitute gets another: one that suits its
+- If rounding to the usual total would still spoil the match, a substitute gets another: one that suits its
   rounded fluxes, or one that's 10 to 10,000 times as large. A match that can't be close may lose
   less than one tolerance to rounding.
 - The verdict is on a substitute's weights. If rounding its new grams to the scale's step puts any

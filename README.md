@@ -127,11 +127,11 @@ right figure is beside each name. Nor is it proved that the program never crashe
 
 ## What's only tested
 
-The tests miss some cases. [REVIEWS.md](REVIEWS.md) has recipes whose substitute isn't the closest.
-
 - That a substitute is found, that it's the closest, and that it's close whenever one can be. The
   tests draw glazes, slips with little flux, additions down to 0.01 and suppliers' analyses. NOTES.md
   gives two limits on this.
+- That only rounding and the pinches that are left out keep a close match from the least sum of misses,
+  so that the closest is no further off than the simplest. The tests draw glazes with holds.
 - That no close match has fewer new materials than the simplest, and that none with as few is closer,
   against trying every choice of them. The same two limits apply.
 - That a match is found around your holds, that a gum keeps its proportion to the fluxes, when holds

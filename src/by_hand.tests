@@ -131,7 +131,8 @@ pub fn rounding_cost(weights: Mix, shelf: Shelf) -> F64 {
   weights.keys().sum(name => {
     var nudged = copy weights
     nudged[name] = Weight(nudged[name] + 0.01)
-    (some(before), some(after)) = (unity(weights, shelf), unity(nudged, shelf)) else panic("it has flux")
+    (some(before), some(after)) =
+      (unity(weights, shelf), unity(nudged, shelf)) else panic("it has flux")
     distance(before, after)
   })
 }

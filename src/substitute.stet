@@ -3,6 +3,7 @@ import ./formula { Formula, distance, flux_total, off_oxides }
 import ./goals
 import ./holds
 import ./material { Shelf }
+import ./mending { Ingredient }
 import ./mix { Mix, Weight, max_amount, to_float }
 import ./oxide { Oxide }
 import ./rounding { Portion }
@@ -31,10 +32,12 @@ pub type Obstacle =
   | too_little_flux_to_weigh
   | unsettled
 
-// Shares of each tolerance that the search may use. A match with room to spare is preferred, since
-// rounding the weights moves each oxide a little.
-const reaches = [0.8, 0.95, 0.99]
+// Shares of each tolerance that the search may use. Any room that it leaves costs closeness.
 pub const full_reach = 0.9999
+const roomy_reach = 0.99
+
+// Leaving room for rounding, to keep the usual total, may cost less than this many tolerances.
+const room_cost = 0.25
 
 // A new material that's less than this share of the recipe is a nuisance to weigh.
 const pinch = 0.005
@@ -94,15 +97,15 @@ fn best_attempt(original: Mix, shelf: Shelf, steers: Steers, names: [Text]) -> S
 
   if not widest.off().is_empty() { return nearest }
 
-  for reach in reaches {
-    spread = attempt(original, shelf, steers, names, reach) catch :too_little_flux_to_weigh {
-      continue
-    }
+  usual = new_total(original)
+  if mix.total(widest.weights) == usual { return widest }
 
-    if spread.off().is_empty() { return spread }
+  roomy = attempt(original, shelf, steers, names, roomy_reach) catch :too_little_flux_to_weigh {
+    return widest
   }
 
-  widest
+  is_handier = roomy.off().is_empty() and mix.total(roomy.weights) == usual
+  if is_handier and roomy.distance() - widest.distance() < room_cost { roomy } else { widest }
 }
 
 // The recipe itself, if it needs nothing that's out or barred. No rounding can do better.
@@ -213,10 +216,13 @@ fn attempt(original: Mix, shelf: Shelf, steers: Steers, names: [Text], reach: F6
     }
   }
 
-  portions = List.filled_by(names.size, at => {
-    Portion { amount: amounts[at], flux: flux_total(shelf[names[at]].analysis.moles_per_gram()) }
+  ingredients = List.filled_by(names.size, at => Ingredient {
+    amount: amounts[at],
+    moles: shelf[names[at]].analysis.moles_per_gram(),
+    is_free: holds.is_free(names[at], shelf, steers),
   })
 
+  portions = ingredients.map(each => Portion { amount: each.amount, flux: flux_total(each.moles) })
   choices = rounding.choices(portions, new_total(original))
   if choices.is_empty() { fail Obstacle.unsettled }
 
@@ -228,6 +234,12 @@ fn attempt(original: Mix, shelf: Shelf, steers: Steers, names: [Text], reach: F6
     found = judged(names, restored, original, shelf, steers) else continue
     if found.off().is_empty() { return found }
     tried.push(found)
+
+    // An answer that's kept within reach lies at the very edge of it.
+    if reach is none { continue }
+    moved = mending.mended(restored, ingredients, target) else continue
+    mended = judged(names, moved, original, shelf, steers) else continue
+    if mended.off().is_empty() { return mended }
   }
 
   // No way of rounding is close, so take the handiest one that loses less than a tolerance.
