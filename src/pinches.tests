@@ -77,3 +77,16 @@ test "no new pinch could be given to another material at no cost, whatever is he
   var rng = random.new(seed)
   for _ in 0..30 { expect_pinches_needed(everyday_studio(edit rng)) }
 }
+
+test "a pinch still goes if leaving out another has made it grow" {
+  original = mix_of([
+    ("Whiting", 40),
+    ("Dolomite", 25),
+    ("Kaolin", 25),
+    ("Soda feldspar", 40),
+    ("Potash feldspar", 5),
+    ("Zircon", 1.5),
+  ])
+  found = find(original, shelf_without(["Soda feldspar"]), holding(["Kaolin"]))
+  expect found.off() == [] and not found.weights.has("Talc")
+}

@@ -120,19 +120,27 @@ fn as_it_is(original: Mix, shelf: Shelf, steers: Steers) -> Substitute? {
 }
 
 // The solver would match a supplier's traces, or make up weight around a hold, with a pinch of each
-// of several materials. Leaving one out moves the other weights, so all are then looked at again.
+// of several materials.
 fn without_pinches(best: Substitute, original: Mix, shelf: Shelf, steers: Steers) -> Substitute {
   proved require is_sound(best, original, shelf, steers)
   claim is_sound(result, original, shelf, steers)
 
-  var kept = best
-  loop {
-    kept = without_a_pinch(kept, best, original, shelf, steers) else return kept
+  var kept = best, suspects = pinches(best.weights, original)
+  while not suspects.is_empty() {
+    name = suspects.remove(0)
+    kept = without(name, kept, best, original, shelf, steers) else continue
+
+    // The other weights have moved. One may have shrunk to a pinch, or no longer be needed.
+    suspects.retain(other => kept.weights.has(other))
+    for other in pinches(kept.weights, original) { suspects.push_unique(other) }
   }
+
+  kept
 }
 
-// It's none if every pinch of `kept` is needed.
-fn without_a_pinch(
+// Leaves one material out of `kept`. It's none if that material is needed.
+fn without(
+  name: Str,
   kept: Substitute,
   best: Substitute,
   original: Mix,
@@ -141,34 +149,27 @@ fn without_a_pinch(
 ) -> Substitute? {
   claim if result is some(found) { is_sound(found, original, shelf, steers) }
 
-  allowed = candidates(original, shelf, steers)
-  for name in pinches(kept.weights, original) {
-    others =
-      allowed.filter(other => other != name and (original.has(other) or kept.weights.has(other)))
+  others = candidates(original, shelf, steers)
+    .filter(other => other != name and (original.has(other) or kept.weights.has(other)))
 
-    // If there's no recipe without it, it stays.
-    solved = best_attempt(original, shelf, steers, others) catch _ { continue }
-    if can_replace(solved, best, original) { return solved }
+  // If there's no recipe without it, it stays.
+  solved = best_attempt(original, shelf, steers, others) catch _ { return none }
+  if can_replace(solved, best, original) { return solved }
 
-    // Solving afresh can round badly or put another oxide off, where just giving the pinch to
-    // another material wouldn't.
-    var handed = List<Substitute>()
-    for heir in others.filter(
-      other => kept.weights.has(other) and holds.is_free(other, shelf, steers)
-    ) {
-      invariant every earlier in handed { is_sound(earlier, original, shelf, steers) }
+  // Solving afresh can round badly or put another oxide off, where just giving its weight to
+  // another material wouldn't.
+  var handed = List<Substitute>()
+  for at, heir in others {
+    invariant every earlier in handed { is_sound(earlier, original, shelf, steers) }
 
-      var weights = copy kept.weights
-      weights[heir] = Weight.of(weights[heir] + weights[name]) else continue
-      shares = others.map(other => Weight(weights.get(other) else 0))
-      found = judged(others, shares, original, shelf, steers) else continue
-      if can_replace(found, best, original) { handed.push(found) }
-    }
-
-    if handed.min_by(found => found.distance()) is some(nearest) { return nearest }
+    if not kept.weights.has(heir) or not holds.is_free(heir, shelf, steers) { continue }
+    var shares = others.map(other => Weight(kept.weights.get(other) else 0))
+    shares[at] = Weight.of(shares[at] + kept.weights[name]) else continue
+    found = judged(others, shares, original, shelf, steers) else continue
+    if can_replace(found, best, original) { handed.push(found) }
   }
 
-  none
+  handed.min_by(found => found.distance())
 }
 
 // Leaving out pinches may cost less than one tolerance in all. It isn't worth putting another oxide
