@@ -131,7 +131,8 @@ right figure is beside each name. Nor is it proved that the program never crashe
   tests draw glazes, slips with little flux, additions down to 0.01 and suppliers' analyses. NOTES.md
   gives two limits on this.
 - That only rounding and the pinches that are left out keep a close match from the least sum of misses,
-  so that the closest is no further off than the simplest. The tests draw glazes with holds.
+  so that the closest is no further off than the simplest, and that a tie goes to the recipe that
+  changes least. The tests draw glazes with holds.
 - That no close match has fewer new materials than the simplest, and that none with as few is closer,
   against trying every choice of them. The same two limits apply.
 - That a match is found around your holds, that a gum keeps its proportion to the fluxes, when holds

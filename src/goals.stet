@@ -77,6 +77,10 @@ fn Tableau.new(count: Size, goals: [Goal]) -> Tableau {
 }
 
 fn Tableau.minimize(edit self, take costs: List<F64>) {
+  // Rounding errors grow with the costs. Fixing a variable for one of those would break a tie
+  // that's for a later rank to settle.
+  tie = epsilon * (costs.max() else 0.0)
+
   // From here on, a cost is what one more unit of that variable would add to the total.
   for row, variable in @basis { subtract(edit costs, @rows[row], costs[variable]) }
 
@@ -85,7 +89,7 @@ fn Tableau.minimize(edit self, take costs: List<F64>) {
     if step % (2 * @rows.size + 1) == 0 { @shake(edit rng) }
     column = @entering(costs) else {
       for at, cost in costs {
-        if cost > epsilon { @is_fixed[at] = true }
+        if cost > tie { @is_fixed[at] = true }
       }
 
       return
