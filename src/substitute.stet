@@ -115,6 +115,9 @@ fn as_it_is(original: Mix, shelf: Shelf, steers: Steers) -> Substitute? {
   var weights = original
   if original.any((_, weight) => weight == 0) { weights.retain((_, weight) => weight > 0) }
   if weights.any((name, _) => not is_usable(shelf, steers, name)) { return none }
+  prove weights.values().sum() == original.values().sum()
+  prove every name, weight in original { (weights.get(name) else 0) == weight }
+  prove holds.keeps_shares(weights, original, shelf, steers)
   target = try Formula.from_mix(original, shelf)
   Substitute { weights, target, formula: try Formula.from_mix(weights, shelf) }
 }
