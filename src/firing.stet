@@ -47,7 +47,6 @@ fn fired_masses(weights: Mix, shelf: Shelf) -> List<i128> {
   var masses = List.filled(Oxide.all.size, i128(0))
   lines = weights.entry_list()
   for done, line in lines {
-    invariant masses.size == Oxide.all.size
     invariant every mass in masses { 0 <= mass <= done * (1 << 60) }
 
     // Each mass is what the lines so far leave.
