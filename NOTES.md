@@ -80,9 +80,9 @@ None.
 - A substitute matches the recipe as adjusted. It has the same total, but at least 100 and at most
   a million, and its batch has the same dry weight, so the two may fire to different weights.
 - A recipe that needs nothing that's out or barred is its own substitute, whatever its total.
-- If rounding to the usual total would still spoil the match, a substitute gets another: one that suits its
-  rounded fluxes, or one that's 10 to 10,000 times as large. A match that can't be close may lose
-  less than one tolerance to rounding.
+- If rounding to the usual total would still spoil the match, a substitute gets another: one that
+  suits its rounded fluxes, or one that's 10 to 10,000 times as large. A match that can't be close may
+  lose less than one tolerance to rounding.
 - The verdict is on a substitute's weights. If rounding its new grams to the scale's step puts any
   other oxide off from the old formula, a line below the verdict names it, or says that the flux
   rounds to nothing. The recipe has the same line for its own grams and formula, below any about too
@@ -92,8 +92,8 @@ None.
   what the adjusted recipe lists can be held. While it's out it's left out, and the hold waits.
 - A gum is any material with an LOI of 80 or more. It's never a new material, and unless it's held it
   keeps its proportion to the fluxes. Its ash counts in the formula, but a match that needs more or
-  less gum isn't one that my shelf can make. So if just a gum's ash is left of the recipe's fluxes,
-  there's no substitute, and the screen says that nothing but gum has any flux.
+  less gum isn't one that my shelf can make. So if all that's left of the recipe's fluxes is the ash
+  of a gum that isn't held, there's no substitute, and the screen says that only gum has any flux.
 - If the holds leave no recipe with flux, there's no substitute, and the screen names those in stock.
 - A barred material is out for that recipe's substitutes alone, and keeps a row on their screen, even
   when there's no substitute. Holding clears a bar, and barring clears a hold.
