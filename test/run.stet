@@ -112,6 +112,13 @@ fn main() {
   play("scale.json", [("", "steps of 0.01 g"), ("b2000\rg1\r", "steps of 1 g")])
   play("scale.json", [("", "steps of 1 g"), ("\x1b[B\x1b[Bo", " 877 ")])
 
+  // Around three holds, the closest match needs all of a tolerance, and still has the usual total.
+  play("edge.json", [
+    ("", "Leach 4321"),
+    ("h\x1b[Bh\x1b[B\x1b[Bhm{"\x1b[B".repeat(6)}\r10\ro", "Close match"),
+    ("kEdge\r", "Total 110.00"),
+  ])
+
   for (kinds, outcome) in [(2, "simplest substitute"), (3, "two new materials or fewer")] {
     io.save("crowded.json", crowded_bench(kinds))
     play("crowded.json", [("", "· Crowded"), ("f", "Close match"), ("v", outcome)])
@@ -128,6 +135,7 @@ fn main() {
     ("", "· R0"),
     ("g5\r", " 10000 "),
     ("b5\r", "to weigh."),
+    ("", "rounding the grams puts Li2O"),
     ("o", "Each batch is 5 g"),
     ("g.5\r", "steps of 0.5 g"),
   ])
