@@ -5,6 +5,7 @@ import ./formula { Formula, distance }
 import ./mix { Mix, Weight }
 import ./oxide { Oxide }
 import ./samples { Studio, everyday_studio, holding, leach, mix_of, shelf_without, supplied }
+import ./screens { down, opening, up }
 import ./search { Problem }
 import ./simplest
 import ./substitute { Substitute }
@@ -114,4 +115,12 @@ fn expect_least_sums(studio: Studio) {
 test "only rounding and pinches keep a close match from the least sum, in either view" (seed: u32) {
   var rng = random.new(seed)
   for _ in 0..5 { expect_least_sums(everyday_studio(edit rng)) }
+}
+
+test "a hundredth of the tolerances is left unused, to keep the usual total" {
+  var tester = opening(mix_of([("Wollastonite", 35), ("Dolomite", 35), ("Potash feldspar", 35)]))
+  tester.press("{down}h{up}o{each("", "v")}")
+  expect tester.shows("Close match")
+  expect tester.proposed()
+    == mix_of([("Dolomite", 35), ("Potash feldspar", 30.03), ("Silica", 14.28), ("Whiting", 25.69)])
 }

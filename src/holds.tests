@@ -67,6 +67,20 @@ test "a hold is marked on the recipe, is saved, and changes no weight" {
   expect tester.shows("= Kaolin 10.00 100.00") and tester.state.bench.recipe().adjusted is none
 }
 
+test "saving a substitute over the original keeps just the holds on what it lists" {
+  var tester = after("{kaolin_held}{up}hosy")
+  expect tester.state.bench.recipe().original == mix_of([
+    ("Potash feldspar", 44.10),
+    ("Silica", 20.31),
+    ("Kaolin", 10),
+    ("Wollastonite", 25.59),
+  ])
+  expect tester.shows("= Kaolin 10.00")
+
+  tester.press("m{down.repeat(5)}o\r5\r")
+  expect tester.shows("│ Whiting - 5.00") and tester.state.steers().keys() == ["Kaolin"]
+}
+
 test "a new material can't be held" {
   tester = after("{down}{down}o{down.repeat(4)}h")
   expect tester.shows("Only an ingredient of the recipe") and tester.state.steers().is_empty()

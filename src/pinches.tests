@@ -5,6 +5,7 @@ import ./formula { Formula, distance, off_oxides }
 import ./material { starter_shelf }
 import ./mix { Mix, Weight }
 import ./samples { Studio, everyday_studio, holding, impure, leach, mix_of, shelf_without }
+import ./screens { down, opening }
 import ./substitute { find }
 
 fn expect_no_needless_pinch(edit rng: random.Rng) {
@@ -89,4 +90,16 @@ test "a pinch still goes if leaving out another has made it grow" {
   ])
   found = find(original, shelf_without(["Soda feldspar"]), holding(["Kaolin"]))
   expect found.off() == [] and not found.weights.has("Talc")
+}
+
+test "a pinch of wollastonite is given to the silica" {
+  var tester = opening(mix_of([("Kaolin", 25), ("Whiting", 10), ("Potash feldspar", 40)]))
+  tester.press("h{down}h{down}o")
+  expect tester.proposed() == mix_of([
+    ("Kaolin", 33.33),
+    ("Whiting", 13.33),
+    ("Nepheline syenite", 43.71),
+    ("Silica", 9.63),
+  ])
+  expect tester.shows("No close match: Na2O is 0.319 high, K2O is 0.312 low.")
 }

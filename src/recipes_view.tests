@@ -33,3 +33,9 @@ test "a recipe is deleted only at a yes, and not while it's open" {
   expect after("rnOther\rr{up}d\r{escape}").state.bench.recipes.size == 2
   expect after("rnOther\rr{up}dy").state.bench.recipes.keys() == ["Other"]
 }
+
+test "the list marks the open recipe, and shows its adjusted weights and what's out" {
+  tester = after("kSecond\r{down}{down}o{escape}+r")
+  expect tester.shows("│ • Second") and tester.shows("│ Leach 4321")
+  expect tester.shows("✗ Whiting 21.00")
+}

@@ -75,6 +75,13 @@ pub fn Tester.restarted(self) -> Tester {
   Tester.new(saved)
 }
 
+// The screen for these weights, on the starter shelf.
+pub fn opening(weights: Mix) -> Tester {
+  var start = Bench.starter()
+  start.replace_original(weights)
+  Tester.new(start)
+}
+
 pub fn after(keys: Str) -> Tester {
   var tester = Tester.new()
   tester.press(keys)

@@ -3,7 +3,7 @@ import ./bench { Bench }
 import ./by_hand
 import ./material { Material }
 import ./samples { frit, leach, mix_of, supplied }
-import ./screens { Tester, after, clear, down, escape, swapping, up }
+import ./screens { Tester, after, clear, down, escape, opening, swapping, up }
 
 const whiting_out = "{down}{down}o"
 
@@ -65,6 +65,22 @@ test "a bare shelf names the fluxes that are missing" {
   var tester = Tester.new(bare)
   tester.press("f")
   expect tester.shows("No close match: nothing on the shelf has any flux. Missing: K2O, CaO.")
+}
+
+test "a recipe with no flux, or too little to weigh, is told so" {
+  var tester = opening(mix_of([("Silica", 50), ("Kaolin", 50)]))
+  tester.press("f")
+  expect tester.shows("This recipe has no flux, so it has no unity formula to match.")
+
+  tester = opening(mix_of([("Silica", 1_000_000), ("Potash feldspar", 0.01)]))
+  for name, material in Bench.starter().shelf {
+    if material.is_out == (name == "Silica" or name == "Pearl ash") {
+      tester.state.bench.toggle_out(name)
+    }
+  }
+
+  tester.press("f")
+  expect tester.shows("The closest recipe has too little flux to weigh, under 0.01 parts.")
 }
 
 // Four fluxes in equal parts, so that a little more of one moves the others less, and some more of
