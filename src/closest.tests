@@ -1,5 +1,6 @@
 // Of the close matches that a view allows, she gets the one with the least sum of misses.
 import random
+import ./brief { Brief }
 import ./by_hand
 import ./formula { Formula, distance }
 import ./mix { Mix, Weight }
@@ -59,11 +60,11 @@ test "the least sum is found around held feldspar, with no help from a gum" {
   expect_close(substitute.find(leach(), shelf, holding(["Potash feldspar"])), 1.85)
 }
 
-// The least sum that these materials give before rounding, with a hundredth of each tolerance
+// The least sum that the brief's materials give before rounding, with a hundredth of each tolerance
 // unused.
-fn least_sum(names: [Text], target: Formula, studio: Studio) -> F64 {
-  problem = Problem.new(studio.original, target, studio.shelf, names, 0.99, studio.steers)
-  problem.prospect(List.filled_by(names.size, at => Size(at)))?.distance else F64.infinity()
+fn least_sum(brief: Brief) -> F64 {
+  everything = List.filled_by(brief.names.size, at => Size(at))
+  Problem.new(brief, 0.99).prospect(everything)?.distance else F64.infinity()
 }
 
 // The same as she'd look for it, with no solver: by moving weight from one material to another.
@@ -92,7 +93,7 @@ fn least_sum_nearby(found: Substitute, studio: Studio) -> F64 {
 fn expect_least_sums(studio: Studio) {
   Studio { original, shelf, steers } = studio
   closest = substitute.find(original, shelf, steers)
-  least = least_sum(substitute.candidates(original, shelf, steers), closest.target, studio)
+  least = least_sum(studio.brief())
   if not closest.off().is_empty() {
     expect least == F64.infinity()
     return
@@ -107,7 +108,7 @@ fn expect_least_sums(studio: Studio) {
   // Among the materials that it does use, only rounding may cost anything.
   for found in [closest, simple] {
     unrounded = found.distance() - by_hand.rounding_cost(found.weights, shelf)
-    expect unrounded < least_sum(found.weights.keys(), found.target, studio)
+    expect unrounded < least_sum(studio.brief().only(found.weights.keys()))
     expect unrounded < least_sum_nearby(found, studio)
   }
 }

@@ -6,7 +6,7 @@ import ./holds
 import ./material { Material }
 import ./mix { Weight, to_float }
 import ./oxide { Oxide }
-import ./samples { Studio, everyday_studio, holding, mix_of, shelf_without, supplied }
+import ./samples { Studio, brief_for, everyday_studio, holding, mix_of, shelf_without, supplied }
 import ./screens { Tester, after, down, escape, typed_form, up }
 import ./simplest
 import ./substitute
@@ -66,8 +66,9 @@ test "a gum doesn't make up for a held weight that rounding has moved" {
   var shelf = shelf_without([])
   shelf["CMC"] = supplied([(:soda, 11)])
   original = mix_of([("Kaolin", 90), ("CMC", 6), ("Whiting", 4)])
-  expect holds.restored(original.keys(), [90.02, 6, 3.98], original, shelf, holding(["Kaolin"]))
-    == [90, 6, 4]
+  steers = holding(["Kaolin"])
+  brief = brief_for(original, shelf, steers)
+  expect holds.restored([90.02, 6, 3.98], brief.adding_only([])) == [90, 6, 4]
 }
 
 // Its LOI is 80 to 100, and its ash is an oxide that a glaze could use.

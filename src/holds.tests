@@ -1,5 +1,5 @@
 import ./bench { Bench }
-import ./samples { leach, mix_of, shelf_without, supplied }
+import ./samples { brief_for, holding, leach, mix_of, shelf_without, supplied }
 import ./screens { Tester, after, down, escape, typed_form, up }
 
 const kaolin_held = "{down}{down}{down}h"
@@ -105,11 +105,11 @@ test "holds that leave no recipe with flux are named, and can be released there"
 }
 
 test "a held weight that rounding has moved is noticed, and put back" {
-  steers: Steers = Map.of_pairs([("Kaolin", :held)])
+  (original, shelf, steers) = (leach(), shelf_without([]), holding(["Kaolin"]))
+  brief = brief_for(original, shelf, steers)
   for (kaolin, is_kept) in [(998, false), (999, true), (1001, true), (1002, false)] {
     weights = mix_of([("Talc", Weight.units(10_000 - kaolin)), ("Kaolin", Weight.units(kaolin))])
-    expect are_kept(weights, leach(), shelf_without([]), steers) == is_kept
-    expect restored(weights.keys(), weights.values(), leach(), shelf_without([]), steers)
-      == [90, 10]
+    expect are_kept(weights, brief) == is_kept
+    expect restored(weights.values(), brief.only(weights.keys())) == [90, 10]
   }
 }

@@ -6,7 +6,7 @@ import ./formula { Formula, distance }
 import ./material { Material, Shelf, starter_shelf }
 import ./mix { Mix, Weight }
 import ./oxide { Oxide }
-import ./samples { frit, mix_of, random_sheet, random_weight, supplied }
+import ./samples { brief_for, frit, mix_of, random_sheet, random_weight, supplied }
 import ./search
 import ./simplest
 import ./steering { Steers }
@@ -131,12 +131,11 @@ test "a close match is found, even at the edge of the tolerances" (seed: u32) {
 fn expect_best_proportions(contest: Contest) {
   Contest { original, rival, shelf } = contest
   target = formula_of(original, shelf)
-  others = shelf.keys().filter(name => not original.has(name))
-  names = (original.keys() + others).filter(name => not shelf[name].is_out)
+  brief = brief_for(original, shelf)
   var moles = List.filled(Oxide.all.size, 0.0)
-  for at, amount in search.proportions(original, target, shelf, names, none) {
+  for at, amount in search.proportions(brief, none) {
     expect amount >= 0.0
-    for oxide, per_gram in shelf[names[at]].analysis.moles_per_gram() {
+    for oxide, per_gram in shelf[brief.names[at]].analysis.moles_per_gram() {
       moles[oxide] += 100.0 * amount * per_gram
     }
   }

@@ -1,6 +1,7 @@
 // Mixes for the tests of other modules.
 import random
 import ./analysis { Analysis, Percent }
+import ./brief { Brief }
 import ./by_hand
 import ./material { Material, Shelf, starter_shelf }
 import ./mix { Mix, Weight }
@@ -28,6 +29,10 @@ pub fn shelf_without(out: [Str]) -> Shelf {
   var shelf = starter_shelf()
   for name in out { shelf[name].is_out = true }
   shelf
+}
+
+pub fn brief_for(original: Mix, shelf: Shelf, steers: Steers = Map()) -> Brief {
+  Brief.new(original, shelf, steers) else panic("it has flux")
 }
 
 pub fn holding(names: [Text]) -> Steers { Map.of(names, name => (copy name, Steer.held)) }
@@ -76,6 +81,8 @@ pub fn impure(edit rng: random.Rng, ideal: Analysis) -> Material {
 }
 
 pub data Studio { original: Mix, shelf: Shelf, steers: Steers }
+
+pub fn Studio.brief(self) -> Brief { brief_for(@original, @shelf, @steers) }
 
 // A glaze in round numbers from the starter shelf, with one ingredient out and some held. Many have
 // a close match that needs all of some tolerance.

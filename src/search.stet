@@ -1,12 +1,12 @@
 // States the search for a substitute as goals for the solver. What comes out is only a proposal,
 // which src/substitute.stet judges afresh.
+import ./brief { Brief }
 import ./firing { fired_moles }
 import ./formula { Formula, flux_total }
 import ./goals { Goal }
-import ./material { Shelf }
-import ./mix { Mix, to_float }
+import ./mix { to_float }
 import ./oxide { Oxide }
-import ./steering { Steers, is_held }
+import ./steering { is_held }
 
 // The solver counts in hundreds of grams for each mole of flux, which keeps its numbers near one.
 const grams_per_unit = 100.0
@@ -21,17 +21,10 @@ type Candidate { moles: List<F64>, original: F64, held_share: F64?, is_gum: Bool
 // No recipe that keeps the holds, and its gums in proportion, has any flux.
 pub data Overheld {}
 
-// Returns how much of each named material comes closest to `target`, which is the formula of
-// `original`. With `reach`, keeping every oxide within that share of its tolerance comes first.
-pub fn proportions(
-  original: Mix,
-  target: Formula,
-  shelf: Shelf,
-  names: [Text],
-  reach: F64?,
-  steers: Steers = Map(),
-) -> List<F64> {
-  problem = Problem.new(original, target, shelf, names, reach, steers)
+// Returns how much of each of the brief's materials comes closest to its target. With `reach`,
+// keeping every oxide within that share of its tolerance comes first.
+pub fn proportions(brief: Brief, reach: F64?) -> List<F64> {
+  problem = Problem.new(brief, reach)
   amounts = problem.solve()
 
   // Amounts that keep the holds can be scaled at will, so the fluxes come to either one or nothing.
@@ -48,20 +41,14 @@ pub type Problem {
   materials: List<Goal>,
 }
 
-pub fn Problem.new(
-  original: Mix,
-  target: Formula,
-  shelf: Shelf,
-  names: [Text],
-  reach: F64?,
-  steers: Steers,
-) -> Problem {
+pub fn Problem.new(brief: Brief, reach: F64?) -> Problem {
+  (original, shelf, target) = (brief.original, brief.shelf, brief.target)
   flux = flux_total(fired_moles(original, shelf))
   total = to_float(mix.total(original))
-  candidates = names.map(name => Candidate {
+  candidates = brief.names.map(name => Candidate {
     moles: shelf[name].analysis.moles_per_gram().map(moles => moles * grams_per_unit),
     original: to_float(original.get(name) else 0) / flux / grams_per_unit,
-    held_share: if is_held(steers, name) { to_float(original[name]) / total } else { none },
+    held_share: if is_held(brief.steers, name) { to_float(original[name]) / total } else { none },
     is_gum: shelf[name].analysis.is_gum(),
   })
 

@@ -1,9 +1,10 @@
 // Finds the close match that opens the fewest new bags, by trying each choice of them.
+import ./brief { Brief }
 import ./material { Shelf }
 import ./mix { Mix }
 import ./search { Problem, Prospect }
 import ./steering { Steers }
-import ./substitute { Obstacle, Substitute, is_sound }
+import ./substitute { Obstacle, Substitute, is_sound, meets }
 
 type NewCount = Int where 0 <= it <= max_new
 
@@ -31,11 +32,11 @@ pub fn find(original: Mix, shelf: Shelf, steers: Steers) -> Substitute fails Obs
   closest = substitute.find(original, shelf, steers)
   if new_count(closest, original) == 0 and closest.distance() == 0.0 { return closest }
 
-  names = substitute.candidates(original, shelf, steers)
-  problem = Problem.new(original, closest.target, shelf, names, substitute.full_reach, steers)
+  brief = Brief.new(original, shelf, steers) else panic("it has a substitute, so it has flux")
+  problem = Problem.new(brief, substitute.full_reach)
   for count in 0..=max_new {
-    choices = promising_choices(problem, names, original, count) catch _ { fail Obstacle.unsettled }
-    if best_of(choices, original, shelf, steers) is some(found) { return found }
+    choices = promising_choices(problem, brief, count) catch _ { fail Obstacle.unsettled }
+    if best_of(choices, brief) is some(found) { return found }
 
     // The closest may have been luckier in its rounding.
     if closest.off().is_empty() and new_count(closest, original) == count { break }
@@ -45,18 +46,14 @@ pub fn find(original: Mix, shelf: Shelf, steers: Steers) -> Substitute fails Obs
 }
 
 // The choices of this many new materials that can make a close match, with the closest first.
-fn promising_choices(
-  problem: Problem,
-  names: [Text],
-  original: Mix,
-  count: NewCount,
-) -> List<Choice> {
+fn promising_choices(problem: Problem, brief: Brief, count: NewCount) -> List<Choice> {
+  names = brief.names
   everything = List.filled_by(names.size, at => Size(at))
   if problem.prospect(everything) is none { return [] }
 
-  own = everything.filter(at => original.has(names[at]))
+  own = everything.filter(at => not brief.is_new(names[at]))
   var choices = List<Choice>()
-  for added in subsets(everything.filter(at => not original.has(names[at])), count) {
+  for added in subsets(everything.filter(at => brief.is_new(names[at])), count) {
     prospect = problem.prospect((copy own) + added) else continue
     choices.push(Choice { names: added.map(at => copy names[at]), prospect })
   }
@@ -90,9 +87,8 @@ fn ranked(take choices: List<Choice>) -> List<Choice> {
 
 // Weights in hundredths fall a little short of their prospect, or may not be close at all. So this
 // goes on down the choices for as long as one might do better.
-fn best_of(choices: [Choice], original: Mix, shelf: Shelf, steers: Steers) -> Substitute?
-    fails Obstacle {
-  claim if succeeds and result is some(found) { is_sound(found, original, shelf, steers) }
+fn best_of(choices: [Choice], brief: Brief) -> Substitute? fails Obstacle {
+  claim if succeeds and result is some(found) { meets(found, brief) }
 
   var best: Substitute? = none, best_prospect: F64? = none
   for choice in choices {
@@ -102,8 +98,8 @@ fn best_of(choices: [Choice], original: Mix, shelf: Shelf, steers: Steers) -> Su
     // A tie has been settled already, and luck in rounding doesn't reopen it.
     if choice.prospect.distance == best_prospect { continue }
 
-    found = substitute.find_with(
-      choice.names, original, shelf, steers,
+    found = substitute.best_attempt(
+      brief.adding_only(choice.names)
     ) catch :too_little_flux_to_weigh {
       continue
     }

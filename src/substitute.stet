@@ -1,10 +1,11 @@
 // Finds the closest recipe that can be made from what's on the shelf.
+import ./brief { Brief }
 import ./formula { Formula, distance, flux_total, off_oxides }
 import ./goals
 import ./holds
 import ./material { Shelf }
 import ./mending { Ingredient }
-import ./mix { Mix, Weight, max_amount, to_float }
+import ./mix { Mix, Weight, to_float }
 import ./oxide { Oxide }
 import ./rounding { Portion }
 import ./search
@@ -55,6 +56,10 @@ pub spec fn is_sound(found: Substitute, original: Mix, shelf: Shelf, steers: Ste
     and identical(found.formula, actual)
 }
 
+pub spec fn meets(found: Substitute, brief: Brief) -> Bool {
+  is_sound(found, brief.original, brief.shelf, brief.steers)
+}
+
 pub fn find(original: Mix, shelf: Shelf, steers: Steers = Map()) -> Substitute fails Obstacle {
   // It calls for something of each material, and only for those in stock and not barred. No new one
   // is a gum. It keeps the holds. Its two formulas are those of the old recipe and of the rounded
@@ -69,40 +74,26 @@ pub fn find(original: Mix, shelf: Shelf, steers: Steers = Map()) -> Substitute f
 
   if as_it_is(original, shelf, steers) is some(same) { return same }
 
-  best = best_attempt(original, shelf, steers, candidates(original, shelf, steers))
-  without_pinches(best, original, shelf, steers)
+  brief = Brief.new(original, shelf, steers) else fail Obstacle.no_flux_in_recipe
+  without_pinches(best_attempt(brief), brief)
 }
 
-// The closest recipe that has no new materials but these, however little it needs of them.
-pub fn find_with(added: [Text], original: Mix, shelf: Shelf, steers: Steers) -> Substitute
-    fails Obstacle {
-  claim if succeeds { is_sound(result, original, shelf, steers) }
+// The closest recipe that the brief allows, however little it needs of some materials.
+pub fn best_attempt(brief: Brief) -> Substitute fails Obstacle {
+  claim if succeeds { meets(result, brief) }
 
-  names = (original.keys() + added).filter(name => is_allowed(name, original, shelf, steers))
-  best_attempt(original, shelf, steers, names)
-}
-
-fn best_attempt(original: Mix, shelf: Shelf, steers: Steers, names: [Text]) -> Substitute
-    fails Obstacle {
-  proved require every name in names { is_allowed(name, original, shelf, steers) }
-  claim if succeeds { is_sound(result, original, shelf, steers) }
-
-  nearest = attempt(original, shelf, steers, names, none)
+  nearest = attempt(brief, none)
   if nearest.off().is_empty() { return nearest }
 
   // The nearest overall may put its whole error in one oxide, where spreading it would be close.
-  widest = attempt(original, shelf, steers, names, full_reach) catch :too_little_flux_to_weigh {
-    copy nearest
-  }
+  widest = attempt(brief, full_reach) catch :too_little_flux_to_weigh { copy nearest }
 
   if not widest.off().is_empty() { return nearest }
 
-  usual = new_total(original)
+  usual = brief.usual_total()
   if mix.total(widest.weights) == usual { return widest }
 
-  roomy = attempt(original, shelf, steers, names, roomy_reach) catch :too_little_flux_to_weigh {
-    return widest
-  }
+  roomy = attempt(brief, roomy_reach) catch :too_little_flux_to_weigh { return widest }
 
   is_handier = roomy.off().is_empty() and mix.total(roomy.weights) == usual
   if is_handier and roomy.distance() - widest.distance() < room_cost { roomy } else { widest }
@@ -124,52 +115,45 @@ fn as_it_is(original: Mix, shelf: Shelf, steers: Steers) -> Substitute? {
 
 // The solver would match a supplier's traces, or make up weight around a hold, with a pinch of each
 // of several materials.
-fn without_pinches(best: Substitute, original: Mix, shelf: Shelf, steers: Steers) -> Substitute {
-  proved require is_sound(best, original, shelf, steers)
-  claim is_sound(result, original, shelf, steers)
+fn without_pinches(best: Substitute, brief: Brief) -> Substitute {
+  proved require meets(best, brief)
+  claim meets(result, brief)
 
-  var kept = best, suspects = pinches(best.weights, original)
+  var kept = best, suspects = pinches(best.weights, brief)
   while not suspects.is_empty() {
     name = suspects.remove(0)
-    kept = without(name, kept, best, original, shelf, steers) else continue
+    kept = without(name, kept, best, brief) else continue
 
     // The other weights have moved. One may have shrunk to a pinch, or no longer be needed.
     suspects.retain(other => kept.weights.has(other))
-    for other in pinches(kept.weights, original) { suspects.push_unique(other) }
+    for other in pinches(kept.weights, brief) { suspects.push_unique(other) }
   }
 
   kept
 }
 
 // Leaves one material out of `kept`. It's none if that material is needed.
-fn without(
-  name: Str,
-  kept: Substitute,
-  best: Substitute,
-  original: Mix,
-  shelf: Shelf,
-  steers: Steers,
-) -> Substitute? {
-  claim if result is some(found) { is_sound(found, original, shelf, steers) }
+fn without(name: Str, kept: Substitute, best: Substitute, brief: Brief) -> Substitute? {
+  claim if result is some(found) { meets(found, brief) }
 
-  others = candidates(original, shelf, steers)
-    .filter(other => other != name and (original.has(other) or kept.weights.has(other)))
+  rest =
+    brief.adding_only(kept.weights.keys().filter(other => other != name and brief.is_new(other)))
 
   // If there's no recipe without it, it stays.
-  solved = best_attempt(original, shelf, steers, others) catch _ { return none }
-  if can_replace(solved, best, original) { return solved }
+  solved = best_attempt(rest) catch _ { return none }
+  if can_replace(solved, best, brief) { return solved }
 
   // Solving afresh can round badly or put another oxide off, where just giving its weight to
   // another material wouldn't.
   var handed = List<Substitute>()
-  for at, heir in others {
-    invariant every earlier in handed { is_sound(earlier, original, shelf, steers) }
+  for at, heir in rest.names {
+    invariant every earlier in handed { meets(earlier, brief) }
 
-    if not kept.weights.has(heir) or not holds.is_free(heir, shelf, steers) { continue }
-    var shares = others.map(other => Weight(kept.weights.get(other) else 0))
+    if not kept.weights.has(heir) or not holds.is_free(heir, brief) { continue }
+    var shares = rest.names.map(other => Weight(kept.weights.get(other) else 0))
     shares[at] = Weight.of(shares[at] + kept.weights[name]) else continue
-    found = judged(others, shares, original, shelf, steers) else continue
-    if can_replace(found, best, original) { handed.push(found) }
+    found = judged(shares, rest) else continue
+    if can_replace(found, best, brief) { handed.push(found) }
   }
 
   handed.min_by(found => found.distance())
@@ -177,45 +161,32 @@ fn without(
 
 // Leaving out pinches may cost less than one tolerance in all. It isn't worth putting another oxide
 // off for, or giving up the usual total.
-fn can_replace(simpler: Substitute, best: Substitute, original: Mix) -> Bool {
-  usual = new_total(original)
+fn can_replace(simpler: Substitute, best: Substitute, brief: Brief) -> Bool {
+  usual = brief.usual_total()
   simpler.distance() - best.distance() < 1.0
     and simpler.off().all(oxide => best.off().has(oxide))
     and (mix.total(simpler.weights) == usual or mix.total(best.weights) != usual)
 }
 
-fn pinches(weights: Mix, original: Mix) -> List<Text> {
+fn pinches(weights: Mix, brief: Brief) -> List<Text> {
   limit = pinch * to_float(mix.total(weights))
-  weights.keys().filter(name => not original.has(name) and to_float(weights[name]) < limit)
+  weights.keys().filter(name => brief.is_new(name) and to_float(weights[name]) < limit)
 }
 
-// The materials that may be used, starting with the recipe's own, in its order.
-pub fn candidates(original: Mix, shelf: Shelf, steers: Steers) -> List<Text> {
-  others = shelf.keys().filter(name => not original.has(name))
-  (original.keys() + others).filter(name => is_allowed(name, original, shelf, steers))
-}
+fn attempt(brief: Brief, reach: F64?) -> Substitute fails Obstacle {
+  claim if succeeds { meets(result, brief) }
 
-// A new gum could only make up weight.
-fn is_allowed(name: Str, original: Mix, shelf: Shelf, steers: Steers) -> Bool {
-  is_usable(shelf, steers, name) and (original.has(name) or not shelf[name].analysis.is_gum())
-}
-
-fn attempt(original: Mix, shelf: Shelf, steers: Steers, names: [Text], reach: F64?) -> Substitute
-    fails Obstacle {
-  proved require every name in names { is_allowed(name, original, shelf, steers) }
-  claim if succeeds { is_sound(result, original, shelf, steers) }
-
-  target = Formula.from_mix(original, shelf) else fail Obstacle.no_flux_in_recipe
+  (target, shelf, names) = (brief.target, brief.shelf, brief.names)
   fluxes = Oxide.all.filter(oxide => oxide.is_flux() and target.moles_of(oxide) > 0.0)
   sources = names.filter(name => shelf[name].has_flux())
   if sources.is_empty() { fail Obstacle.no_flux_on_shelf(fluxes) }
 
-  amounts = search.proportions(original, target, shelf, names, reach, steers) catch e {
+  amounts = search.proportions(brief, reach) catch e {
     fail match e {
       // A gum can't be raised for the flux in its ash.
       search.Overheld(_) if sources.all(name => shelf[name].analysis.is_gum()) =>
         Obstacle.no_flux_on_shelf(fluxes)
-      search.Overheld(_) => Obstacle.overheld(holds.active(original, shelf, steers))
+      search.Overheld(_) => Obstacle.overheld(holds.active(brief))
       goals.Unsettled(_) => Obstacle.unsettled
     }
   }
@@ -223,26 +194,26 @@ fn attempt(original: Mix, shelf: Shelf, steers: Steers, names: [Text], reach: F6
   ingredients = List.filled_by(names.size, at => Ingredient {
     amount: amounts[at],
     moles: shelf[names[at]].analysis.moles_per_gram(),
-    is_free: holds.is_free(names[at], shelf, steers),
+    is_free: holds.is_free(names[at], brief),
   })
 
   portions = ingredients.map(each => Portion { amount: each.amount, flux: flux_total(each.moles) })
-  choices = rounding.choices(portions, new_total(original))
+  choices = rounding.choices(portions, brief.usual_total())
   if choices.is_empty() { fail Obstacle.unsettled }
 
   var tried = List<Substitute>()
   for shares in choices {
-    invariant every earlier in tried { is_sound(earlier, original, shelf, steers) }
+    invariant every earlier in tried { meets(earlier, brief) }
 
-    restored = holds.restored(names, shares, original, shelf, steers) else continue
-    found = judged(names, restored, original, shelf, steers) else continue
+    restored = holds.restored(shares, brief) else continue
+    found = judged(restored, brief) else continue
     if found.off().is_empty() { return found }
     tried.push(found)
 
     // An answer that's kept within reach lies at the very edge of it.
     if reach is none { continue }
     moved = mending.mended(restored, ingredients, target) else continue
-    mended = judged(names, moved, original, shelf, steers) else continue
+    mended = judged(moved, brief) else continue
     if mended.off().is_empty() { return mended }
   }
 
@@ -251,21 +222,13 @@ fn attempt(original: Mix, shelf: Shelf, steers: Steers, names: [Text], reach: F6
   tried.first_where(found => found.distance() - best.distance() < 1.0) else best
 }
 
-// It's none unless these weights keep the holds, and both recipes have flux.
-fn judged(
-  names: [Text],
-  shares: [Weight],
-  original: Mix,
-  shelf: Shelf,
-  steers: Steers,
-) -> Substitute? {
-  proved require every name in names { is_allowed(name, original, shelf, steers) }
-  claim if result is some(found) { is_sound(found, original, shelf, steers) }
+// It's none unless these weights keep the holds, and have flux.
+fn judged(shares: [Weight], brief: Brief) -> Substitute? {
+  claim if result is some(found) { meets(found, brief) }
 
-  weights = named(names, shares)
-  if not holds.are_kept(weights, original, shelf, steers) { return none }
-  target = try Formula.from_mix(original, shelf)
-  Substitute { weights, target, formula: try Formula.from_mix(weights, shelf) }
+  weights = named(brief.names, shares)
+  if not holds.are_kept(weights, brief) { return none }
+  Substitute { weights, target: brief.target, formula: try Formula.from_mix(weights, brief.shelf) }
 }
 
 fn named(names: [Text], shares: [Weight]) -> Mix {
@@ -278,7 +241,3 @@ fn named(names: [Text], shares: [Weight]) -> Mix {
 
   weights
 }
-
-// The same total as the old recipe's makes the two easy to compare. But under 100, rounding to
-// hundredths would spoil the match, and no one weight may pass `max_amount`.
-fn new_total(original: Mix) -> Weight { mix.total(original).clamp(100, max_amount) }

@@ -2,7 +2,7 @@ import random
 import ./analysis
 import ./formula { distance }
 import ./material { starter_shelf }
-import ./samples { Pick, frit, leach, mix_of, picked_mix, shelf_without, supplied }
+import ./samples { Pick, brief_for, frit, leach, mix_of, picked_mix, shelf_without, supplied }
 
 test "wollastonite stands in for whiting exactly, with less silica" {
   // 0.1998 moles of lime take 23.21 g of wollastonite, which brings 12.01 g of the silica. That
@@ -39,8 +39,7 @@ test "with nothing out, the recipe comes back as it is" {
   expect find(original, shelf).weights == original
 
   // The search would choose it too, of all the recipes with its chemistry.
-  expect attempt(original, shelf, Map(), candidates(original, shelf, Map()), none).weights
-    == original
+  expect attempt(brief_for(original, shelf), none).weights == original
 }
 
 test "a recipe that needs nothing that's out is a close match for itself" (
@@ -72,7 +71,7 @@ test "an error that's too large for one oxide is spread over several" {
 
   // The right silica leaves the boron 0.023 short. Boron that's 0.01 short brings 0.085 too much
   // silica, and both of those are within tolerance.
-  expect attempt(original, shelf, Map(), ["Lime", "Frit"], none).off() == [:boria]
+  expect attempt(brief_for(original, shelf), none).off() == [:boria]
   expect find(original, shelf).off() == []
 }
 
@@ -80,7 +79,7 @@ test "the traces in a supplier's analysis aren't matched with pinches" {
   var shelf = shelf_without(["Whiting"])
   shelf["Whiting"].analysis =
     supplied([(:calcia, 55), (:magnesia, 0.1), (:iron, 0.1), (:titania, 0.05)]).analysis
-  expect attempt(leach(), shelf, Map(), candidates(leach(), shelf, Map()), none).weights.size == 7
+  expect attempt(brief_for(leach(), shelf), none).weights.size == 7
   expect find(leach(), shelf).weights.keys()
     == ["Potash feldspar", "Silica", "Kaolin", "Wollastonite"]
 }
@@ -221,20 +220,19 @@ test "the solver settles for any weights and any shelf" (
 
   // The total is the usual one, unless rounding to that doesn't give a close match.
   expect mix.total(found.weights) == usual_total(original, shelf)
-    or not rounds_well(original, shelf, candidates(original, shelf, Map()))
+    or not rounds_well(brief_for(original, shelf))
 }
 
 // Whether the solver's proportions make a close match when they're shared out to the usual total.
-fn rounds_well(original: Mix, shelf: Shelf, names: [Text]) -> Bool {
-  target = Formula.from_mix(original, shelf) else panic("it has a substitute")
-  amounts = search.proportions(original, target, shelf, names, none) catch _ { panic("it settled") }
+fn rounds_well(brief: Brief) -> Bool {
+  amounts = search.proportions(brief, none) catch _ { panic("it settled") }
   parts = amounts.map(
     amount => (amount / amounts.sum() * 1e12).round().to_int() else panic("it's a share")
   )
-  shares = new_total(original).split_by_weights(parts) else panic("they add up")
-  found =
-    Formula.from_mix(named(names, shares.map(share => Weight(share))), shelf) else return false
-  off_oxides(target, found).is_empty()
+  shares = brief.usual_total().split_by_weights(parts) else panic("they add up")
+  found = Formula.from_mix(named(brief.names, shares.map(share => Weight(share))), brief.shelf)
+    else return false
+  off_oxides(brief.target, found).is_empty()
 }
 
 // Three main oxides and traces of about half of the others, as on a supplier's sheet.

@@ -35,11 +35,11 @@ type Outcome { used: List<Text>, sum: F64, change: F64 }
 
 // What the search makes of these materials, before any rounding.
 fn outcome(names: [Text], studio: Studio) -> Outcome {
-  Studio { original, shelf, steers } = studio
+  Studio { original, shelf, .. } = studio
   target = Formula.from_mix(original, shelf) else panic("it has flux")
   flux = formula.flux_total(firing.fired_moles(original, shelf))
   var found = Outcome { used: [], sum: 0.0, change: 0.0 }, moles = List.filled(Oxide.all.size, 0.0)
-  for at, amount in search.proportions(original, target, shelf, names, none, steers) {
+  for at, amount in search.proportions(studio.brief().only(names), none) {
     grams = 100.0 * amount
     if grams > 0.01 { found.used.push(names[at]) }
     found.change += (grams - to_float(original.get(names[at]) else 0) / flux).abs()
@@ -58,7 +58,7 @@ fn outcome(names: [Text], studio: Studio) -> Outcome {
 
 // Whatever can be made without a material can be made with it on the shelf, too.
 fn expect_no_better_with_less(studio: Studio) {
-  names = substitute.candidates(studio.original, studio.shelf, studio.steers)
+  names = studio.brief().names
   full = outcome(names, studio)
   for gone in full.used.filter(name => not studio.steers.has(name)) {
     less = outcome(names.filter(name => name != gone), studio)
