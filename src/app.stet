@@ -3,6 +3,7 @@
 import ./analysis { Analysis }
 import ./analysis_form { AnalysisForm }
 import ./bench { Bench }
+import ./closest
 import ./mix { Amount, Batch, Mix, Weight, max_amount }
 import ./scale { Step }
 import ./simplest
@@ -116,7 +117,7 @@ pub fn App.find_substitute(edit self) {
   }
 
   proposal = Proposal.found(match @bench.aim {
-    :closest => substitute.find(@weights(), @bench.shelf, @steers())
+    :closest => closest.find(@weights(), @bench.shelf, @steers())
     :simplest => simplest.find(@weights(), @bench.shelf, @steers())
   }) catch obstacle {
     Proposal.blocked(obstacle)

@@ -22,7 +22,7 @@ fn expect_close(found: Substitute, limit: F64) {
 test "no bags are opened just to leave room in the tolerances" {
   original = mix_of([("Silica", 25), ("Kaolin", 20), ("Whiting", 30), ("Soda feldspar", 10)])
   (shelf, steers) = (shelf_without(["Whiting"]), holding(["Kaolin"]))
-  closest = substitute.find(original, shelf, steers)
+  closest = find(original, shelf, steers)
   expect_close(closest, 4.15)
   expect not ["Colemanite", "Bone ash", "Zircon"].any(name => closest.weights.has(name))
 
@@ -35,7 +35,7 @@ test "wollastonite alone stands in for whiting around held iron, in both views" 
   var original = leach()
   original["Red iron oxide"] = 3
   (shelf, steers) = (shelf_without(["Whiting"]), holding(["Red iron oxide"]))
-  for found in [substitute.find(original, shelf, steers), simplest.find(original, shelf, steers)] {
+  for found in [find(original, shelf, steers), simplest.find(original, shelf, steers)] {
     expect_close(found, 2.1)
     expect new_materials(found, original) == ["Wollastonite"] and mix.total(found.weights) == 103
   }
@@ -43,7 +43,7 @@ test "wollastonite alone stands in for whiting around held iron, in both views" 
 
 test "both views have the best weights of their materials" {
   original = mix_of([("Nepheline syenite", 30), ("Kaolin", 40), ("Whiting", 20), ("Silica", 10)])
-  expect_close(substitute.find(original, shelf_without(["Whiting"])), 1.7)
+  expect_close(find(original, shelf_without(["Whiting"])), 1.7)
   expect_close(simplest.find(original, shelf_without(["Whiting"]), Map()), 1.7)
 }
 
@@ -51,13 +51,13 @@ test "the least sum is found around three holds" {
   var original = leach()
   original["Wollastonite"] = 10
   steers = holding(["Potash feldspar", "Silica", "Kaolin"])
-  expect_close(substitute.find(original, shelf_without(["Wollastonite"]), steers), 5.0)
+  expect_close(find(original, shelf_without(["Wollastonite"]), steers), 5.0)
 }
 
 test "the least sum is found around held feldspar, with no help from a gum" {
   var shelf = shelf_without(["Whiting"])
   shelf["CMC"] = supplied([(:soda, 1)])
-  expect_close(substitute.find(leach(), shelf, holding(["Potash feldspar"])), 1.85)
+  expect_close(find(leach(), shelf, holding(["Potash feldspar"])), 1.85)
 }
 
 // The least sum that the brief's materials give before rounding, with a hundredth of each tolerance
@@ -92,7 +92,7 @@ fn least_sum_nearby(found: Substitute, studio: Studio) -> F64 {
 
 fn expect_least_sums(studio: Studio) {
   Studio { original, shelf, steers } = studio
-  closest = substitute.find(original, shelf, steers)
+  closest = find(original, shelf, steers)
   least = least_sum(studio.brief())
   if not closest.off().is_empty() {
     expect least == F64.infinity()

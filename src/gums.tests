@@ -2,6 +2,7 @@
 import random
 import ./analysis { Percent }
 import ./by_hand
+import ./closest
 import ./holds
 import ./material { Material }
 import ./mix { Weight, to_float }
@@ -9,7 +10,6 @@ import ./oxide { Oxide }
 import ./samples { Studio, brief_for, everyday_studio, holding, mix_of, shelf_without, supplied }
 import ./screens { Tester, after, down, escape, typed_form, up }
 import ./simplest
-import ./substitute
 
 // Enters a material, and stops on the list of materials with it selected.
 fn entering(name: Str, oxide: Oxide, percent: Str, loss: Str) -> Tester {
@@ -58,7 +58,7 @@ test "a slip whose only flux is its gum's ash has a substitute" {
   var shelf = shelf_without(["Kaolin"])
   shelf["CMC"] = supplied([(:soda, 11)])
   shelf["China clay"] = Material { ..shelf["Kaolin"], is_out: false }
-  expect substitute.find(mix_of([("Kaolin", 98), ("CMC", 2)]), shelf).weights
+  expect closest.find(mix_of([("Kaolin", 98), ("CMC", 2)]), shelf).weights
     == mix_of([("China clay", 98), ("CMC", 2)])
 }
 
@@ -83,7 +83,7 @@ fn expect_gums_in_proportion(edit rng: random.Rng) {
   for name in ["Gum", "Other gum"] { studio.shelf[name] = random_gum(edit rng) }
   studio.original["Gum"] = Weight.units(rng.below(500))
   Studio { original, shelf, steers } = studio
-  for found in [substitute.find(original, shelf, steers), simplest.find(original, shelf, steers)] {
+  for found in [closest.find(original, shelf, steers), simplest.find(original, shelf, steers)] {
     expect not found.weights.has("Other gum")
 
     // Rounding moves the gum by up to a hundredth, and the fluxes a little too.

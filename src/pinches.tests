@@ -1,12 +1,12 @@
 // A pinch of this and that tempts the solver, to match a supplier's traces or to make up weight.
 import random
 import ./by_hand
+import ./closest { find }
 import ./formula { Formula, distance, off_oxides }
 import ./material { starter_shelf }
 import ./mix { Mix, Weight }
 import ./samples { Studio, everyday_studio, holding, impure, leach, mix_of, shelf_without }
 import ./screens { down, opening }
-import ./substitute { find }
 
 fn expect_no_needless_pinch(edit rng: random.Rng) {
   var shelf = starter_shelf(), original: Mix = Map()

@@ -2,6 +2,7 @@
 // has to be close if the rival is, and otherwise about as near.
 import random
 import ./by_hand
+import ./closest { find }
 import ./formula { Formula, distance }
 import ./material { Material, Shelf, starter_shelf }
 import ./mix { Mix, Weight }
@@ -10,7 +11,6 @@ import ./samples { brief_for, frit, mix_of, random_sheet, random_weight, supplie
 import ./search
 import ./simplest
 import ./steering { Steers }
-import ./substitute { find }
 
 type Contest { original: Mix, rival: Mix, shelf: Shelf }
 

@@ -1,5 +1,7 @@
 // Finds the close match that opens the fewest new bags, by trying each choice of them.
+import ./attempts
 import ./brief { Brief }
+import ./closest
 import ./material { Shelf }
 import ./mix { Mix }
 import ./search { Problem, Prospect }
@@ -22,27 +24,27 @@ fn new_count(found: Substitute, original: Mix) -> Size {
 
 // Whether it's a close match with no more new materials than the simplest may have.
 pub fn qualifies(found: Substitute, original: Mix) -> Bool {
-  found.off().is_empty() and new_count(found, original) <= max_new
+  found.is_close() and new_count(found, original) <= max_new
 }
 
 // Returns the closest substitute if none qualifies.
 pub fn find(original: Mix, shelf: Shelf, steers: Steers) -> Substitute fails Obstacle {
   claim if succeeds { is_sound(result, original, shelf, steers) }
 
-  closest = substitute.find(original, shelf, steers)
-  if new_count(closest, original) == 0 and closest.distance() == 0.0 { return closest }
+  fallback = closest.find(original, shelf, steers)
+  if new_count(fallback, original) == 0 and fallback.distance() == 0.0 { return fallback }
 
   brief = Brief.new(original, shelf, steers) else panic("it has a substitute, so it has flux")
-  problem = Problem.new(brief, substitute.full_reach)
+  problem = Problem.new(brief, attempts.full_reach)
   for count in 0..=max_new {
     choices = promising_choices(problem, brief, count) catch _ { fail Obstacle.unsettled }
     if best_of(choices, brief) is some(found) { return found }
 
     // The closest may have been luckier in its rounding.
-    if closest.off().is_empty() and new_count(closest, original) == count { break }
+    if fallback.is_close() and new_count(fallback, original) == count { break }
   }
 
-  closest
+  fallback
 }
 
 // The choices of this many new materials that can make a close match, with the closest first.
@@ -98,13 +100,11 @@ fn best_of(choices: [Choice], brief: Brief) -> Substitute? fails Obstacle {
     // A tie has been settled already, and luck in rounding doesn't reopen it.
     if choice.prospect.distance == best_prospect { continue }
 
-    found = substitute.best_attempt(
-      brief.adding_only(choice.names)
-    ) catch :too_little_flux_to_weigh {
+    found = attempts.best(brief.adding_only(choice.names)) catch :too_little_flux_to_weigh {
       continue
     }
 
-    if found.off().is_empty() and found.distance() < to_beat {
+    if found.is_close() and found.distance() < to_beat {
       best = found
       best_prospect = choice.prospect.distance
     }

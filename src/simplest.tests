@@ -15,7 +15,7 @@ test "of exact matches with equally few, the one that changes least is taken" {
   shelf["Chalk"] = supplied([(:calcia, each(55.5, 55.7, 55.9, 56.1))])
   shelf["Sand"] = supplied([(:silica, 99), (:iron, 1)])
   original["Red iron oxide"] = 0.1
-  expect new_count(substitute.find(original, shelf), original) == 2
+  expect new_count(closest.find(original, shelf), original) == 2
   expect find(original, shelf, Map()).weights.keys()
     == ["Potash feldspar", "Silica", "Kaolin", "Chalk"]
 }
@@ -53,7 +53,7 @@ fn close_rivals(studio: Studio, count: Int) -> List<Substitute> {
 
     var shelf = copy studio.shelf
     for at in gone { shelf[others[at]].is_out = true }
-    rival = substitute.find(studio.original, shelf, studio.steers) catch :no_flux_on_shelf(_)
+    rival = closest.find(studio.original, shelf, studio.steers) catch :no_flux_on_shelf(_)
         | :overheld(_) {
       continue
     }
@@ -79,7 +79,7 @@ fn expect_simplest(seed: u32) {
 
   opened = found.weights.count((name, _) => name.starts_with("New "))
   if opened > 2 or not found.off().is_empty() {
-    expect found.weights == substitute.find(original, shelf, steers).weights
+    expect found.weights == closest.find(original, shelf, steers).weights
     for count in 0..=2 { expect close_rivals(studio, count).is_empty() }
     return
   }

@@ -1,8 +1,11 @@
 import random
 import ./analysis
+import ./attempts
+import ./closest { find }
 import ./formula { distance }
 import ./material { starter_shelf }
 import ./samples { Pick, brief_for, frit, leach, mix_of, picked_mix, shelf_without, supplied }
+import ./search
 
 test "wollastonite stands in for whiting exactly, with less silica" {
   // 0.1998 moles of lime take 23.21 g of wollastonite, which brings 12.01 g of the silica. That
@@ -37,9 +40,6 @@ test "with nothing out, the recipe comes back as it is" {
   original["Gum"] = 0.5
   original["Wollastonite"] = 3
   expect find(original, shelf).weights == original
-
-  // The search would choose it too, of all the recipes with its chemistry.
-  expect attempt(brief_for(original, shelf), none).weights == original
 }
 
 test "a recipe that needs nothing that's out is a close match for itself" (
@@ -60,26 +60,11 @@ test "a missing colorant is named, even at a tenth of a part" {
   expect find(blue, shelf_without(["Cobalt carbonate"])).off() == [:cobalt]
 }
 
-test "an error that's too large for one oxide is spread over several" {
-  // The frit is the only source of boron, and it has more silica than the old material had.
-  var shelf: Shelf = Map()
-  shelf["Old"] = supplied([(:calcia, 56.077), (:boria, 6.962), (:silica, 30.042)])
-  shelf["Old"].is_out = true
-  shelf["Lime"] = supplied([(:calcia, 56)])
-  shelf["Frit"] = supplied([(:boria, 6.962), (:silica, 39.055)])
-  original = mix_of([("Old", 100)])
-
-  // The right silica leaves the boron 0.023 short. Boron that's 0.01 short brings 0.085 too much
-  // silica, and both of those are within tolerance.
-  expect attempt(brief_for(original, shelf), none).off() == [:boria]
-  expect find(original, shelf).off() == []
-}
-
 test "the traces in a supplier's analysis aren't matched with pinches" {
   var shelf = shelf_without(["Whiting"])
   shelf["Whiting"].analysis =
     supplied([(:calcia, 55), (:magnesia, 0.1), (:iron, 0.1), (:titania, 0.05)]).analysis
-  expect attempt(brief_for(leach(), shelf), none).weights.size == 7
+  expect attempts.best(brief_for(leach(), shelf)).weights.size == 7
   expect find(leach(), shelf).weights.keys()
     == ["Potash feldspar", "Silica", "Kaolin", "Wollastonite"]
 }

@@ -1,6 +1,7 @@
 // Of recipes that are equally near, she gets the one that changes least.
 import random
 import ./by_hand
+import ./closest
 import ./firing
 import ./formula { Formula }
 import ./mix { Weight, to_float }
@@ -8,7 +9,6 @@ import ./oxide { Oxide }
 import ./samples { Studio, everyday_studio, mix_of, shelf_without }
 import ./search
 import ./simplest
-import ./substitute
 
 test "wollastonite that's in stock isn't swapped for whiting, for no gain" {
   original = mix_of([
@@ -26,7 +26,7 @@ test "wollastonite that's in stock isn't swapped for whiting, for no gain" {
     ("Soda feldspar", 4.45),
   ])
   shelf = shelf_without(["Nepheline syenite"])
-  expect substitute.find(original, shelf).weights == expected
+  expect closest.find(original, shelf).weights == expected
   expect simplest.find(original, shelf, Map()).weights == expected
 }
 

@@ -2,9 +2,9 @@ import json
 import ./bench { Bench }
 import ./bench_file
 import ./by_hand
+import ./closest
 import ./screens { Tester, after, clear, down, escape, up }
 import ./simplest
-import ./substitute
 
 test "a narrow terminal is told so" {
   expect Tester.new(Bench.starter(), (79, 24)).shows("Widen") and not after("").shows("Widen")
@@ -103,7 +103,7 @@ test "whatever is pressed, the rules hold" (choices: List<u8>, size: (u8, u8), i
     if tester.state.screen is :substitute(:found(shown)) {
       recipe = now.recipe()
       expect shown.weights == match now.aim {
-        :closest => substitute.find(recipe.current(), now.shelf, recipe.steers).weights
+        :closest => closest.find(recipe.current(), now.shelf, recipe.steers).weights
         :simplest => simplest.find(recipe.current(), now.shelf, recipe.steers).weights
       }
 
