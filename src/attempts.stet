@@ -6,13 +6,13 @@
 // 4. src/substitute judges the weights.
 // 5. If the aim was a close match and they just miss, src/mending moves them for another judging.
 import ./brief { Brief }
-import ./formula { flux_total }
+import ./candidate { Proportions }
 import ./goals
 import ./holds
-import ./mending { Ingredient }
-import ./mix { Weight }
+import ./mending
+import ./mix { Mix }
 import ./oxide { Oxide }
-import ./rounding { Portion }
+import ./rounding
 import ./search
 import ./substitute { Obstacle, Substitute, judged, meets }
 
@@ -68,20 +68,20 @@ fn close_within(reach: F64, brief: Brief) -> Substitute? fails Obstacle {
     if found.is_close() { return found }
 
     // An answer that's kept within reach lies at the very edge of it.
-    moved = mending.mended(weights, proportions, brief.target) else continue
+    moved = mending.mended(found.weights, proportions, brief) else continue
     if judged(moved, brief) is some(mended) and mended.is_close() { return mended }
   }
 
   none
 }
 
-fn solved(brief: Brief, reach: F64?) -> List<Ingredient> fails Obstacle {
-  (target, shelf, names) = (brief.target, brief.shelf, brief.names)
+fn solved(brief: Brief, reach: F64?) -> Proportions fails Obstacle {
+  (target, shelf, names) = (brief.target, brief.shelf, brief.candidates.keys())
   fluxes = Oxide.all.filter(oxide => oxide.is_flux() and target.moles_of(oxide) > 0.0)
   sources = names.filter(name => shelf[name].has_flux())
   if sources.is_empty() { fail Obstacle.no_flux_on_shelf(fluxes) }
 
-  amounts = search.proportions(brief, reach) catch e {
+  search.proportions(brief, reach) catch e {
     fail match e {
       // A gum can't be raised for the flux in its ash.
       search.Overheld(_) if sources.all(name => shelf[name].analysis.is_gum()) =>
@@ -90,17 +90,10 @@ fn solved(brief: Brief, reach: F64?) -> List<Ingredient> fails Obstacle {
       goals.Unsettled(_) => Obstacle.unsettled
     }
   }
-
-  List.filled_by(names.size, at => Ingredient {
-    amount: amounts[at],
-    moles: shelf[names[at]].analysis.moles_per_gram(),
-    is_free: holds.is_free(names[at], brief),
-  })
 }
 
-fn roundings(proportions: [Ingredient], brief: Brief) -> List<List<Weight>> fails Obstacle {
-  portions = proportions.map(each => Portion { amount: each.amount, flux: flux_total(each.moles) })
-  choices = rounding.choices(portions, brief.usual_total())
+fn roundings(proportions: Proportions, brief: Brief) -> List<Mix> fails Obstacle {
+  choices = rounding.choices(proportions, brief.candidates, brief.usual_total())
   if choices.is_empty() { fail Obstacle.unsettled }
   choices
 }

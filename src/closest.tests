@@ -63,7 +63,7 @@ test "the least sum is found around held feldspar, with no help from a gum" {
 // The least sum that the brief's materials give before rounding, with a hundredth of each tolerance
 // unused.
 fn least_sum(brief: Brief) -> F64 {
-  everything = List.filled_by(brief.names.size, at => Size(at))
+  everything = List.filled_by(brief.candidates.size, at => Size(at))
   Problem.new(brief, 0.99).prospect(everything)?.distance else F64.infinity()
 }
 

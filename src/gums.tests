@@ -68,7 +68,8 @@ test "a gum doesn't make up for a held weight that rounding has moved" {
   original = mix_of([("Kaolin", 90), ("CMC", 6), ("Whiting", 4)])
   steers = holding(["Kaolin"])
   brief = brief_for(original, shelf, steers)
-  expect holds.restored([90.02, 6, 3.98], brief.adding_only([])) == [90, 6, 4]
+  rounded = mix_of([("Kaolin", 90.02), ("CMC", 6), ("Whiting", 3.98)])
+  expect holds.restored(rounded, brief) == original
 }
 
 // Its LOI is 80 to 100, and its ash is an oxide that a glaze could use.

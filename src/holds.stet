@@ -1,7 +1,7 @@
 // Keeps each held ingredient at its share of the total, once the weights are in hundredths.
 import ./brief { Brief }
 import ./material { Shelf, is_in_stock }
-import ./mix { Mix, Weight }
+import ./mix { Amount, Mix, Weight }
 import ./steering { Steers, is_held }
 
 // The ingredients whose holds count now. The others wait until they're back in stock.
@@ -32,30 +32,28 @@ pub fn are_kept(weights: Mix, brief: Brief) -> Bool {
   })
 }
 
-// Whether this material's weight may be moved to make up a total.
-pub fn is_free(name: Str, brief: Brief) -> Bool {
-  not is_held(brief.steers, name) and not brief.shelf[name].analysis.is_gum()
-}
-
 // Rounding can carry a held weight past the two hundredths that are next to its share. This brings
 // it back, and the heaviest of the free materials makes up the difference. It's none if that
 // can't.
-pub fn restored(shares: [Weight], brief: Brief) -> List<Weight>? {
-  (original, names) = (brief.original, brief.names)
-  (old_total, new_total) = (mix.total(original).units, shares.sum(share => share.units))
-  var units = shares.map(share => Int(share.units)), heaviest: Size? = none
-  for at, name in names {
-    if is_held(brief.steers, name) {
-      low = try original[name].units.mul_div(new_total, old_total, :floor)
-      high = try original[name].units.mul_div(new_total, old_total, :ceiling)
-      units[at] = units[at].clamp(low, high)
-    } else if is_free(name, brief) and (heaviest is not some(other) or shares[at] > shares[other]) {
-      heaviest = at
+pub fn restored(rounded: Mix, brief: Brief) -> Mix? {
+  (old_total, new_total) = (mix.total(brief.original).units, mix.total(rounded).units)
+  var weights = rounded, heaviest: (Str, Weight)? = none
+  for name, candidate in brief.candidates {
+    weight: Weight = rounded.get(name) else 0
+    if candidate.leeway is :held {
+      low = try candidate.old_weight.units.mul_div(new_total, old_total, :floor)
+      high = try candidate.old_weight.units.mul_div(new_total, old_total, :ceiling)
+      weights[name] = try Weight.of(Amount.units(weight.units.clamp(low, high)))
+    } else if candidate.leeway is :free and (heaviest is not some((_, most)) or weight > most) {
+      heaviest = (name, weight)
     }
   }
 
-  shortfall = new_total - units.sum()
-  if shortfall != 0 { units[try heaviest] += shortfall }
-  weights = units.filter_map(amount => Weight.of(mix.Amount.units(amount)))
-  if weights.size == names.size { weights } else { none }
+  shortfall = mix.total(rounded) - mix.total(weights)
+  if shortfall != 0 {
+    (name, weight) = try heaviest
+    weights[name] = try Weight.of(weight + shortfall)
+  }
+
+  weights
 }

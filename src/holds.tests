@@ -110,6 +110,6 @@ test "a held weight that rounding has moved is noticed, and put back" {
   for (kaolin, is_kept) in [(998, false), (999, true), (1001, true), (1002, false)] {
     weights = mix_of([("Talc", Weight.units(10_000 - kaolin)), ("Kaolin", Weight.units(kaolin))])
     expect are_kept(weights, brief) == is_kept
-    expect restored(weights.values(), brief.only(weights.keys())) == [90, 10]
+    expect restored(weights, brief) == mix_of([("Talc", 90), ("Kaolin", 10)])
   }
 }

@@ -1,27 +1,25 @@
 // The closest match often uses all of some tolerance, so rounding its weights is likely to put an
 // oxide just off. This looks for weights nearby that have the same total, and still fit.
+import ./brief { Brief }
+import ./candidate { Proportions }
 import ./formula { Formula, flux_total }
-import ./mix { Weight }
+import ./mix { Mix, Weight }
 import ./oxide { Oxide }
-
-// `amount` is in proportion to the unrounded weight, and `moles` is what one gram leaves of each
-// oxide. A weight is only moved if it's free.
-pub data Ingredient { amount: F64, moles: List<F64>, is_free: Bool }
 
 // Most matches are mended in a move or two, and few that need more than this ever are.
 const max_moves = 24
 
 const measures = formula.measures()
 
-// Moves a hundredth at a time from one material to another. It's none if that doesn't make a close
-// match, or if the unrounded amounts didn't make one either.
-pub fn mended(rounded: [Weight], ingredients: [Ingredient], target: Formula) -> List<Weight>? {
-  amounts = ingredients.map(ingredient => ingredient.amount)
-  if (try fit_of(moles_in(amounts, ingredients), target)).excess > 0.0 { return none }
+// Moves a hundredth at a time from one free material to another. It's none if that doesn't make a
+// close match, or if the unrounded proportions didn't make one either.
+pub fn mended(rounded: Mix, proportions: Proportions, brief: Brief) -> Mix? {
+  unrounded = try fit_of(moles_in(proportions, brief, amount => amount), brief.target)
+  if unrounded.excess > 0.0 { return none }
 
-  var visited: List<List<Weight>> = [copy rounded]
+  var visited: List<Mix> = [copy rounded]
   for done in 0..max_moves {
-    (weights, fit) = try best_move(visited[done], visited, ingredients, target)
+    (weights, fit) = try best_move(visited[done], visited, brief)
     if fit.excess == 0.0 { return weights }
     visited.push(weights)
   }
@@ -31,23 +29,17 @@ pub fn mended(rounded: [Weight], ingredients: [Ingredient], target: Formula) -> 
 
 // The best of the weights that are one move away. The way may lead through worse ones, so this
 // never goes back to any that it has visited.
-fn best_move(
-  weights: [Weight],
-  visited: [List<Weight>],
-  ingredients: [Ingredient],
-  target: Formula,
-) -> (List<Weight>, Fit)? {
-  moles = moles_in(weights.map(weight => F64(weight.units)), ingredients)
-  free = List
-    .filled_by(weights.size, at => Size(at))
-    .filter(at => ingredients[at].is_free and weights[at] > 0)
-  var best: (List<Weight>, Fit)? = none
+fn best_move(weights: Mix, visited: [Mix], brief: Brief) -> (Mix, Fit)? {
+  moles = moles_in(weights, brief, weight => F64(weight.units))
+  free = weights.keys().filter(name => brief.candidates[name].leeway is :free and weights[name] > 0)
+  var best: (Mix, Fit)? = none
   for from in free {
+    less = brief.candidates[from]
     for to in free {
       if from == to { continue }
-      (less, more) = (ingredients[from], ingredients[to])
+      more = brief.candidates[to]
       shifted = List.filled_by(moles.size, at => moles[at] - less.moles[at] + more.moles[at])
-      fit = fit_of(shifted, target) else continue
+      fit = fit_of(shifted, brief.target) else continue
       if best is some((_, to_beat)) and not fit.beats(to_beat) { continue }
 
       var moved = copy weights
@@ -60,10 +52,12 @@ fn best_move(
   best
 }
 
-fn moles_in(amounts: [F64], ingredients: [Ingredient]) -> List<F64> {
+fn moles_in<T>(amounts: Map<Text, T>, brief: Brief, as_float: fn(T) -> F64) -> List<F64> {
   var moles = List.filled(Oxide.all.size, 0.0)
-  for at, amount in amounts {
-    for oxide, per_gram in ingredients[at].moles { moles[oxide] += amount * per_gram }
+  for name, amount in amounts {
+    for oxide, per_gram in brief.candidates[name].moles {
+      moles[oxide] += as_float(amount) * per_gram
+    }
   }
 
   moles

@@ -1,40 +1,31 @@
 import ./formula { off_oxides }
 import ./material { starter_shelf }
 import ./mix { to_float }
-import ./samples { mix_of }
+import ./samples { brief_for, holding, mix_of }
 
-const names: List<Text> = ["Whiting", "Silica", "Kaolin"]
+const exact: Mix = mix_of([("Whiting", 20), ("Silica", 60), ("Kaolin", 20)])
+const just_off: Mix = mix_of([("Whiting", 19.72), ("Silica", 60.28), ("Kaolin", 20)])
 
-fn formula_of(weights: [Weight]) -> Formula {
-  lines = List.filled_by(names.size, at => (copy names[at], weights[at]))
-  Formula.from_mix(mix_of(lines), starter_shelf()) else panic("it has whiting")
+fn off_in(weights: Mix) -> List<Oxide> {
+  formulas = [exact, weights].filter_map(each => Formula.from_mix(each, starter_shelf()))
+  off_oxides(formulas[0], formulas[1])
 }
 
-fn ingredients_for(unrounded: [Weight], fixed: [Text]) -> List<Ingredient> {
-  List.filled_by(names.size, at => Ingredient {
-    amount: to_float(unrounded[at]),
-    moles: starter_shelf()[names[at]].analysis.moles_per_gram(),
-    is_free: not fixed.has(names[at]),
-  })
+// Mends the weights that are just off, as if these had been rounded to them.
+fn mended_from(unrounded: Mix, held: [Text]) -> Mix? {
+  (shelf, steers) = (starter_shelf(), holding(held))
+  proportions = Map.of(unrounded.keys(), name => (copy name, to_float(unrounded[name])))
+  mended(just_off, proportions, brief_for(exact, shelf, steers))
 }
-
-const exact: List<Weight> = [20, 60, 20]
-const just_off: List<Weight> = [19.72, 60.28, 20]
 
 test "weights that are just off are moved until they fit, and keep their total" {
-  expect off_oxides(formula_of(exact), formula_of(just_off)) == [:silica]
-  weights = mended(just_off, ingredients_for(exact, []), formula_of(exact))
-  expect weights is some(close)
-    and close.sum() == 100
-    and off_oxides(formula_of(exact), formula_of(close)) == []
+  expect off_in(just_off) == [:silica]
+  expect mended_from(exact, []) is some(close) and mix.total(close) == 100 and off_in(close) == []
 }
 
 test "a weight that isn't free stays as it is" {
-  weights = mended(just_off, ingredients_for(exact, ["Silica"]), formula_of(exact))
-  expect weights is some([_, silica, _]) and silica == 60.28
-  expect mended(just_off, ingredients_for(exact, ["Silica", "Kaolin"]), formula_of(exact)) is none
+  expect mended_from(exact, ["Silica"])?.get("Silica") == 60.28
+  expect mended_from(exact, ["Silica", "Kaolin"]) is none
 }
 
-test "what rounding didn't spoil isn't mended" {
-  expect mended(just_off, ingredients_for(just_off, []), formula_of(exact)) is none
-}
+test "what rounding didn't spoil isn't mended" { expect mended_from(just_off, []) is none }

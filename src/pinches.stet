@@ -2,7 +2,6 @@
 // of several materials. This leaves out those that the match can do without.
 import ./attempts
 import ./brief { Brief }
-import ./holds
 import ./mix { Mix, Weight, to_float }
 import ./substitute { Substitute, judged, meets }
 
@@ -40,13 +39,12 @@ fn without(name: Str, kept: Substitute, best: Substitute, brief: Brief) -> Subst
   // Solving afresh can round badly or put another oxide off, where just giving its weight to
   // another material wouldn't.
   var handed = List<Substitute>()
-  for at, heir in rest.names {
-    invariant every earlier in handed { meets(earlier, brief) }
-
-    if not kept.weights.has(heir) or not holds.is_free(heir, brief) { continue }
-    var shares = rest.names.map(other => Weight(kept.weights.get(other) else 0))
-    shares[at] = Weight.of(shares[at] + kept.weights[name]) else continue
-    found = judged(shares, rest) else continue
+  for heir, weight in kept.weights {
+    if heir == name or brief.candidates[heir].leeway is not :free { continue }
+    var weights = copy kept.weights
+    weights[heir] = Weight.of(weight + weights[name]) else continue
+    weights[name] = 0
+    found = judged(weights, rest) else continue
     if can_replace(found, best, brief) { handed.push(found) }
   }
 

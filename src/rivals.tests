@@ -131,11 +131,10 @@ test "a close match is found, even at the edge of the tolerances" (seed: u32) {
 fn expect_best_proportions(contest: Contest) {
   Contest { original, rival, shelf } = contest
   target = formula_of(original, shelf)
-  brief = brief_for(original, shelf)
   var moles = List.filled(Oxide.all.size, 0.0)
-  for at, amount in search.proportions(brief, none) {
+  for name, amount in search.proportions(brief_for(original, shelf), none) {
     expect amount >= 0.0
-    for oxide, per_gram in shelf[brief.names[at]].analysis.moles_per_gram() {
+    for oxide, per_gram in shelf[name].analysis.moles_per_gram() {
       moles[oxide] += 100.0 * amount * per_gram
     }
   }

@@ -1,12 +1,12 @@
 // States the search for a substitute as goals for the solver. What comes out is only a proposal,
 // which src/substitute.stet judges afresh.
 import ./brief { Brief }
+import ./candidate { Candidate, Proportions }
 import ./firing { fired_moles }
-import ./formula { Formula, flux_total }
+import ./formula { flux_total }
 import ./goals { Goal }
 import ./mix { to_float }
 import ./oxide { Oxide }
-import ./steering { is_held }
 
 // The solver counts in hundreds of grams for each mole of flux, which keeps its numbers near one.
 const grams_per_unit = 100.0
@@ -14,25 +14,21 @@ const grams_per_unit = 100.0
 // A miss this small may be the solver's rounding error.
 const negligible_moles = 1e-5
 
-// `moles` is what one unit leaves of each oxide, and `original` is the units in the old recipe.
-// If it's held, `held_share` is its part of that recipe's total.
-type Candidate { moles: List<F64>, original: F64, held_share: F64?, is_gum: Bool }
-
 // No recipe that keeps the holds, and its gums in proportion, has any flux.
 pub data Overheld {}
 
 // Returns how much of each of the brief's materials comes closest to its target. With `reach`,
-// keeping every oxide within that share of its tolerance comes first.
-pub fn proportions(brief: Brief, reach: F64?) -> List<F64> {
+// keeping every oxide within that much of its tolerance comes first.
+pub fn proportions(brief: Brief, reach: F64?) -> Proportions {
   problem = Problem.new(brief, reach)
   amounts = problem.solve()
 
   // Amounts that keep the holds can be scaled at will, so the fluxes come to either one or nothing.
   if not problem.holds.is_empty() and problem.unity.cost(amounts) > 0.5 { fail Overheld {} }
-  amounts
+  Map.of_pairs(List.filled_by(amounts.size, at => (copy brief.candidates.key_at(at), amounts[at])))
 }
 
-// The goals of `proportions`, from the first rank to the last.
+// The goals of `proportions`, from the first rank to the last. Each has a term for each candidate.
 pub type Problem {
   holds: List<Goal>,
   unity: Goal,
@@ -42,23 +38,15 @@ pub type Problem {
 }
 
 pub fn Problem.new(brief: Brief, reach: F64?) -> Problem {
-  (original, shelf, target) = (brief.original, brief.shelf, brief.target)
-  flux = flux_total(fired_moles(original, shelf))
-  total = to_float(mix.total(original))
-  candidates = brief.names.map(name => Candidate {
-    moles: shelf[name].analysis.moles_per_gram().map(moles => moles * grams_per_unit),
-    original: to_float(original.get(name) else 0) / flux / grams_per_unit,
-    held_share: if is_held(brief.steers, name) { to_float(original[name]) / total } else { none },
-    is_gum: shelf[name].analysis.is_gum(),
-  })
-
+  flux_terms = terms_for(brief, Oxide.all.filter(oxide => oxide.is_flux()))
+  old_flux = flux_total(fired_moles(brief.original, brief.shelf))
   Problem {
-    holds: same_shares(candidates),
+    holds: same_shares(brief, flux_terms, old_flux),
     // With the fluxes held at one, the moles are the unity formula, and so every goal is linear.
-    unity: Goal { terms: candidates.map(candidate => flux_total(candidate.moles)), target: 1.0 },
-    limits: if reach is some(share) { within_tolerance(candidates, target, share) } else { [] },
-    chemistry: same_formula(candidates, target),
-    materials: same_materials(candidates),
+    unity: Goal { terms: flux_terms, target: 1.0 },
+    limits: if reach is some(allowed) { within_reach(brief, allowed) } else { [] },
+    chemistry: same_formula(brief),
+    materials: same_materials(brief, old_flux),
   }
 }
 
@@ -69,7 +57,7 @@ fn Problem.solve(self) -> List<F64> {
 // How far some unrounded proportions are from the old formula, and from the old recipe.
 pub data Prospect { distance: F64, change: F64 }
 
-// The best that the materials at these positions can do within the limits, or none if they can't
+// The best that the candidates at these positions can do within the limits, or none if they can't
 // keep to them. Most can't, so the cheaper ways of finding that out come first.
 pub fn Problem.prospect(self, chosen: [Size]) -> Prospect? {
   lacks_oxide = @limits.any(limit => limit.under_cost > 0.0 and not limit.depends_on(chosen))
@@ -94,35 +82,26 @@ fn narrowed(rank: [Goal], chosen: [Size]) -> List<Goal> {
 }
 
 // Using nothing at all meets these goals, so they're never missed.
-fn same_shares(candidates: [Candidate]) -> List<Goal> {
-  var rules = List<Goal>()
-  for at, candidate in candidates {
-    var terms = if candidate.held_share is some(share) {
-      List.filled(candidates.size, -share)
-    } else if candidate.is_gum {
-      // A gum would make up weight at little cost to the formula, so it's tied to the fluxes.
-      candidates.map(other => -candidate.original * flux_total(other.moles))
-    } else {
-      continue
+fn same_shares(brief: Brief, flux_terms: [F64], old_flux: F64) -> List<Goal> {
+  old_total = to_float(mix.total(brief.original))
+  brief.candidates.filter_map((name, candidate) => {
+    var terms = match candidate.leeway {
+      :free => return none
+      :held => List.filled(flux_terms.size, -to_float(candidate.old_weight) / old_total)
+      :follows_fluxes => flux_terms.map(flux => -old_units(candidate, old_flux) * flux)
     }
 
-    terms[at] += 1.0
-    rules.push(Goal { terms, target: 0.0 })
-  }
-
-  rules
+    terms[column_of(name, brief)] += 1.0
+    some(Goal { terms, target: 0.0 })
+  })
 }
 
-fn terms_for(candidates: [Candidate], oxides: [Oxide]) -> List<F64> {
-  candidates.map(candidate => oxides.sum(oxide => candidate.moles[Int(oxide)]))
-}
-
-fn within_tolerance(candidates: [Candidate], target: Formula, share: F64) -> List<Goal> {
+fn within_reach(brief: Brief, reach: F64) -> List<Goal> {
   var limits = List<Goal>()
   for oxide in Oxide.all {
-    terms = terms_for(candidates, [oxide])
-    low = target.moles_of(oxide) - share * oxide.tolerance
-    high = target.moles_of(oxide) + share * oxide.tolerance
+    terms = terms_for(brief, [oxide])
+    low = brief.target.moles_of(oxide) - reach * oxide.tolerance
+    high = brief.target.moles_of(oxide) + reach * oxide.tolerance
     limits.push(Goal { terms, target: high, under_cost: 0.0 })
     if low > 0.0 { limits.push(Goal { terms, target: low, over_cost: 0.0 }) }
   }
@@ -131,25 +110,41 @@ fn within_tolerance(candidates: [Candidate], target: Formula, share: F64) -> Lis
 }
 
 // The cost of these goals is `formula.distance`.
-fn same_formula(candidates: [Candidate], target: Formula) -> List<Goal> {
+fn same_formula(brief: Brief) -> List<Goal> {
   formula.measures().map(measure => Goal {
-    terms: terms_for(candidates, measure.oxides),
-    target: target.total_of(measure.oxides),
+    terms: terms_for(brief, measure.oxides),
+    target: brief.target.total_of(measure.oxides),
     under_cost: 1.0 / measure.tolerance,
     over_cost: 1.0 / measure.tolerance,
   })
 }
 
 // Of recipes with the same chemistry, the best is the one that changes the least.
-fn same_materials(candidates: [Candidate]) -> List<Goal> {
-  is_new = candidates.map(candidate => if candidate.original == 0.0 { 1.0 } else { 0.0 })
+fn same_materials(brief: Brief, old_flux: F64) -> List<Goal> {
+  is_new = brief.candidates.map((_, candidate) => if candidate.old_weight == 0 { 1.0 } else { 0.0 })
   var wishes: List<Goal> = [Goal { terms: is_new, target: 0.0 }]
-  for at, candidate in candidates {
-    if candidate.original == 0.0 { continue }
-    var terms = List.filled(candidates.size, 0.0)
-    terms[at] = 1.0
-    wishes.push(Goal { terms, target: candidate.original })
+  for name, candidate in brief.candidates {
+    if candidate.old_weight == 0 { continue }
+    var terms = List.filled(brief.candidates.size, 0.0)
+    terms[column_of(name, brief)] = 1.0
+    wishes.push(Goal { terms, target: old_units(candidate, old_flux) })
   }
 
   wishes
+}
+
+// The moles of these oxides that one unit of each candidate leaves.
+fn terms_for(brief: Brief, oxides: [Oxide]) -> List<F64> {
+  brief.candidates.map(
+    (_, candidate) => oxides.sum(oxide => candidate.moles[Int(oxide)] * grams_per_unit)
+  )
+}
+
+fn column_of(name: Str, brief: Brief) -> Int {
+  brief.candidates.position(name) else panic("{name} is a candidate")
+}
+
+// The units of a candidate in the old recipe, which has `old_flux` moles of flux.
+fn old_units(candidate: Candidate, old_flux: F64) -> F64 {
+  to_float(candidate.old_weight) / old_flux / grams_per_unit
 }

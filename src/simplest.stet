@@ -49,7 +49,7 @@ pub fn find(original: Mix, shelf: Shelf, steers: Steers) -> Substitute fails Obs
 
 // The choices of this many new materials that can make a close match, with the closest first.
 fn promising_choices(problem: Problem, brief: Brief, count: NewCount) -> List<Choice> {
-  names = brief.names
+  names = brief.candidates.keys()
   everything = List.filled_by(names.size, at => Size(at))
   if problem.prospect(everything) is none { return [] }
 

@@ -4,7 +4,7 @@ import ./brief { Brief }
 import ./formula { Formula, distance, off_oxides }
 import ./holds
 import ./material { Shelf }
-import ./mix { Mix, Weight }
+import ./mix { Mix }
 import ./oxide { Oxide }
 import ./steering { Steers, is_usable }
 
@@ -62,21 +62,22 @@ pub fn as_it_is(original: Mix, shelf: Shelf, steers: Steers) -> Substitute? {
   Substitute { weights, target, formula: try Formula.from_mix(weights, shelf) }
 }
 
-// It's none unless these weights keep the holds, and have flux.
-pub fn judged(shares: [Weight], brief: Brief) -> Substitute? {
+// It's none unless the proposed weights keep the holds, and have flux.
+pub fn judged(proposed: Mix, brief: Brief) -> Substitute? {
   claim if result is some(found) { meets(found, brief) }
 
-  weights = named(brief.names, shares)
+  weights = called_for(proposed, brief)
   if not holds.are_kept(weights, brief) { return none }
   Substitute { weights, target: brief.target, formula: try Formula.from_mix(weights, brief.shelf) }
 }
 
-fn named(names: [Text], shares: [Weight]) -> Mix {
-  claim every name, weight in result { weight > 0 and names.has(name) }
+// The candidates that have a weight, in the brief's order.
+fn called_for(proposed: Mix, brief: Brief) -> Mix {
+  claim every name, weight in result { weight > 0 and brief.candidates.has(name) }
 
   var weights: Mix = Map()
-  for at, name in names {
-    if shares[at] > 0 { weights[name] = shares[at] }
+  for name, _ in brief.candidates {
+    if proposed.get(name) is some(weight) and weight > 0 { weights[name] = weight }
   }
 
   weights

@@ -4,6 +4,7 @@ import ./attempts
 import ./closest { find }
 import ./formula { distance }
 import ./material { starter_shelf }
+import ./mix { Weight }
 import ./samples { Pick, brief_for, frit, leach, mix_of, picked_mix, shelf_without, supplied }
 import ./search
 
@@ -210,13 +211,15 @@ test "the solver settles for any weights and any shelf" (
 
 // Whether the solver's proportions make a close match when they're shared out to the usual total.
 fn rounds_well(brief: Brief) -> Bool {
-  amounts = search.proportions(brief, none) catch _ { panic("it settled") }
-  parts = amounts.map(
-    amount => (amount / amounts.sum() * 1e12).round().to_int() else panic("it's a share")
+  proportions = search.proportions(brief, none) catch _ { panic("it settled") }
+  whole = proportions.values().sum()
+  parts = proportions.map(
+    (_, amount) => (amount / whole * 1e12).round().to_int() else panic("it's a share")
   )
-  shares = brief.usual_total().split_by_weights(parts) else panic("they add up")
-  found = Formula.from_mix(named(brief.names, shares.map(share => Weight(share))), brief.shelf)
-    else return false
+  split = brief.usual_total().split_by_weights(parts) else panic("they add up")
+  var weights: Mix = Map()
+  for at, name in proportions.keys() { weights[name] = Weight(split[at]) }
+  found = Formula.from_mix(weights, brief.shelf) else return false
   off_oxides(brief.target, found).is_empty()
 }
 

@@ -39,11 +39,11 @@ fn outcome(names: [Text], studio: Studio) -> Outcome {
   target = Formula.from_mix(original, shelf) else panic("it has flux")
   flux = formula.flux_total(firing.fired_moles(original, shelf))
   var found = Outcome { used: [], sum: 0.0, change: 0.0 }, moles = List.filled(Oxide.all.size, 0.0)
-  for at, amount in search.proportions(studio.brief().only(names), none) {
+  for name, amount in search.proportions(studio.brief().only(names), none) {
     grams = 100.0 * amount
-    if grams > 0.01 { found.used.push(names[at]) }
-    found.change += (grams - to_float(original.get(names[at]) else 0) / flux).abs()
-    for oxide, per_gram in shelf[names[at]].analysis.moles_per_gram() {
+    if grams > 0.01 { found.used.push(name) }
+    found.change += (grams - to_float(original.get(name) else 0) / flux).abs()
+    for oxide, per_gram in shelf[name].analysis.moles_per_gram() {
       moles[oxide] += grams * per_gram
     }
   }
@@ -58,7 +58,7 @@ fn outcome(names: [Text], studio: Studio) -> Outcome {
 
 // Whatever can be made without a material can be made with it on the shelf, too.
 fn expect_no_better_with_less(studio: Studio) {
-  names = studio.brief().names
+  names = studio.brief().candidates.keys()
   full = outcome(names, studio)
   for gone in full.used.filter(name => not studio.steers.has(name)) {
     less = outcome(names.filter(name => name != gone), studio)
