@@ -80,6 +80,10 @@ pub fn Analysis.fired_parts(self) -> List<Parts> {
 // A gum all but burns away. It's in a recipe for what it does in the bucket, and not for its ash.
 pub fn Analysis.is_gum(self) -> Bool { @loss >= 80 }
 
+// What README.md means by a gum. The claims go by this, which is written out apart from `is_gum` so
+// that the limit can't be changed unnoticed.
+pub spec fn Analysis.counts_as_gum(self) -> Bool { @loss >= 80 }
+
 // The moles of each oxide that one gram of the raw material leaves in the glaze, in the order of
 // `Oxide.all`.
 pub fn Analysis.moles_per_gram(self) -> List<F64> {

@@ -14,6 +14,7 @@ import ./mix { Mix }
 import ./oxide { Oxide }
 import ./rounding
 import ./search
+import ./steering { is_usable }
 import ./substitute { Obstacle, Substitute, judged, meets }
 
 // A reach is how much of each tolerance the search may use. Any room that it leaves costs
@@ -76,20 +77,24 @@ fn close_within(reach: F64, brief: Brief) -> Substitute? fails Obstacle {
 }
 
 fn solved(brief: Brief, reach: F64?) -> Proportions fails Obstacle {
-  (target, shelf, names) = (brief.target, brief.shelf, brief.candidates.keys())
-  fluxes = Oxide.all.filter(oxide => oxide.is_flux() and target.moles_of(oxide) > 0.0)
-  sources = names.filter(name => shelf[name].has_flux())
-  if sources.is_empty() { fail Obstacle.no_flux_on_shelf(fluxes) }
-
   search.proportions(brief, reach) catch e {
     fail match e {
-      // A gum can't be raised for the flux in its ash.
-      search.Overheld(_) if sources.all(name => shelf[name].analysis.is_gum()) =>
-        Obstacle.no_flux_on_shelf(fluxes)
-      search.Overheld(_) => Obstacle.overheld(holds.active(brief))
+      search.NoFlux(_) => why_no_flux(brief)
       goals.Unsettled(_) => Obstacle.unsettled
     }
   }
+}
+
+fn why_no_flux(brief: Brief) -> Obstacle {
+  var has_ash = false
+  for name, material in brief.shelf {
+    if not is_usable(brief.shelf, brief.steers, name) or not material.has_flux() { continue }
+    if not material.analysis.is_gum() { return :overheld(holds.active(brief)) }
+    has_ash = true
+  }
+
+  missing = Oxide.all.filter(oxide => oxide.is_flux() and brief.target.moles_of(oxide) > 0.0)
+  if has_ash { :only_gum_has_flux(missing) } else { :no_flux_on_shelf(missing) }
 }
 
 fn roundings(proportions: Proportions, brief: Brief) -> List<Mix> fails Obstacle {

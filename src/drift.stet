@@ -43,5 +43,5 @@ pub spec fn is_lost_gum(name: Str, original: Mix, proposed: Mix, shelf: Shelf) -
   (original.get(name) else 0) > 0
     and not proposed.has(name)
     and shelf.get(name) is some(material)
-    and material.analysis.loss >= 80
+    and material.analysis.counts_as_gum()
 }

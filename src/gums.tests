@@ -54,6 +54,13 @@ test "a gum's ash counts in the formula, but can't stand in for the fluxes" {
   expect tester.shows("flux, apart from gum.") == not tester.state.bench.shelf["CMC"].is_out
 }
 
+test "a gum that the recipe doesn't list is no source of flux either" {
+  var shelf = shelf_without(["Whiting"])
+  shelf.retain((name, _) => name == "Whiting")
+  shelf["CMC"] = supplied([(:soda, 11)])
+  expect closest.find(mix_of([("Whiting", 10)]), shelf) fails :only_gum_has_flux([:calcia])
+}
+
 test "a slip whose only flux is its gum's ash has a substitute" {
   var shelf = shelf_without(["Kaolin"])
   shelf["CMC"] = supplied([(:soda, 11)])

@@ -42,7 +42,7 @@ fn puts_off(symbols: [Text]) -> Text {
   "In a batch of this size, rounding the grams puts {symbols.join(", ")} off."
 }
 
-// A recipe can have any number of additives, with names of any length. Lines that would crowd out
+// A recipe can have any number of ingredients, with names of any length. Lines that would crowd out
 // the verdict and the weights scroll instead, and leave the focus on the list that's named.
 pub fn show(lines: Str, list_name: Str) {
   ui.with_size(height: :fit, (columns, _) => {

@@ -14,23 +14,25 @@ const grams_per_unit = 100.0
 // A miss this small may be the solver's rounding error.
 const negligible_moles = 1e-5
 
-// No recipe that keeps the holds, and its gums in proportion, has any flux.
-pub data Overheld {}
+// No recipe of the candidates has any flux, or none that keeps their fixed ratios.
+pub data NoFlux {}
 
 // Returns how much of each of the brief's materials comes closest to its target. With `reach`,
 // keeping every oxide within that much of its tolerance comes first.
 pub fn proportions(brief: Brief, reach: F64?) -> Proportions {
+  if brief.candidates.all((_, candidate) => candidate.flux() == 0.0) { fail NoFlux {} }
+
   problem = Problem.new(brief, reach)
   amounts = problem.solve()
 
-  // Amounts that keep the holds can be scaled at will, so the fluxes come to either one or nothing.
-  if not problem.holds.is_empty() and problem.unity.cost(amounts) > 0.5 { fail Overheld {} }
+  // Amounts that keep the ratios can be scaled at will, so the fluxes come to one or to nothing.
+  if not problem.ratios.is_empty() and problem.unity.cost(amounts) > 0.5 { fail NoFlux {} }
   Map.of_pairs(List.filled_by(amounts.size, at => (copy brief.candidates.key_at(at), amounts[at])))
 }
 
 // The goals of `proportions`, from the first rank to the last. Each has a term for each candidate.
 pub type Problem {
-  holds: List<Goal>,
+  ratios: List<Goal>,
   unity: Goal,
   limits: List<Goal>,
   chemistry: List<Goal>,
@@ -41,7 +43,7 @@ pub fn Problem.new(brief: Brief, reach: F64?) -> Problem {
   flux_terms = terms_for(brief, Oxide.all.filter(oxide => oxide.is_flux()))
   old_flux = flux_total(fired_moles(brief.original, brief.shelf))
   Problem {
-    holds: same_shares(brief, flux_terms, old_flux),
+    ratios: fixed_ratios(brief, flux_terms, old_flux),
     // With the fluxes held at one, the moles are the unity formula, and so every goal is linear.
     unity: Goal { terms: flux_terms, target: 1.0 },
     limits: if reach is some(allowed) { within_reach(brief, allowed) } else { [] },
@@ -51,7 +53,7 @@ pub fn Problem.new(brief: Brief, reach: F64?) -> Problem {
 }
 
 fn Problem.solve(self) -> List<F64> {
-  goals.solve(@unity.terms.size, [@holds, [@unity], @limits, @chemistry, @materials])
+  goals.solve(@unity.terms.size, [@ratios, [@unity], @limits, @chemistry, @materials])
 }
 
 // How far some unrounded proportions are from the old formula, and from the old recipe.
@@ -63,13 +65,13 @@ pub fn Problem.prospect(self, chosen: [Size]) -> Prospect? {
   lacks_oxide = @limits.any(limit => limit.under_cost > 0.0 and not limit.depends_on(chosen))
   if lacks_oxide { return none }
 
-  (holds, unity, limits) =
-    (narrowed(@holds, chosen), @unity.only(chosen), narrowed(@limits, chosen))
-  fit = goals.solve(chosen.size, [holds, [unity], limits])
+  (ratios, unity, limits) =
+    (narrowed(@ratios, chosen), @unity.only(chosen), narrowed(@limits, chosen))
+  fit = goals.solve(chosen.size, [ratios, [unity], limits])
   if unity.cost(fit) + limits.sum(limit => limit.cost(fit)) > negligible_moles { return none }
 
   (chemistry, materials) = (narrowed(@chemistry, chosen), narrowed(@materials, chosen))
-  amounts = Problem { holds, unity, limits, chemistry, materials }.solve()
+  amounts = Problem { ratios, unity, limits, chemistry, materials }.solve()
   Prospect {
     distance: @chemistry.sum(goal => goal.only(chosen).cost(amounts)),
     change: @materials.sum(goal => goal.only(chosen).cost(amounts)),
@@ -81,8 +83,9 @@ fn narrowed(rank: [Goal], chosen: [Size]) -> List<Goal> {
   rank.filter_map(goal => if goal.depends_on(chosen) { some(goal.only(chosen)) } else { none })
 }
 
+// A held ingredient keeps its ratio to the total, and any other gum keeps its ratio to the fluxes.
 // Using nothing at all meets these goals, so they're never missed.
-fn same_shares(brief: Brief, flux_terms: [F64], old_flux: F64) -> List<Goal> {
+fn fixed_ratios(brief: Brief, flux_terms: [F64], old_flux: F64) -> List<Goal> {
   old_total = to_float(mix.total(brief.original))
   brief.candidates.filter_map((name, candidate) => {
     var terms = match candidate.leeway {

@@ -24,8 +24,9 @@ pub fn Substitute.distance(self) -> F64 { distance(@target, @formula) }
 // Why there's no substitute to show, not even a poor one.
 pub type Obstacle =
   | no_flux_in_recipe
-  // This holds the recipe's fluxes.
+  // These two list the recipe's fluxes. A gum can't be raised for the flux in its ash.
   | no_flux_on_shelf(List<Oxide>)
+  | only_gum_has_flux(List<Oxide>)
   // The holds on these ingredients leave no recipe with flux.
   | overheld(List<Text>)
   | too_little_flux_to_weigh
@@ -36,7 +37,9 @@ pub spec fn is_sound(found: Substitute, original: Mix, shelf: Shelf, steers: Ste
     weight > 0 and shelf.get(name) is some(material) and not material.is_out
   })
     and (every name, _ in found.weights { steers.get(name) is not some(:barred) })
-    and (every name, _ in found.weights { original.has(name) or shelf[name].analysis.loss < 80 })
+    and (every name, _ in found.weights {
+      original.has(name) or not shelf[name].analysis.counts_as_gum()
+    })
     and holds.keeps_shares(found.weights, original, shelf, steers)
     and Formula.from_mix(original, shelf) is some(target)
     and identical(found.target, target)

@@ -11,7 +11,7 @@ import ./mix { Mix, Weight, in_grams }
 import ./oxide { Oxide }
 import ./remarks
 import ./simplest
-import ./steering { Aim, Steers, is_barred, is_usable }
+import ./steering { Aim, Steers, is_barred }
 import ./substitute { Obstacle, Substitute }
 import ./weights_view { Line }
 
@@ -38,7 +38,7 @@ fn no_substitute(edit state: App, obstacle: Obstacle) {
   // Her steering may be what's in the way, so she has to be able to take it back here.
   is_steered = not state.steers().is_empty()
   ui.panel("No substitute", height: :fill, padding: (1, 1), () => {
-    ui.text(explanation(obstacle, state.bench.shelf, state.steers()), style: look.bad)
+    ui.text(explanation(obstacle, state.steers()), style: look.bad)
     if is_steered {
       ui.separator()
       ingredients(edit state, Map())
@@ -254,20 +254,21 @@ fn batch_summary(state: App, original: Mix, proposed: Mix) -> Text {
   "Each batch is {in_grams(batch)}, in steps of {in_grams(state.bench.step)}.\nOld fires to {fired[0]} g, and new to {fired[1]} g."
 }
 
-fn explanation(obstacle: Obstacle, shelf: Shelf, steers: Steers) -> Text {
+fn explanation(obstacle: Obstacle, steers: Steers) -> Text {
   match obstacle {
     :no_flux_in_recipe => "This recipe has no flux, so it has no unity formula to match."
-    :no_flux_on_shelf(fluxes) => {
-      missing = fluxes.map(oxide => oxide.symbol).join(", ")
-      allowed = if steers.values().has(:barred) { " that isn't barred" } else { "" }
-      has_ash =
-        shelf.any((name, material) => is_usable(shelf, steers, name) and material.has_flux())
-      gum = if has_ash { ", apart from gum" } else { "" }
-      "No close match: nothing on the shelf{allowed} has any flux{gum}. Missing: {missing}."
-    }
+    :no_flux_on_shelf(fluxes) => "{no_flux(steers)}. Missing: {symbols(fluxes)}."
+    :only_gum_has_flux(fluxes) => "{no_flux(steers)}, apart from gum. Missing: {symbols(fluxes)}."
     :overheld(names) => "No recipe with flux keeps these holds: {names.join(", ")}."
     :too_little_flux_to_weigh =>
       "The closest recipe has too little flux to weigh, under 0.01 parts."
     :unsettled => "The solver couldn't settle on an answer for these weights and analyses."
   }
 }
+
+fn no_flux(steers: Steers) -> Text {
+  allowed = if steers.values().has(:barred) { " that isn't barred" } else { "" }
+  "No close match: nothing on the shelf{allowed} has any flux"
+}
+
+fn symbols(oxides: [Oxide]) -> Text { oxides.map(oxide => oxide.symbol).join(", ") }
