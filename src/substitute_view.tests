@@ -2,6 +2,7 @@ import json
 import ./bench { Bench }
 import ./by_hand
 import ./material { Material }
+import ./oxide { Oxide }
 import ./samples { frit, leach, mix_of, supplied }
 import ./screens { Tester, after, clear, down, escape, opening, swapping, up }
 
