@@ -6,8 +6,10 @@ import ./formula { Formula }
 import ./formula_view
 import ./look
 import ./mix
-import ./remarks
+import ./warnings
 import ./weights_view { Line }
+
+const list_name = "ingredients"
 
 pub fn show(edit state: App) {
   claim keeps_originals(old state.bench, state.bench)
@@ -23,7 +25,7 @@ pub fn show(edit state: App) {
     formula_panel(state)
   })
 
-  warnings(state)
+  warnings.show_for_recipe(state.bench, list_name)
   out = state.weights().keys().filter(name => state.bench.shelf[name].is_out)
   if not out.is_empty() {
     ui.label("Out: {out.join(", ")}. Press f for a substitute.", style: look.bad)
@@ -40,26 +42,24 @@ pub fn show(edit state: App) {
 fn ingredients(edit state: App) {
   recipe = state.bench.recipe()
   weights = recipe.current()
-  names = weights.keys()
-  grams = mix.batch_weights(weights, state.bench.batch, state.bench.step)
-  lines = List.filled_by(names.size, at => {
-    name = names[at]
-    is_changed = recipe.original.get(name) != weights[name]
+  grams = state.bench.grams_of(weights)
+  lines = weights.map((name, weight) => {
+    is_changed = recipe.original.get(name) != weight
     figures: List<Run> = [
       if is_changed {
         look.amount(recipe.original.get(name), look.muted)
       } else {
         Run { text: "" }
       },
-      look.amount(weights[name], if is_changed { look.changed } else { look.plain }),
-      look.grams(if grams is some(amounts) { amounts[at] } else { none }, state.bench.step),
+      look.amount(weight, if is_changed { look.changed } else { look.plain }),
+      look.grams(grams.get(name), state.bench.step),
     ]
     mark = look.material_mark(state.bench.shelf[name].is_out, recipe.steers.get(name))
     Line { name, mark, figures }
   })
 
   titles: List<Str> = [if recipe.adjusted is none { "" } else { "Was" }, "Weight", "Batch g"]
-  state.row = weights_view.show("ingredients", titles, lines, state.row)
+  state.row = weights_view.show(list_name, titles, lines, state.row)
 }
 
 fn batch_summary(state: App) -> Text {
@@ -77,18 +77,6 @@ fn formula_panel(state: App) {
   shelf = state.bench.shelf
   earlier = if recipe.adjusted is none { none } else { Formula.from_mix(recipe.original, shelf) }
   formula_view.show(Formula.from_mix(recipe.current(), shelf), earlier, ("Was", "Now"))
-}
-
-fn warnings(state: App) {
-  weights = state.weights()
-  if remarks.unweighable_line(weights, state.bench) is some(line) {
-    remarks.show(line, "ingredients")
-  }
-
-  shown = Formula.from_mix(weights, state.bench.shelf) else return
-  if remarks.rounding_line(weights, shown, [], state.bench) is some(line) {
-    ui.text(line, style: look.bad)
-  }
 }
 
 fn keys(edit state: App) {

@@ -1,15 +1,16 @@
 // The old recipe and its substitute together, under a verdict on how close they are.
 import extra/term_ui as ui
 import ./app { App, Proposal, keeps_originals }
-import ./drift
 import ./formula_view
 import ./look
 import ./mix { Mix, in_grams }
-import ./remarks
 import ./steering { is_barred }
 import ./substitute { Obstacle, Substitute }
 import ./verdict
+import ./warnings
 import ./weights_view { Line }
+
+const list_name = "comparison"
 
 pub fn show(edit state: App, proposal: Proposal) {
   claim keeps_originals(old state.bench, state.bench)
@@ -52,18 +53,11 @@ fn comparison(edit state: App, found: Substitute) {
     title != "Old recipe and simplest substitute" or verdict.is_close(found)
   }
 
-  claim if drift.sentence(found, old state.weights(), old state.bench.shelf) is some(line) {
-    show_remarks(drifted: some(line)) called
-  }
+  claim warnings.show_for_substitute(found, old state.bench, _) called
 
   original = state.weights()
   show_verdict(found)
-  unweighable = remarks.unweighable_line(found.weights, state.bench)
-  show_remarks(drift.sentence(found, original, state.bench.shelf), unweighable)
-  if remarks.rounding_line(found.weights, found.target, found.off(), state.bench) is some(line) {
-    ui.text(line, style: look.bad)
-  }
-
+  warnings.show_for_substitute(found, state.bench, list_name)
   shown = verdict.shown_as(state.bench.aim, found, original)
   if shown != state.bench.aim {
     ui.text("This is the closest, since no close match has two new materials or fewer.")
@@ -128,11 +122,6 @@ fn show_verdict(found: Substitute) {
   if verdict.alkali_line(found) is some(line) { ui.text(line) }
 }
 
-fn show_remarks(drifted: Text?, unweighable: Text?) {
-  lines = [drifted, unweighable].filter_map(line => line).join("\n")
-  if not lines.is_empty() { remarks.show(lines, "comparison") }
-}
-
 fn ingredients(edit state: App, proposed: Mix) {
   original = state.weights()
   old_grams = state.bench.grams_of(original)
@@ -149,7 +138,7 @@ fn ingredients(edit state: App, proposed: Mix) {
   })
 
   state.proposal_row =
-    weights_view.show("comparison", ["Old", "New", "Old g", "New g"], lines, state.proposal_row)
+    weights_view.show(list_name, ["Old", "New", "Old g", "New g"], lines, state.proposal_row)
 }
 
 fn batch_summary(state: App, original: Mix, proposed: Mix) -> Text {
