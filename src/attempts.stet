@@ -47,6 +47,8 @@ fn nearest_overall(brief: Brief) -> Substitute fails Obstacle {
 
   var tried = List<Substitute>()
   for rounded in roundings(solved(brief, none), brief) {
+    invariant every earlier in tried { meets(earlier, brief) }
+
     weights = holds.restored(rounded, brief) else continue
     found = judged(weights, brief) else continue
     if found.is_close() { return found }

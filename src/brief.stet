@@ -18,7 +18,7 @@ pub type Brief {
   claim every name, _ in @candidates { is_allowed(name, @original, @shelf, @steers) }
 
 // A new gum could only make up weight.
-fn is_allowed(name: Str, original: Mix, shelf: Shelf, steers: Steers) -> Bool {
+pub fn is_allowed(name: Str, original: Mix, shelf: Shelf, steers: Steers) -> Bool {
   is_usable(shelf, steers, name) and (original.has(name) or not shelf[name].analysis.is_gum())
 }
 

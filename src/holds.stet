@@ -4,10 +4,14 @@ import ./material { Shelf, is_in_stock }
 import ./mix { Amount, Mix, Weight }
 import ./steering { Steers, is_held }
 
-// The ingredients whose holds count now. The others wait until they're back in stock.
+// The ingredients whose holds count now.
 pub fn active(brief: Brief) -> List<Text> {
-  brief.original.keys()
-    .filter(name => is_held(brief.steers, name) and is_in_stock(brief.shelf, name))
+  brief.original.keys().filter(name => is_active(name, brief))
+}
+
+// A hold waits while its ingredient is out.
+fn is_active(name: Str, brief: Brief) -> Bool {
+  is_held(brief.steers, name) and is_in_stock(brief.shelf, name)
 }
 
 // Whether each held ingredient that's in stock is within 0.01 parts of the share that it had.
@@ -26,9 +30,10 @@ pub fn are_kept(weights: Mix, brief: Brief) -> Bool {
   claim result == keeps_shares(weights, brief.original, brief.shelf, brief.steers)
 
   (old_total, new_total) = (i128(mix.total(brief.original).units), i128(mix.total(weights).units))
-  active(brief).all(name => {
+  brief.original.all((name, old_weight) => {
+    if not is_active(name, brief) { return true }
     units = (weights.get(name) else 0).units
-    (units - 1) * old_total <= brief.original[name].units * new_total <= (units + 1) * old_total
+    (units - 1) * old_total <= old_weight.units * new_total <= (units + 1) * old_total
   })
 }
 

@@ -40,6 +40,8 @@ fn without(name: Str, kept: Substitute, best: Substitute, brief: Brief) -> Subst
   // another material wouldn't.
   var handed = List<Substitute>()
   for heir, weight in kept.weights {
+    invariant every earlier in handed { meets(earlier, brief) }
+
     if heir == name or brief.candidates[heir].leeway is not :free { continue }
     var weights = copy kept.weights
     weights[heir] = Weight.of(weight + weights[name]) else continue

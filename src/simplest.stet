@@ -94,6 +94,8 @@ fn best_of(choices: [Choice], brief: Brief) -> Substitute? fails Obstacle {
 
   var best: Substitute? = none, best_prospect: F64? = none
   for choice in choices {
+    invariant if best is some(found) { meets(found, brief) }
+
     to_beat = best?.distance() else F64.infinity()
     if choice.prospect.distance >= to_beat { break }
 

@@ -1,6 +1,6 @@
 // A recipe that stands in for another. The search only proposes weights, and they become a
 // substitute here, once they've been judged.
-import ./brief { Brief }
+import ./brief { Brief, is_allowed }
 import ./formula { Formula, distance, off_oxides }
 import ./holds
 import ./material { Shelf }
@@ -47,6 +47,7 @@ pub spec fn is_sound(found: Substitute, original: Mix, shelf: Shelf, steers: Ste
     and identical(found.formula, actual)
 }
 
+// The same, for the recipe, the shelf and the steers of this brief.
 pub spec fn meets(found: Substitute, brief: Brief) -> Bool {
   is_sound(found, brief.original, brief.shelf, brief.steers)
 }
@@ -76,7 +77,9 @@ pub fn judged(proposed: Mix, brief: Brief) -> Substitute? {
 
 // The candidates that have a weight, in the brief's order.
 fn called_for(proposed: Mix, brief: Brief) -> Mix {
-  claim every name, weight in result { weight > 0 and brief.candidates.has(name) }
+  claim every name, weight in result {
+    weight > 0 and is_allowed(name, brief.original, brief.shelf, brief.steers)
+  }
 
   var weights: Mix = Map()
   for name, _ in brief.candidates {
