@@ -1,10 +1,11 @@
 // Switches between the closest and the simplest, for a celadon of suppliers' materials.
 import ./analysis { Analysis, Percent }
 import ./bench { Bench }
+import ./checks { new_materials }
 import ./mix { Mix }
 import ./oxide { Oxide }
 import ./samples { mix_of }
-import ./screens { Tester, after, down, escape, up }
+import ./screens { Tester, after, down, escape, substitute_for, up }
 
 const columns: List<Oxide> = [
   :silica,
@@ -51,13 +52,7 @@ fn toggling(names: [Text]) -> Tester {
 
   for name in names { start.toggle_out(name) }
   start.add_recipe("Celadon", celadon)
-  var tester = Tester.new(start)
-  tester.press("f")
-  tester
-}
-
-fn new_materials(tester: Tester) -> List<Text> {
-  tester.proposed().keys().filter(name => not celadon.has(name))
+  substitute_for(start)
 }
 
 test "the simplest does without the bentonite, and the choice is saved for every recipe" {
@@ -119,26 +114,28 @@ test "the simplest keeps a hold, and k keeps both" {
 test "of two materials that would each do, the closer is taken unless it's barred" {
   var tester = toggling(["Kaolin", "EPK"])
   tester.press("v")
-  expect new_materials(tester) == ["Kaolin"] and tester.shows("Kaolin - 9.19")
+  expect new_materials(tester.proposed(), celadon) == ["Kaolin"] and tester.shows("Kaolin - 9.19")
 
   tester.press("{down.repeat(6)}x")
-  expect new_materials(tester) == ["OM4 ball clay"] and tester.shows("OM4 ball clay - 15.30")
+  expect new_materials(tester.proposed(), celadon) == ["OM4 ball clay"]
+    and tester.shows("OM4 ball clay - 15.30")
 }
 
 test "the simplest may have two new materials, and past that the closest is shown" {
   too_many = "no close match has two new materials or fewer"
   var tester = toggling(["Custer feldspar", "Whiting"])
-  expect new_materials(tester).size == 3 and not tester.shows(too_many)
+  expect new_materials(tester.proposed(), celadon).size == 3 and not tester.shows(too_many)
 
   tester.press("v")
-  expect new_materials(tester).size == 2 and not tester.shows(too_many)
+  expect new_materials(tester.proposed(), celadon).size == 2 and not tester.shows(too_many)
   expect tester.shows("Wollastonite - 25.04") and tester.shows("G-200 feldspar - 41.57")
 
   tester.press("{down.repeat(3)}o")
   expect tester.shows(too_many)
     and tester.shows("Close match")
     and tester.shows("closest substitute")
-  expect new_materials(tester) == ["Wollastonite", "G-200 feldspar", "Minspar 200", "OM4 ball clay"]
+  expect new_materials(tester.proposed(), celadon)
+    == ["Wollastonite", "G-200 feldspar", "Minspar 200", "OM4 ball clay"]
   expect tester.shows("OM4 ball clay -") and not tester.screen.contains("…")
 }
 

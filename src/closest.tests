@@ -2,6 +2,7 @@
 import random
 import ./brief { Brief }
 import ./by_hand
+import ./checks { new_materials }
 import ./formula { Formula, distance }
 import ./mix { Mix, Weight }
 import ./oxide { Oxide }
@@ -10,10 +11,6 @@ import ./screens { down, opening, up }
 import ./search { Problem }
 import ./simplest
 import ./substitute { Substitute }
-
-fn new_materials(found: Substitute, original: Mix) -> List<Text> {
-  found.weights.keys().filter(name => not original.has(name))
-}
 
 fn expect_close(found: Substitute, limit: F64) {
   expect found.off() == [] and found.distance() < limit
@@ -28,7 +25,7 @@ test "no bags are opened just to leave room in the tolerances" {
 
   simple = simplest.find(original, shelf, steers)
   expect_close(simple, 4.25)
-  expect new_materials(simple, original) == ["Wollastonite"]
+  expect new_materials(simple.weights, original) == ["Wollastonite"]
 }
 
 test "wollastonite alone stands in for whiting around held iron, in both views" {
@@ -37,7 +34,8 @@ test "wollastonite alone stands in for whiting around held iron, in both views" 
   (shelf, steers) = (shelf_without(["Whiting"]), holding(["Red iron oxide"]))
   for found in [find(original, shelf, steers), simplest.find(original, shelf, steers)] {
     expect_close(found, 2.1)
-    expect new_materials(found, original) == ["Wollastonite"] and mix.total(found.weights) == 103
+    expect new_materials(found.weights, original) == ["Wollastonite"]
+      and mix.total(found.weights) == 103
   }
 }
 

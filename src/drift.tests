@@ -1,10 +1,11 @@
 import ./analysis { Analysis, Percent }
 import ./bench { Bench }
+import ./benches { add_gums, long_names }
 import ./by_hand
 import ./material { Material }
 import ./mix { Weight }
 import ./samples { frit, supplied }
-import ./screens { Tester, after, down, escape, swapping, typed_form }
+import ./screens { Tester, after, down, escape, substitute_for, swapping, typed_form }
 
 // All that's said between the title and the panels, as one line.
 fn said(tester: Tester) -> Text {
@@ -14,12 +15,6 @@ fn said(tester: Tester) -> Text {
 }
 
 const close = "Close match: every oxide is within its tolerance."
-
-fn substitute_for(start: Bench) -> Tester {
-  var tester = Tester.new(start)
-  tester.press("f")
-  tester
-}
 
 test "with nothing lost or gained there's no line" {
   expect said(after("o"))
@@ -146,17 +141,9 @@ const watched: List<Oxide> = [:baria, :lead, :tin, :manganese, :copper, :nickel,
 fn losing_everything(gums: [Text]) -> Tester {
   gone = frit(Oxide.all.map(oxide => if watched.has(oxide) { 0.003 } else { 1.0 }))
   var start = copy swapping(gone, lime_with([])).state.bench
-  for name in gums {
-    start.add_material(name, supplied([]).analysis) catch _ { panic("the name is free") }
-    start.set_weight(name, 1)
-    start.toggle_out(name)
-  }
-
+  add_gums(edit start, gums, 1)
+  for name in gums { start.toggle_out(name) }
   substitute_for(start)
-}
-
-fn long_names(count: Size) -> List<Text> {
-  List.filled_by(count, number => "Carboxymethyl cellulose (Laguna) lot {number}")
 }
 
 test "at 80 by 24, a long line is shown in full below a long verdict" {

@@ -12,9 +12,9 @@ fn adjusted_glaze(seed: u32) -> Tester {
   var rng = random.new(seed), start = Bench.starter()
   step = steps[rng.below(steps.size)]
   batch = Batch.units((1 + rng.below(500_000)).round_up(step.units))
-  start.set_weighing(batch, step) catch _ { panic("it's a whole number of steps") }
+  start.set_weighing(batch, step)
   for name in ["First", "Second", "Third"] {
-    start.add_material(name, random_sheet(edit rng)) catch _ { panic("the name is free") }
+    start.add_material(name, random_sheet(edit rng))
     start.set_weight(name, random_weight(edit rng))
   }
 

@@ -1,6 +1,7 @@
 // The warning that rounding a batch to the scale's step spoils the glaze.
 import random
 import ./bench { Bench }
+import ./benches { add_gums, long_names }
 import ./by_hand
 import ./mix { Batch, Mix, Weight }
 import ./oxide { Oxide }
@@ -44,18 +45,14 @@ test "a recipe with no flux has no formula for its grams to spoil" {
   expect not after("b5\rg5\rd{down}d").shows("batch, the flux")
 }
 
-// The batch is all lime, since the frit of every oxide and these additives come to no steps.
-fn all_but_lime_rounded_away(additives: Size) -> Tester {
-  var start = Bench.starter(), weights = mix_of([("Whiting", 10), ("Frit", 9)])
-  start.add_material("Frit", frit(Oxide.all.map(_ => 1.0)).analysis) catch _ { panic("it's new") }
-  for number in 0..additives {
-    name = "Carboxymethyl cellulose (Laguna) lot {number}"
-    start.add_material(name, supplied([]).analysis) catch _ { panic("it's new") }
-    weights[name] = 0.01
-  }
-
-  start.replace_original(weights)
-  start.set_weighing(5, 5) catch _ { panic("it's one step") }
+// The batch is all lime, since the frit of every oxide and this many gums come to no steps.
+fn all_but_lime_rounded_away(gums: Size) -> Tester {
+  var start = Bench.starter()
+  start.add_material("Frit", frit(Oxide.all.map(_ => 1.0)).analysis)
+  start.replace_original(mix_of([("Whiting", 10), ("Frit", 9)]))
+  add_gums(edit start, long_names(gums), 0.01)
+  start.replace_original(start.recipe().current())
+  start.set_weighing(5, 5)
   Tester.new(start)
 }
 
@@ -71,8 +68,8 @@ fn coarsely_weighed(edit rng: random.Rng) -> Bench {
   var start = Bench.starter()
   step = steps[rng.below(steps.size)]
   count = 1 + rng.below(10.pow(rng.below(5)))
-  start.set_weighing(Batch.units(count * step.units), step) catch _ { panic("it's whole steps") }
-  start.add_material("Frit", random_sheet(edit rng)) catch _ { panic("the name is free") }
+  start.set_weighing(Batch.units(count * step.units), step)
+  start.add_material("Frit", random_sheet(edit rng))
   for name in ["Frit", "Cobalt carbonate", "Red iron oxide", "Silica"] {
     if rng.below(2) == 0 { start.set_weight(name, random_weight(edit rng)) }
   }

@@ -1,6 +1,7 @@
 // A material with an LOI of 80 or more is a gum, whatever ash it leaves.
 import random
 import ./analysis { Percent }
+import ./benches { stock_only }
 import ./by_hand
 import ./closest
 import ./holds
@@ -43,12 +44,8 @@ test "a gum's ash counts in the formula, but can't stand in for the fluxes" {
   tester.press("\r1\r")
   expect tester.shows("Na2O 0.000 0.006")
 
-  for name, material in copy tester.state.bench.shelf {
-    if material.has_flux() and not material.is_out and name != "CMC" {
-      tester.state.bench.toggle_out(name)
-    }
-  }
-
+  fluxless = tester.state.bench.shelf.filter((_, each) => not each.is_out and not each.has_flux())
+  stock_only(edit tester.state.bench, fluxless.keys() + ["CMC"])
   tester.press("f{each("", "{down}h", "{down.repeat(4)}o")}")
   expect tester.shows("No close match: nothing on the shelf has any flux")
   expect tester.shows("flux, apart from gum.") == not tester.state.bench.shelf["CMC"].is_out

@@ -1,4 +1,5 @@
 import ./bench { Bench }
+import ./benches { stock_only }
 import ./samples { brief_for, holding, leach, mix_of, shelf_without, supplied }
 import ./screens { Tester, after, down, escape, typed_form, up }
 
@@ -88,10 +89,7 @@ test "a new material can't be held" {
 
 test "holds that leave no recipe with flux are named, and can be released there" {
   var start = Bench.starter()
-  for name, material in Bench.starter().shelf {
-    if not material.is_out and not leach().has(name) { start.toggle_out(name) }
-  }
-
+  stock_only(edit start, leach().keys())
   var tester = Tester.new(start)
   tester.press("\r0\rh{down}h{down}o")
   expect tester.shows("No recipe with flux keeps these holds: Potash feldspar, Silica.")

@@ -21,18 +21,16 @@ fn random_bench(edit rng: random.Rng) -> Bench {
   var start = Bench.starter(), weights: Mix = Map(), steers: Steers = Map()
   for number in 0..6 {
     name = random_name(edit rng, number)
-    start.add_material(name, random_sheet(edit rng)) catch _ { panic("the name is free") }
+    start.add_material(name, random_sheet(edit rng))
     if number < 3 { weights[name] = Weight.units(random_units(edit rng)) }
     if number == 0 { start.toggle_out(name) }
     if rng.below(2) == 0 { steers[name] = steering.Steer.all[rng.below(2)] }
   }
 
   weights["Whiting"] = 1
-  start.add_recipe(random_name(edit rng, 6), weights, steers) catch _ { panic("the name is free") }
+  start.add_recipe(random_name(edit rng, 6), weights, steers)
   start.set_weight("Whiting", Weight.units(random_units(edit rng)))
-  start.set_weighing(Batch.units(random_units(edit rng)), 0.01) catch _ {
-    panic("any batch will do")
-  }
+  start.set_weighing(Batch.units(random_units(edit rng)), 0.01)
 
   start
 }

@@ -2,6 +2,7 @@
 // has to be close if the rival is, and otherwise about as near.
 import random
 import ./by_hand
+import ./checks { expect_steers_kept }
 import ./closest { find }
 import ./formula { Formula, distance }
 import ./material { Material, Shelf, starter_shelf }
@@ -192,16 +193,6 @@ fn random_holds(edit rng: random.Rng, original: Mix) -> Steers {
   Map.of(original.keys().filter(_ => rng.below(2) == 0), name => (copy name, steering.Steer.held))
 }
 
-fn expect_holds_kept(weights: Mix, contest: Contest, steers: Steers) {
-  for name, _ in steers {
-    if contest.shelf[name].is_out {
-      expect not weights.has(name)
-    } else {
-      expect by_hand.keeps_share(name, contest.original, weights)
-    }
-  }
-}
-
 test "an exact match that keeps the holds is found" (seed: u32) {
   var rng = random.new(seed)
   for _ in 0..4 {
@@ -209,7 +200,7 @@ test "an exact match that keeps the holds is found" (seed: u32) {
     steers = random_holds(edit rng, contest.original)
     found = find(contest.original, contest.shelf, steers)
     expect found.off() == []
-    expect_holds_kept(found.weights, contest, steers)
+    expect_steers_kept(found.weights, contest.original, contest.shelf, steers)
   }
 }
 
@@ -222,7 +213,7 @@ test "holds are kept for weights from a hundredth to a million" (seed: u32) {
   steers = random_holds(edit rng, contest.original)
   found = find(contest.original, contest.shelf, steers)
   expect found.off() == [] or found.target.total_of(Oxide.all) > 50_000.0
-  expect_holds_kept(found.weights, contest, steers)
+  expect_steers_kept(found.weights, contest.original, contest.shelf, steers)
 }
 
 test "holds are kept however poor the match, and no gum makes up the weight" (seed: u32) {
@@ -235,14 +226,14 @@ test "holds are kept however poor the match, and no gum makes up the weight" (se
   contest.shelf["Lime"] = supplied([(:calcia, 100)])
   contest.shelf["Sand"] = supplied([(:silica, 100)])
   found = find(contest.original, contest.shelf, steers)
-  expect_holds_kept(found.weights, contest, steers)
+  expect_steers_kept(found.weights, contest.original, contest.shelf, steers)
   expect not found.weights.has("Other gum")
 }
 
 fn expect_no_simpler_rival(contest: Contest, steers: Steers) {
   found = simplest.find(contest.original, contest.shelf, steers)
   expect found.off() == []
-  expect_holds_kept(found.weights, contest, steers)
+  expect_steers_kept(found.weights, contest.original, contest.shelf, steers)
 
   needed = contest.rival.count((name, _) => not contest.original.has(name))
   expect needed > 2 or found.weights.count((name, _) => not contest.original.has(name)) <= needed

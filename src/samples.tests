@@ -31,6 +31,12 @@ pub fn shelf_without(out: [Str]) -> Shelf {
   shelf
 }
 
+pub fn shelf_with(stocked: [Text]) -> Shelf {
+  var shelf = starter_shelf()
+  for name in shelf.keys() { shelf[name].is_out = not stocked.has(name) }
+  shelf
+}
+
 pub fn brief_for(original: Mix, shelf: Shelf, steers: Steers = Map()) -> Brief {
   Brief.new(original, shelf, steers) else panic("it has flux")
 }

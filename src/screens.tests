@@ -4,6 +4,7 @@ import extra/term_ui as ui
 import ./app { App }
 import ./bench { Bench }
 import ./bench_file
+import ./benches { stock_only }
 import ./material { Material }
 import ./mix { Mix, Weight }
 import ./oxide { Oxide }
@@ -20,6 +21,9 @@ pub fn typed_form(name: Str, percents: [(Oxide, Str)], loss: Str) -> Text {
   fields = Oxide.all.map(oxide => percents.first_where(((other, _)) => other == oxide)?.1 else "")
   "{name}\t{fields.join("\t")}\t{loss}"
 }
+
+// From the starter recipe, these keys mark the whiting as out.
+pub const whiting_out: Text = "{down}{down}o"
 
 // From the starter recipe, these keys edit the whiting to CaO 100 and LOI 44, and stop before
 // Enter.
@@ -88,17 +92,18 @@ pub fn after(keys: Str) -> Tester {
   tester
 }
 
-// The screen for a recipe of just one material, when the other is all that's in stock.
-pub fn swapping(gone: Material, stocked: Material) -> Tester {
-  var start = Bench.starter()
-  start.add_material("Gone", gone.analysis) catch _ { panic("the name is free") }
-  for name, material in copy start.shelf {
-    if not material.is_out { start.toggle_out(name) }
-  }
-
-  start.add_material("Stocked", stocked.analysis) catch _ { panic("the name is free") }
-  start.replace_original(mix_of([("Gone", 100)]))
+pub fn substitute_for(start: Bench) -> Tester {
   var tester = Tester.new(start)
   tester.press("f")
   tester
+}
+
+// The screen for a recipe of just one material, when the other is all that's in stock.
+pub fn swapping(gone: Material, stocked: Material) -> Tester {
+  var start = Bench.starter()
+  start.add_material("Gone", gone.analysis)
+  start.add_material("Stocked", stocked.analysis)
+  stock_only(edit start, ["Stocked"])
+  start.replace_original(mix_of([("Gone", 100)]))
+  substitute_for(start)
 }

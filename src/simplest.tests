@@ -1,5 +1,5 @@
 import random
-import ./by_hand
+import ./checks { expect_steers_kept }
 import ./material { Material, starter_shelf }
 import ./mix { Weight }
 import ./samples { Studio, impure, leach, mix_of, shelf_without, supplied }
@@ -69,13 +69,7 @@ fn expect_simplest(seed: u32) {
   studio = random_studio(edit rng)
   Studio { original, shelf, steers } = studio
   found = find(original, shelf, steers)
-  for name, steer in steers {
-    if steer is :barred or shelf[name].is_out {
-      expect not found.weights.has(name)
-    } else {
-      expect by_hand.keeps_share(name, original, found.weights)
-    }
-  }
+  expect_steers_kept(found.weights, original, shelf, steers)
 
   opened = found.weights.count((name, _) => name.starts_with("New "))
   if opened > 2 or not found.off().is_empty() {

@@ -1,10 +1,9 @@
 // The scale's step, as she sets it and sees it.
 import ./bench { Bench }
+import ./benches { add_gums, long_names }
 import ./mix { Weight }
 import ./samples { mix_of, steps, supplied }
-import ./screens { Tester, after, clear, down, escape }
-
-const whiting_out = "{down}{down}o"
+import ./screens { Tester, after, clear, down, escape, whiting_out }
 
 // Checks that each is a whole row of the table of weights.
 fn Tester.expect_rows(self, rows: [Str]) {
@@ -160,29 +159,19 @@ test "an ingredient with no weight isn't too little to weigh" {
   expect tester.shows("Talc") and not tester.shows("too little")
 }
 
-// Leach's glaze in steps of 5 g, with this many additives of 0.1 g each.
+// Leach's glaze in steps of 5 g, with this many gums of 0.1 g each.
 fn with_traces(count: Size) -> Tester {
   var start = Bench.starter()
-  for number in 0..count {
-    start.add_material(trace_name(number), supplied([]).analysis) catch _ {
-      panic("the name is free")
-    }
-
-    start.set_weight(trace_name(number), 0.01)
-  }
-
+  add_gums(edit start, long_names(count), 0.01)
   var tester = Tester.new(start)
   tester.press("g5\r")
   tester
 }
 
-fn trace_name(number: Int) -> Text { "Carboxymethyl cellulose (Laguna) lot {number}" }
-
 test "at 80 by 24, a long line of what's too little is shown in full" {
   var tester = with_traces(14)
   tester.press(each("", "f"))
-  names = List.filled_by(14, number => trace_name(number))
-  expect tester.shows("{names.join(", ")} are too little to weigh.")
+  expect tester.shows("{long_names(14).join(", ")} are too little to weigh.")
   expect tester.shows("Kaolin 10.00")
     and tester.shows("steps of 5 g.")
     and not tester.screen.contains("…")

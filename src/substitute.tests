@@ -5,7 +5,9 @@ import ./closest { find }
 import ./formula { distance }
 import ./material { starter_shelf }
 import ./mix { Weight }
-import ./samples { Pick, brief_for, frit, leach, mix_of, picked_mix, shelf_without, supplied }
+import ./samples {
+  Pick, brief_for, frit, leach, mix_of, picked_mix, shelf_with, shelf_without, supplied,
+}
 import ./search
 
 test "wollastonite stands in for whiting exactly, with less silica" {
@@ -49,7 +51,7 @@ test "a recipe that needs nothing that's out is a close match for itself" (
   original = picked_mix(lines)
   var needed = picked_mix(lines)
   needed.retain((_, weight) => weight > 0)
-  shelf = stocked_for(needed)
+  shelf = shelf_with(needed.keys())
   if Formula.from_mix(original, shelf) is none { return }
   found = find(original, shelf)
   expect found.weights == needed and found.off() == []
@@ -93,8 +95,7 @@ test "a pinch that matters is kept" {
 
 test "a pinch is kept if the match would need another total without it" {
   original = mix_of([("Alumina hydrate", 0.02), ("Zircon", 94.06), ("Potash feldspar", 5.54)])
-  found =
-    find(original, stocked_for(mix_of([("Zircon", 1), ("Potash feldspar", 1), ("Kaolin", 1)])))
+  found = find(original, shelf_with(["Zircon", "Potash feldspar", "Kaolin"]))
   expect found.off() == [] and found.weights.has("Kaolin") and mix.total(found.weights) == 100
 }
 
@@ -107,8 +108,7 @@ test "it says why when there's nothing to show" {
   expect find(mix_of([("Silica", 1)]), starter_shelf()) fails :no_flux_in_recipe
   expect find(Map(), starter_shelf()) fails :no_flux_in_recipe
 
-  var bare = starter_shelf()
-  for name in bare.keys() { bare[name].is_out = name != "Silica" }
+  var bare = shelf_with(["Silica"])
   expect find(leach(), bare) fails :no_flux_on_shelf([:potash, :calcia])
 
   sand = mix_of([("Silica", 100), ("Potash feldspar", 0.01)])
@@ -135,13 +135,6 @@ fn glaze(lines: [(Pick, Parts)]) -> Mix {
   weights
 }
 
-// A shelf that has just the materials of this mix.
-fn stocked_for(weights: Mix) -> Shelf {
-  var shelf = starter_shelf()
-  for name in shelf.keys() { shelf[name].is_out = not weights.has(name) }
-  shelf
-}
-
 fn usual_total(original: Mix, shelf: Shelf) -> mix.Amount {
   lacks_something = original.any((name, weight) => weight > 0 and shelf[name].is_out)
   if lacks_something { mix.total(original).clamp(100, 1_000_000) } else { mix.total(original) }
@@ -152,7 +145,7 @@ test "no rival from the same shelf is closer" (
   rival_lines: List<(Pick, Parts)>,
 ) {
   rival = glaze(rival_lines)
-  shelf = stocked_for(rival)
+  shelf = shelf_with(rival.keys())
   found = find(glaze(lines), shelf)
   rival_formula = Formula.from_mix(rival, shelf) else panic("it has dolomite")
   margin = distance(found.target, rival_formula) - distance(found.target, found.formula)
@@ -168,7 +161,7 @@ test "no rival from the same shelf is closer" (
 }
 
 test "a match that only just fits is found" {
-  shelf = stocked_for(glaze([(0, 10), (2, 10), (4, 10)]))
+  shelf = shelf_with(glaze([(0, 10), (2, 10), (4, 10)]).keys())
   expect find(glaze([(1, 11)]), shelf).off() == []
 }
 
@@ -179,7 +172,7 @@ test "a close match that's planted on the shelf is found" (
   nudges: [Nudge; 22],
 ) {
   planted = glaze(lines)
-  var shelf = stocked_for(planted)
+  var shelf = shelf_with(planted.keys())
   near = Formula.from_mix(planted, shelf) else panic("it has dolomite")
 
   // The material that's out is the planted mix, with each oxide but the fluxes moved by up to nine
@@ -198,7 +191,7 @@ test "the solver settles for any weights and any shelf" (
   stock: List<(Pick, Weight)>,
 ) {
   original = picked_mix(lines)
-  shelf = stocked_for(picked_mix(stock))
+  shelf = shelf_with(picked_mix(stock).keys())
   found = find(original, shelf) catch e {
     expect e != :unsettled
     return

@@ -1,12 +1,13 @@
 import json
 import ./bench { Bench }
+import ./benches { stock_only }
 import ./by_hand
 import ./material { Material }
 import ./oxide { Oxide }
 import ./samples { frit, leach, mix_of, supplied }
-import ./screens { Tester, after, clear, down, escape, opening, swapping, up }
-
-const whiting_out = "{down}{down}o"
+import ./screens {
+  Tester, after, clear, down, escape, opening, substitute_for, swapping, up, whiting_out,
+}
 
 test "marking a material out shows old and new together, with batch weights" {
   tester = after(whiting_out)
@@ -59,12 +60,8 @@ test "a substitute can replace the original" {
 
 test "a bare shelf names the fluxes that are missing" {
   var bare = Bench.starter()
-  for name, material in Bench.starter().shelf {
-    if not material.is_out { bare.toggle_out(name) }
-  }
-
-  var tester = Tester.new(bare)
-  tester.press("f")
+  stock_only(edit bare, [])
+  tester = substitute_for(bare)
   expect tester.shows("No close match: nothing on the shelf has any flux. Missing: K2O, CaO.")
 }
 
@@ -74,12 +71,7 @@ test "a recipe with no flux, or too little to weigh, is told so" {
   expect tester.shows("This recipe has no flux, so it has no unity formula to match.")
 
   tester = opening(mix_of([("Silica", 1_000_000), ("Potash feldspar", 0.01)]))
-  for name, material in Bench.starter().shelf {
-    if material.is_out == (name == "Silica" or name == "Pearl ash") {
-      tester.state.bench.toggle_out(name)
-    }
-  }
-
+  stock_only(edit tester.state.bench, ["Silica", "Pearl ash"])
   tester.press("f")
   expect tester.shows("The closest recipe has too little flux to weigh, under 0.01 parts.")
 }

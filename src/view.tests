@@ -1,7 +1,7 @@
 import json
 import ./bench { Bench }
 import ./bench_file
-import ./by_hand
+import ./checks { expect_steers_kept }
 import ./closest
 import ./screens { Tester, after, clear, down, escape, up }
 import ./simplest
@@ -107,12 +107,7 @@ test "whatever is pressed, the rules hold" (choices: List<u8>, size: (u8, u8), i
         :simplest => simplest.find(recipe.current(), now.shelf, recipe.steers).weights
       }
 
-      expect shown.weights.all((name, _) => recipe.steers.get(name) is not some(:barred))
-      expect recipe.steers.all((name, steer) => {
-        steer is :barred
-          or now.shelf[name].is_out
-          or by_hand.keeps_share(name, recipe.current(), shown.weights)
-      })
+      expect_steers_kept(shown.weights, recipe.current(), now.shelf, recipe.steers)
     }
 
     expect not now.has_stray_steer()
