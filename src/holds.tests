@@ -1,7 +1,13 @@
+// A held ingredient keeps its share of the total.
+import random
 import ./bench { Bench }
 import ./benches { stock_only }
-import ./samples { brief_for, holding, leach, mix_of, shelf_without, supplied }
-import ./screens { Tester, after, down, escape, typed_form, up }
+import ./checks { expect_steers_kept }
+import ./closest { find }
+import ./contests { random_holds, renamed }
+import ./oxide { Oxide }
+import ./samples { brief_for, holding, leach, mix_of, shelf_without }
+import ./screens { Tester, after, down, escape, up }
 
 const kaolin_held = "{down}{down}{down}h"
 
@@ -27,35 +33,6 @@ test "the rest is solved around a held ingredient, even if that costs the match"
   ])
   expect tester.shows("= Silica 30.00 30.00")
     and tester.shows("No close match: SiO2 is 0.820 high.")
-}
-
-test "gum follows the fluxes, and a hold waits while its ingredient is out" {
-  var tester = after("mn{typed_form("Gum", [], "100")}\r\r1\r{up}h{up}o")
-  expect tester.shows("= Kaolin 10.00 10.00") and tester.shows("Gum 1.00 1.10")
-
-  tester.press("{down.repeat(3)}o")
-  expect tester.shows("✗= Kaolin 10.00 -")
-
-  tester.press("o")
-  expect tester.shows("= Kaolin 10.00 10.00")
-
-  tester.press("{down}h")
-  expect tester.shows("= Gum 1.00 1.00")
-}
-
-test "gum doesn't make up the weight that would save the match" {
-  var start = Bench.starter()
-  for name in ["Gum", "Other gum"] { start.add_material(name, supplied([]).analysis) }
-  start.set_weight("Gum", each(0, 1))
-  var tester = Tester.new(start)
-  tester.press("{down}h{down}o")
-  weights = tester.proposed()
-  expect tester.shows("No close match: SiO2") and not weights.has("Other gum")
-
-  // The fluxes are matched, so they go by the feldspar.
-  gum = mix.to_float(tester.state.weights()["Gum"]) * mix.to_float(weights["Potash feldspar"])
-    / 40.0
-  expect (mix.to_float(weights.get("Gum") else 0) - gum).abs() <= 0.01
 }
 
 test "the share is that of the adjusted recipe, whatever the total" {
@@ -110,4 +87,27 @@ test "a held weight that rounding has moved is noticed, and put back" {
     expect are_kept(weights, brief) == is_kept
     expect restored(weights, brief) == mix_of([("Talc", 90), ("Kaolin", 10)])
   }
+}
+
+test "an exact match that keeps the holds is found" (seed: u32) {
+  var rng = random.new(seed)
+  for _ in 0..4 {
+    contest = renamed(edit rng)
+    steers = random_holds(edit rng, contest.original)
+    found = find(contest.original, contest.shelf, steers)
+    expect found.off() == []
+    expect_steers_kept(found.weights, contest.original, contest.shelf, steers)
+  }
+}
+
+test "holds are kept for weights from a hundredth to a million" (seed: u32) {
+  var rng = random.new(seed), contest = renamed(edit rng)
+  for name in contest.original.keys() {
+    contest.original[name] = Weight.units((1 + rng.below(100)) * 10.pow(rng.below(7)))
+  }
+
+  steers = random_holds(edit rng, contest.original)
+  found = find(contest.original, contest.shelf, steers)
+  expect found.off() == [] or found.target.total_of(Oxide.all) > 50_000.0
+  expect_steers_kept(found.weights, contest.original, contest.shelf, steers)
 }

@@ -1,105 +1,13 @@
-// Draws recipes of every kind, each with a rival that can be made from the shelf. The substitute
-// has to be close if the rival is, and otherwise about as near.
+// A substitute has to be close if any rival from the same shelf is, and otherwise about as near.
 import random
 import ./by_hand
-import ./checks { expect_steers_kept }
 import ./closest { find }
+import ./contests { Contest, formula_of, nudged, random_contest, renamed }
 import ./formula { Formula, distance }
-import ./material { Material, Shelf, starter_shelf }
-import ./mix { Mix, Weight }
+import ./mix { Weight }
 import ./oxide { Oxide }
-import ./samples { brief_for, frit, mix_of, random_sheet, random_weight, supplied }
+import ./samples { brief_for }
 import ./search
-import ./simplest
-import ./steering { Steers }
-
-type Contest { original: Mix, rival: Mix, shelf: Shelf }
-
-// Up to eight of the shelf's materials. Half of the time, the ones that have flux are cut to small
-// additions, as in a slip or an engobe, where a hundredth more or less moves the whole formula.
-fn random_mix(edit rng: random.Rng, shelf: Shelf) -> Mix {
-  names = shelf.keys()
-  is_lean = rng.below(2) == 0
-  loop {
-    var weights: Mix = Map()
-    for _ in 0..=rng.below(8) {
-      name = names[rng.below(names.size)]
-      has_flux = formula.flux_total(shelf[name].analysis.moles_per_gram()) > 0.0
-      weights[name] = if is_lean and has_flux {
-        Weight.units(1 + rng.below(300))
-      } else {
-        random_weight(edit rng)
-      }
-    }
-
-    if is_lean {
-      weights[if rng.below(2) == 0 { "Kaolin" } else { "Silica" }] = 90
-    }
-
-    if Formula.from_mix(weights, shelf) is not none { return weights }
-  }
-}
-
-// The starters and six suppliers' materials. The rival's are in stock, and so are some others.
-fn random_contest(edit rng: random.Rng) -> Contest {
-  var shelf = starter_shelf()
-  for number in 0..6 {
-    shelf["Supplied {number}"] = Material { analysis: random_sheet(edit rng) }
-  }
-
-  original = random_mix(edit rng, shelf)
-  rival = random_mix(edit rng, shelf)
-  others = rng.below(4)
-  for name in shelf.keys() {
-    shelf[name].is_out = not rival.has(name) and rng.below(3) >= others
-  }
-
-  Contest { original, rival, shelf }
-}
-
-fn formula_of(weights: Mix, shelf: Shelf) -> Formula {
-  Formula.from_mix(weights, shelf) else panic("it has flux")
-}
-
-// The original is the rival itself, with some of its materials under other names, and out.
-fn renamed(edit rng: random.Rng) -> Contest {
-  var contest = random_contest(edit rng)
-  contest.original = Map()
-  for name, weight in contest.rival {
-    if rng.below(2) == 0 {
-      contest.original[name] = weight
-    } else {
-      contest.shelf["Old {name}"] = Material { ..contest.shelf[name], is_out: true }
-      contest.original["Old {name}"] = weight
-    }
-  }
-
-  contest
-}
-
-// The original is a frit that's out, whose oxides are up to this share of their tolerances from
-// the rival's.
-fn nudged(edit rng: random.Rng, share: F64) -> Contest {
-  loop {
-    var contest = random_contest(edit rng)
-    near = formula_of(contest.rival, contest.shelf)
-    moved = Oxide.all.map(oxide => {
-      shift = F64(rng.below(3) - 1) * if oxide.is_flux() { rng.float() * 0.3 } else { share }
-      max(near.moles_of(oxide) + shift * oxide.tolerance, 0.0)
-    })
-
-    contest.shelf["Frit"] = Material { ..frit(moved), is_out: true }
-    contest.original = mix_of([("Frit", 100)])
-
-    // An analysis has just three decimals, which may take the frit too far.
-    target = Formula.from_mix(contest.original, contest.shelf) else continue
-    is_close = Oxide.all.all(oxide => {
-      (target.moles_of(oxide) - near.moles_of(oxide)).abs() <= 0.999 * oxide.tolerance
-    })
-
-    if is_close { return contest }
-  }
-}
 
 test "an exact match is found, however small the additions or scarce the flux" (seed: u32) {
   var rng = random.new(seed)
@@ -122,8 +30,8 @@ test "an exact match is found for weights from a hundredth to a million" (seed: 
 
 test "a close match is found, even at the edge of the tolerances" (seed: u32) {
   var rng = random.new(seed)
-  for share in [0.5, 0.9, 0.99, 0.998] {
-    contest = nudged(edit rng, share)
+  for reach in [0.5, 0.9, 0.99, 0.998] {
+    contest = nudged(edit rng, reach)
     expect find(contest.original, contest.shelf).off() == []
   }
 }
@@ -186,62 +94,4 @@ test "no change to one weight brings a poor match much closer" (seed: u32) {
       expect distance(found.target, found.formula) < distance(found.target, near) + 2.0
     }
   }
-}
-
-// About half of the recipe's ingredients, whether they're in stock or not.
-fn random_holds(edit rng: random.Rng, original: Mix) -> Steers {
-  Map.of(original.keys().filter(_ => rng.below(2) == 0), name => (copy name, steering.Steer.held))
-}
-
-test "an exact match that keeps the holds is found" (seed: u32) {
-  var rng = random.new(seed)
-  for _ in 0..4 {
-    contest = renamed(edit rng)
-    steers = random_holds(edit rng, contest.original)
-    found = find(contest.original, contest.shelf, steers)
-    expect found.off() == []
-    expect_steers_kept(found.weights, contest.original, contest.shelf, steers)
-  }
-}
-
-test "holds are kept for weights from a hundredth to a million" (seed: u32) {
-  var rng = random.new(seed), contest = renamed(edit rng)
-  for name in contest.original.keys() {
-    contest.original[name] = Weight.units((1 + rng.below(100)) * 10.pow(rng.below(7)))
-  }
-
-  steers = random_holds(edit rng, contest.original)
-  found = find(contest.original, contest.shelf, steers)
-  expect found.off() == [] or found.target.total_of(Oxide.all) > 50_000.0
-  expect_steers_kept(found.weights, contest.original, contest.shelf, steers)
-}
-
-test "holds are kept however poor the match, and no gum makes up the weight" (seed: u32) {
-  var rng = random.new(seed), contest = random_contest(edit rng)
-  for name in ["Gum", "Other gum"] { contest.shelf[name] = supplied([]) }
-  contest.original["Gum"] = 1
-  steers = random_holds(edit rng, contest.original)
-
-  // With these two free to make up the rest, some recipe keeps any holds.
-  contest.shelf["Lime"] = supplied([(:calcia, 100)])
-  contest.shelf["Sand"] = supplied([(:silica, 100)])
-  found = find(contest.original, contest.shelf, steers)
-  expect_steers_kept(found.weights, contest.original, contest.shelf, steers)
-  expect not found.weights.has("Other gum")
-}
-
-fn expect_no_simpler_rival(contest: Contest, steers: Steers) {
-  found = simplest.find(contest.original, contest.shelf, steers)
-  expect found.off() == []
-  expect_steers_kept(found.weights, contest.original, contest.shelf, steers)
-
-  needed = contest.rival.count((name, _) => not contest.original.has(name))
-  expect needed > 2 or found.weights.count((name, _) => not contest.original.has(name)) <= needed
-}
-
-test "no close rival is simpler, for any kind of recipe" (seed: u32) {
-  var rng = random.new(seed)
-  contest = renamed(edit rng)
-  expect_no_simpler_rival(contest, random_holds(edit rng, contest.original))
-  expect_no_simpler_rival(nudged(edit rng, 0.998), Map())
 }

@@ -16,6 +16,8 @@ pub const down = "\x1b[B"
 pub const escape = "\x1b"
 pub const clear = "\x15"
 
+pub const close = "Close match: every oxide is within its tolerance."
+
 // The keys that fill in a new material's form, from its first field to its last.
 pub fn typed_form(name: Str, percents: [(Oxide, Str)], loss: Str) -> Text {
   fields = Oxide.all.map(oxide => percents.first_where(((other, _)) => other == oxide)?.1 else "")
@@ -59,6 +61,13 @@ pub fn Tester.figures(self, heading: Str) -> List<F64>? {
   }
 
   none
+}
+
+// All that's said between the title and the panels, as one line.
+pub fn Tester.said(self) -> Text {
+  rows = @screen.lines()
+  panels = rows.find_where(row => row.contains("Old recipe and")) else panic("there's a substitute")
+  rows[1..panels].map(row => row.trim()).join(" ")
 }
 
 // Checks that the substitute has just these materials, each to within 0.05.
