@@ -1,8 +1,19 @@
-// Bars materials from a recipe's substitutes, by the keys of each screen.
-import ./samples { leach }
+// A barred material is out for one recipe's substitutes.
+import ./closest { find }
+import ./material { starter_shelf }
+import ./samples { Pick, leach, shelf_without }
 import ./screens { after, down, escape, up }
+import ./steering { Steers }
 
 const whiting_barred = "{down}{down}x"
+
+test "a barred material is treated as out" (picks: List<Pick>) {
+  names = starter_shelf().keys()
+  barred = picks.first_items(6).map(pick => names[pick][..])
+  steers: Steers = Map.of(barred, name => (Text(name), steering.Steer.barred))
+  expect find(leach(), starter_shelf(), steers).weights
+    == find(leach(), shelf_without(barred)).weights
+}
 
 test "a bar goes for one recipe, and lasts until its material is deleted" {
   var tester = after("kSecond\r{whiting_barred}f")

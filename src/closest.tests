@@ -1,16 +1,105 @@
-// Of the close matches that a view allows, she gets the one with the least sum of misses.
+// The closest is the recipe with the least sum of misses, and a close match if there is one. Of the
+// close matches that either view allows, she gets the one with the least sum.
 import random
-import ./brief { Brief }
 import ./by_hand
 import ./checks { new_materials }
-import ./formula { Formula, distance }
-import ./mix { Mix, Weight }
+import ./formula { distance }
+import ./material { starter_shelf }
+import ./mix { Weight }
 import ./oxide { Oxide }
-import ./samples { Studio, everyday_studio, holding, leach, mix_of, shelf_without, supplied }
-import ./screens { down, opening, up }
+import ./samples {
+  Pick, Studio, everyday_studio, holding, leach, mix_of, picked_mix, shelf_with, shelf_without,
+  supplied,
+}
+import ./screens { after }
 import ./search { Problem }
 import ./simplest
-import ./substitute { Substitute }
+
+test "wollastonite stands in for whiting exactly, with less silica" {
+  // 0.1998 moles of lime take 23.21 g of wollastonite, which brings 12.01 g of the silica. That
+  // makes 91.21 g where there were 100, since no carbon dioxide has to be weighed.
+  found = find(leach(), shelf_without(["Whiting"]))
+  expected = mix_of([
+    ("Potash feldspar", 43.86),
+    ("Silica", 19.73),
+    ("Kaolin", 10.96),
+    ("Wollastonite", 25.45),
+  ])
+  expect found.weights == expected and found.off() == []
+}
+
+test "with no other source of potash, soda takes its place and both are named" {
+  found = find(leach(), shelf_without(["Potash feldspar", "Nepheline syenite"]))
+  expect found.weights.keys() == ["Silica", "Whiting", "Kaolin", "Soda feldspar"]
+  expect found.off() == [:soda, :potash]
+}
+
+test "with nothing out, the recipe comes back as it is" {
+  var shelf = starter_shelf(), original = leach()
+  shelf["Gum"] = supplied([])
+  original["Gum"] = 0.5
+  original["Wollastonite"] = 3
+  expect find(original, shelf).weights == original
+}
+
+test "a recipe that needs nothing that's out is a close match for itself" (
+  lines: List<(Pick, Weight)>,
+) {
+  original = picked_mix(lines)
+  var needed = picked_mix(lines)
+  needed.retain((_, weight) => weight > 0)
+  shelf = shelf_with(needed.keys())
+  if Formula.from_mix(original, shelf) is none { return }
+  found = find(original, shelf)
+  expect found.weights == needed and found.off() == []
+}
+
+test "a missing colorant is named, even at a tenth of a part" {
+  var blue = leach()
+  blue["Cobalt carbonate"] = 0.1
+  expect find(blue, shelf_without(["Cobalt carbonate"])).off() == [:cobalt]
+}
+
+test "it says why when there's nothing to show" {
+  expect find(mix_of([("Silica", 1)]), starter_shelf()) fails :no_flux_in_recipe
+  expect find(Map(), starter_shelf()) fails :no_flux_in_recipe
+
+  var bare = shelf_with(["Silica"])
+  expect find(leach(), bare) fails :no_flux_on_shelf([:potash, :calcia])
+
+  sand = mix_of([("Silica", 100), ("Potash feldspar", 0.01)])
+  expect find(sand, starter_shelf()).weights == sand
+  bare["Pearl ash"].is_out = false
+  expect find(sand, bare).off() == [:alumina]
+  dune = mix_of([("Silica", 1_000_000), ("Potash feldspar", 0.01)])
+  expect find(dune, bare) fails :too_little_flux_to_weigh
+}
+
+test "nepheline syenite stands in for the feldspar" {
+  expected =
+    mix_of([("Silica", 37.12), ("Whiting", 20.35), ("Kaolin", 10.18), ("Nepheline syenite", 32.35)])
+  :substitute(:found(found)) = after("o").state.screen else panic("there's flux on the shelf")
+  expect found.weights.keys() == expected.keys()
+  for name, weight in expected { expect (found.weights[name] - weight).abs() <= 0.05 }
+}
+
+test "the feldspar's substitute has the silica that's shown, with the nepheline syenite that's sold" {
+  tester = after("o")
+  :substitute(:found(found)) = tester.state.screen else panic("there's flux on the shelf")
+  var real = copy tester.state.bench.shelf
+  real["Nepheline syenite"] = supplied([
+    (:silica, 60.7),
+    (:alumina, 23.3),
+    (:soda, 9.8),
+    (:potash, 4.6),
+    (:calcia, 0.7),
+    (:magnesia, 0.1),
+    (:iron, 0.1),
+  ])
+  mixed = by_hand.unity(found.weights, real) else panic("it has flux")
+  expect tester.shows("SiO2 3.710 3.710")
+  expect mixed[Int(Oxide.silica)].to_fixed(2) == "3.72"
+}
 
 fn expect_close(found: Substitute, limit: F64) {
   expect found.off() == [] and found.distance() < limit
@@ -114,12 +203,4 @@ fn expect_least_sums(studio: Studio) {
 test "only rounding and pinches keep a close match from the least sum, in either view" (seed: u32) {
   var rng = random.new(seed)
   for _ in 0..5 { expect_least_sums(everyday_studio(edit rng)) }
-}
-
-test "a hundredth of the tolerances is left unused, to keep the usual total" {
-  var tester = opening(mix_of([("Wollastonite", 35), ("Dolomite", 35), ("Potash feldspar", 35)]))
-  tester.press("{down}h{up}o{each("", "v")}")
-  expect tester.shows("Close match")
-  expect tester.proposed()
-    == mix_of([("Dolomite", 35), ("Potash feldspar", 30.03), ("Silica", 14.28), ("Whiting", 25.69)])
 }

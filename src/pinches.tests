@@ -4,9 +4,47 @@ import ./by_hand
 import ./closest { find }
 import ./formula { Formula, distance, off_oxides }
 import ./material { starter_shelf }
-import ./mix { Mix, Weight }
-import ./samples { Studio, everyday_studio, holding, impure, leach, mix_of, shelf_without }
+import ./samples {
+  Studio, brief_for, everyday_studio, holding, impure, leach, mix_of, shelf_with, shelf_without,
+  supplied,
+}
 import ./screens { down, opening }
+
+test "the traces in a supplier's analysis aren't matched with pinches" {
+  var shelf = shelf_without(["Whiting"])
+  shelf["Whiting"].analysis =
+    supplied([(:calcia, 55), (:magnesia, 0.1), (:iron, 0.1), (:titania, 0.05)]).analysis
+  expect attempts.best(brief_for(leach(), shelf)).weights.size == 7
+  expect find(leach(), shelf).weights.keys()
+    == ["Potash feldspar", "Silica", "Kaolin", "Wollastonite"]
+}
+
+test "leaving out one pinch doesn't shrink another material to a needless one" {
+  original = mix_of([("Soda feldspar", 25), ("Lithium carbonate", 28), ("Minspar", 9)])
+  var shelf = shelf_without(["Potash feldspar", "Nepheline syenite", "Whiting"])
+  shelf["Lithium carbonate"].is_out = false
+  shelf["Custer"] =
+    supplied([(:silica, 68.5), (:alumina, 17), (:potash, 10), (:soda, 3), (:calcia, 0.3)])
+  shelf["Minspar"] =
+    supplied([(:silica, 68.8), (:alumina, 18.2), (:potash, 4.1), (:soda, 6.5), (:calcia, 1.5)])
+  shelf["Minspar"].is_out = true
+  found = find(original, shelf)
+  expect found.off() == []
+  expect found.weights.keys() == ["Soda feldspar", "Lithium carbonate", "Custer"]
+}
+
+test "a pinch that matters is kept" {
+  var shelf = shelf_without(["Cobalt carbonate"]), blue = leach()
+  shelf["Cobalt oxide"] = supplied([(:cobalt, 93.4)])
+  blue["Cobalt carbonate"] = 0.1
+  expect find(blue, shelf).weights.get("Cobalt oxide") == 0.07
+}
+
+test "a pinch is kept if the match would need another total without it" {
+  original = mix_of([("Alumina hydrate", 0.02), ("Zircon", 94.06), ("Potash feldspar", 5.54)])
+  found = find(original, shelf_with(["Zircon", "Potash feldspar", "Kaolin"]))
+  expect found.off() == [] and found.weights.has("Kaolin") and mix.total(found.weights) == 100
+}
 
 fn expect_no_needless_pinch(edit rng: random.Rng) {
   var shelf = starter_shelf(), original: Mix = Map()

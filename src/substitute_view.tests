@@ -168,32 +168,6 @@ test "two frits can be told apart in a recipe that's written in grams" {
   expect tester.shows("✗ Ferro Frit 3134") and tester.shows("Ferro Frit 3124")
 }
 
-test "the feldspar's substitute has the silica that's shown, with the nepheline syenite that's sold" {
-  tester = after("o")
-  :substitute(:found(found)) = tester.state.screen else panic("there's flux on the shelf")
-  var real = copy tester.state.bench.shelf
-  real["Nepheline syenite"] = supplied([
-    (:silica, 60.7),
-    (:alumina, 23.3),
-    (:soda, 9.8),
-    (:potash, 4.6),
-    (:calcia, 0.7),
-    (:magnesia, 0.1),
-    (:iron, 0.1),
-  ])
-  mixed = by_hand.unity(found.weights, real) else panic("it has flux")
-  expect tester.shows("SiO2 3.710 3.710")
-  expect mixed[Int(Oxide.silica)].to_fixed(2) == "3.72"
-}
-
-test "nepheline syenite stands in for the feldspar" {
-  expected =
-    mix_of([("Silica", 37.12), ("Whiting", 20.35), ("Kaolin", 10.18), ("Nepheline syenite", 32.35)])
-  :substitute(:found(found)) = after("o").state.screen else panic("there's flux on the shelf")
-  expect found.weights.keys() == expected.keys()
-  for name, weight in expected { expect (found.weights[name] - weight).abs() <= 0.05 }
-}
-
 // The starter bench, as it was saved when its nepheline syenite was pure nepheline.
 const older_bench: [u8] = embed "golden/older_bench.json"
 
