@@ -2,6 +2,7 @@ import sim
 import system { FakeDisk }
 import tasks
 import ./mix { Weight }
+import ./screens { Tester, clear, down, escape }
 
 with Fs, Disk, FileInfo, FileControl = FakeDisk.new()
 
@@ -71,4 +72,19 @@ test "a power cut in the middle of a save leaves the old bench or the new one" {
   Disk.restart(each(0..9))
   expect on_disk() == with_silica(2)
     or (on_disk() == with_silica(1) and not file.holds(with_silica(2)))
+}
+
+// The starter bench, as it was saved when its nepheline syenite was pure nepheline.
+const older_bench: [u8] = embed "golden/older_bench.json"
+
+test "an older file keeps its analyses, until README.md's figures are typed in" {
+  var tester = Tester.new(json.decode_saved<Bench>(older_bench))
+  expect tester.state.bench.aim is :closest and tester.state.steers().is_empty()
+  expect tester.state.bench.step == 0.01
+  tester.press("o")
+  expect tester.shows("Nepheline syenite - 21.37") and tester.shows("Silica 30.00 48.10")
+
+  tester.press("{escape}m{down}{down}e\t{clear}10.51\t{clear}5.32")
+  tester.press("{"\t".repeat(7)}{clear}23.05\t\t{clear}61.12\r{escape}f")
+  expect tester.shows("Nepheline syenite - 32.35")
 }

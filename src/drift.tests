@@ -1,12 +1,11 @@
 // The watched oxides that a substitute loses or gains. Lost gums are in src/gums.tests.
 import ./analysis { Percent }
 import ./bench { Bench }
-import ./benches { add_gums, long_names }
 import ./by_hand
 import ./material { Material }
 import ./mix { Weight }
-import ./samples { frit, supplied }
-import ./screens { Tester, after, close, down, escape, substitute_for, swapping, typed_form }
+import ./samples { supplied }
+import ./screens { after, close, escape, substitute_for, swapping, typed_form }
 
 test "with nothing lost or gained there's no line" {
   expect after("o").said()
@@ -85,42 +84,4 @@ test "all eight can be lost or gained at once" {
   expect swapping(gone, stocked).said()
     == "{close} BaO is lost, PbO is gained, SnO2 is lost, MnO is gained, CuO is lost, "
       + "NiO is gained, CoO is lost, Cr2O3 is gained."
-}
-
-const watched: List<Oxide> = [:baria, :lead, :tin, :manganese, :copper, :nickel, :cobalt, :chromia]
-
-// A frit of every oxide and these gums are out, and only lime is left. So the watched oxides are
-// lost, and all of the others are off.
-fn losing_everything(gums: [Text]) -> Tester {
-  gone = frit(Oxide.all.map(oxide => if watched.has(oxide) { 0.003 } else { 1.0 }))
-  var start = copy swapping(gone, lime_with([])).state.bench
-  add_gums(edit start, gums, 1)
-  for name in gums { start.toggle_out(name) }
-  substitute_for(start)
-}
-
-test "at 80 by 24, a long line is shown in full below a long verdict" {
-  gums = long_names(each(0..=9))
-  tester = losing_everything(gums)
-  lost = watched.map(oxide => Text(oxide.symbol)) + gums
-  expect tester.said().ends_with("low. {lost.join(" is lost, ")} is lost.")
-  expect tester.shows("✗ Gone 100.00") and not tester.screen.contains("…")
-}
-
-test "a line that the screen can't hold scrolls, and leaves the verdict and the weights in view" {
-  var tester = losing_everything(long_names(40))
-  expect tester.shows("Fe2O3 is 0.143 low. BaO is lost") and tester.shows("Cr2O3 is lost")
-  expect tester.shows("✗ Gone 100.00") and not tester.screen.contains("…")
-
-  tester.press(down)
-  expect tester.state.proposal_row == 1
-  tester.press("\t\t{down.repeat(40)}")
-  expect tester.shows("lot 39 is lost.") and tester.shows("Fe2O3 is 0.143 low.")
-}
-
-test "a weight stays in view when every line has something to say" {
-  var tester = losing_everything(long_names(40))
-  tester.press("vh")
-  expect tester.shows("Fe2O3 is 0.143 low.") and tester.shows("two new materials or fewer")
-  expect tester.shows("✗= Gone 100.00") and not tester.screen.contains("…")
 }

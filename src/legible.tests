@@ -2,7 +2,7 @@
 import random
 import ./bench { Bench }
 import ./mix { Batch, Mix, Weight }
-import ./samples { random_sheet }
+import ./samples { mix_of, random_sheet, supplied }
 import ./screens { Tester, escape }
 import ./steering { Steers }
 
@@ -65,4 +65,16 @@ test "no name or figure is cut short, on any screen" (seed: u32) {
   tester.press("{escape}r")
   expect_legible(tester, 0, shown.recipes.keys())
   expect_legible(tester, 1, ingredients)
+}
+
+test "two frits can be told apart in a recipe that's written in grams" {
+  var start = Bench.starter()
+  sheet = supplied([(:soda, 10.3), (:calcia, 20.1), (:boria, 23.1), (:silica, 46.5)]).analysis
+  start.add_material("Ferro Frit 3134", sheet)
+  start.add_material("Ferro Frit 3124", sheet)
+  start.replace_original(mix_of([("Ferro Frit 3134", 3000), ("Kaolin", 2000)]))
+  start.set_weighing(5000, 0.01)
+  var tester = Tester.new(start)
+  tester.press("o")
+  expect tester.shows("✗ Ferro Frit 3134") and tester.shows("Ferro Frit 3124")
 }

@@ -70,6 +70,11 @@ pub fn Tester.said(self) -> Text {
   rows[1..panels].map(row => row.trim()).join(" ")
 }
 
+// Checks that each is a whole row of the table of weights.
+pub fn Tester.expect_rows(self, rows: [Str]) {
+  for row in rows { expect @shows("│ {row} │") }
+}
+
 // Checks that the substitute has just these materials, each to within 0.05.
 pub fn Tester.expect_weights(self, expected: [(Text, Weight)]) {
   expect @proposed().keys().sorted() == mix_of(expected).keys().sorted()

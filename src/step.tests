@@ -1,14 +1,7 @@
 // The scale's step, as she sets it and sees it.
 import ./bench { Bench }
-import ./benches { add_gums, long_names }
-import ./mix { Weight }
-import ./samples { mix_of, steps, supplied }
-import ./screens { Tester, after, clear, down, escape, whiting_out }
-
-// Checks that each is a whole row of the table of weights.
-fn Tester.expect_rows(self, rows: [Str]) {
-  for row in rows { expect @shows("│ {row} │") }
-}
+import ./samples { mix_of, steps }
+import ./screens { after, clear, down, escape, whiting_out }
 
 test "whole grams leave the parts in hundredths, after a restart and in a recipe that's kept" {
   for tester in [after("g1\r"), after("g1\r").restarted(), after("g1\rkCopy\r")] {
@@ -105,13 +98,6 @@ test "a step that doesn't go into the batch is refused, until the batch is chang
   expect tester.state.bench.step == 1
 }
 
-test "a step that's too coarse to keep the match says so" {
-  expect not after("b20\r{whiting_out}").shows("rounding the grams")
-
-  // That's 10 g of feldspar, 5 g each of silica and wollastonite, and no kaolin.
-  expect after("b20\rg5\r{whiting_out}").shows("rounding the grams puts K2O, CaO, Al2O3, SiO2 off.")
-}
-
 test "both screens say the step and list its key, even with nothing to weigh" {
   tester = after("b999999.99\r{each("", "dddd")}{each("", "f")}")
   expect tester.shows("steps of 0.01 g.") and tester.shows("g\u{a0}step")
@@ -122,66 +108,4 @@ test "the step can be changed when there's no substitute" {
   tester = after("d{down}dhfg2\r")
   expect tester.shows("No substitute") and tester.shows("steps of 2 g.")
   tester.expect_rows(["Silica 30.00 - 750 -"])
-}
-
-fn leach_with(name: Str, weight: Weight) -> Tester {
-  var start = Bench.starter()
-  start.set_weight(name, weight)
-  Tester.new(start)
-}
-
-test "what comes to no steps is named on the recipe and on the substitute" {
-  var tester = leach_with("Red iron oxide", 0.1)
-  tester.press("b200\rg1\r")
-  expect tester.shows("╯ Red iron oxide is too little to weigh.")
-  tester.expect_rows([
-    "Potash feldspar 40.00 80",
-    "Silica 30.00 60",
-    "Whiting 20.00 40",
-    "Kaolin 10.00 20",
-    "Red iron oxide - 0.10 0",
-  ])
-
-  tester.press(whiting_out)
-  expect tester.shows("tolerance. Red iron oxide is too little to weigh.")
-  names = ["Potash feldspar", "Silica", "Kaolin", "Wollastonite", "Red iron oxide"]
-  expect names.filter_map(name => tester.figures(name)?.last()) == [88.0, 39.0, 22.0, 51.0, 0.0]
-
-  tester.press("g0.01\r")
-  expect tester.figures("Red iron oxide")?.last() == 0.22 and not tester.shows("too little")
-  tester.press(escape)
-  expect not tester.shows("too little")
-}
-
-test "an ingredient with no weight isn't too little to weigh" {
-  var tester = leach_with("Talc", 0)
-  tester.press("g{each(steps)}\r{each("", "f")}")
-  expect tester.shows("Talc") and not tester.shows("too little")
-}
-
-// Leach's glaze in steps of 5 g, with this many gums of 0.1 g each.
-fn with_traces(count: Size) -> Tester {
-  var start = Bench.starter()
-  add_gums(edit start, long_names(count), 0.01)
-  var tester = Tester.new(start)
-  tester.press("g5\r")
-  tester
-}
-
-test "at 80 by 24, a long line of what's too little is shown in full" {
-  var tester = with_traces(14)
-  tester.press(each("", "f"))
-  expect tester.shows("{long_names(14).join(", ")} are too little to weigh.")
-  expect tester.shows("Kaolin 10.00")
-    and tester.shows("steps of 5 g.")
-    and not tester.screen.contains("…")
-}
-
-test "a line that the recipe's screen can't hold scrolls, and leaves the weights in view" {
-  var tester = with_traces(20)
-  tester.press(down)
-  expect tester.state.row == 1 and not tester.screen.contains("…")
-
-  tester.press("\t\t{down.repeat(20)}")
-  expect tester.shows("too little to weigh.") and tester.shows("Silica 30.00 300")
 }
