@@ -87,6 +87,18 @@ fn crowded_bench(kinds: Int) -> Text {
 }
 
 fn main() {
+  // This is README.md's example.
+  play("readme.json", [
+    ("", "Leach 4321"),
+    ("\x1b[B\x1b[Bo", "Close match: every oxide is within its tolerance."),
+    ("", "  Material             Old   New  Old g  New g"),
+    ("", "  Potash feldspar    40.00 43.86 400.00 438.60"),
+    ("", "  Silica             30.00 19.73 300.00 197.30"),
+    ("", "✗ Whiting            20.00     - 200.00      -"),
+    ("", "  Kaolin             10.00 10.96 100.00 109.60"),
+    ("", "  Wollastonite           - 25.45      - 254.50"),
+  ])
+
   play("mine.json", [("", "40.00"), ("+", "41.00"), ("o", "No close match"), ("kSoda\r", "· Soda")])
   play("mine.json", [("", "Nepheline syenite"), ("r\x1b[A\r", "41.00"), ("u", "400.00")])
 
